@@ -1,0 +1,29 @@
+// What several files' tests share.
+import json
+import server/scenarios { TestClient, anonymous, as_user }
+import ./proposal { Proposal }
+
+pub fn asking(
+  action: Str,
+  place: Str = "England",
+  actor: Str = "Parliament",
+  details: Str = "",
+) -> Proposal {
+  Proposal { action, place, actor, details }
+}
+
+pub fn sign_up(name: Str) -> TestClient {
+  as_user(name).with_login(anonymous().post("/join", "name={name}&password={name}+password", :form))
+}
+
+pub fn log_in(name: Str) -> TestClient {
+  as_user(name)
+    .with_login(anonymous().post("/login", "name={name}&password={name}+password", :form))
+}
+
+pub fn head_clerk() -> TestClient { log_in("head") }
+
+// Returns the new petition's number.
+pub fn publish(clerk: TestClient, proposal: Proposal) -> Int {
+  clerk.post("/petitions", json.encode(proposal)).int_at("number")
+}

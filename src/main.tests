@@ -1,0 +1,41 @@
+// Tests of the whole server, on a simulated network, disk and clock. Each module of routes has its
+// own scenes beside it.
+import server/access_test { Customer }
+import server/request_search
+import server/scenarios { day, wait }
+import ./helpers { asking, head_clerk, log_in, publish, sign_up }
+
+pub fn with_server(scene: fn()) {
+  scenarios.run(
+    main,
+    settings: ["HEAD_CLERK_NAME=head", "HEAD_CLERK_PASSWORD=head password"],
+    scene,
+  )
+}
+
+// A customer is one citizen. The tests that use this find each route by themselves.
+fn set_up_customer(name: Str) -> Customer {
+  (citizen, clerk) = (sign_up(name), head_clerk())
+  _ = publish(clerk, asking("Ban fireworks"))
+
+  Customer { people: [citizen], staff: [clerk], staff_only: ["POST /petitions"] }
+}
+
+test "each route keeps citizens apart" with scenarios {
+  set_time_limit(5m)
+  access_test.run(with_server, set_up_customer)
+}
+
+// This fails if a generated request breaks a rule in state.stet, causes a panic or gets a 500.
+test "no sequence of requests breaks a rule" (seed: request_search.Seed) with scenarios {
+  request_search.run(with_server, seed, set_up_customer)
+}
+
+test "an old session needs the password to delete the account" with scenarios {
+  with_server(() => {
+    ann = sign_up("ann")
+    wait(day)
+    expect ann.delete("/me").status() == 403
+    expect ann.call("DELETE", "/me", `{"password":"ann password"}`).status() == 204
+  })
+}

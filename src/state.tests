@@ -1,0 +1,28 @@
+// These tests break each rule in `State.rules` on purpose. The routes never do, so nothing else
+// would notice if a rule were weakened or removed.
+import ./helpers { asking }
+
+// Returns whether the rules let this member make this edit.
+fn is_allowed(before: State, user_id: Str, role: Int, make_edit: fn(edit State)) -> Bool {
+  var after = copy before, tx = saved_state.fake_tx(user_id, Moment.epoch(), role)
+  make_edit(edit after)
+  saved_state.run_rules(before, after, edit tx)
+  tx.broken_rule is none
+}
+
+fn publish(edit state: State, action: Str) {
+  _ = state.catalog.publish(asking(action), Moment.epoch())
+}
+
+test "only clerks publish" {
+  expect is_allowed(State {}, "clerk", 1, state => publish(edit state, "Ban fireworks"))
+  expect not is_allowed(State {}, "ann", 0, state => publish(edit state, "Ban fireworks"))
+}
+
+test "a published petition is never reworded or removed" {
+  var before = State {}, reworded = State {}
+  publish(edit before, "Ban fireworks")
+  publish(edit reworded, "Allow fireworks")
+  expect not is_allowed(before, "clerk", 1, state => state.catalog = copy reworded.catalog)
+  expect not is_allowed(before, "clerk", 1, state => state.catalog = Catalog {})
+}
