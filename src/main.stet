@@ -11,11 +11,13 @@ import server/members
 import server/saved_state
 import ./access
 import ./accounts
+import ./clerk_routes
 import ./petition_routes
 import ./state { database }
 
 fn add_routes(edit router: http.Router<Text>) {
   accounts.add_routes(edit router)
+  clerk_routes.add_routes(edit router)
   petition_routes.add_routes(edit router)
   router.health("/healthz", () => true)
 }

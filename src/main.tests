@@ -18,12 +18,19 @@ fn set_up_customer(name: Str) -> Customer {
   (citizen, clerk) = (sign_up(name), head_clerk())
   _ = publish(clerk, asking("Ban fireworks"))
 
-  Customer { people: [citizen], staff: [clerk], staff_only: ["POST /petitions"] }
+  Customer {
+    people: [citizen],
+    staff: [clerk],
+    staff_only: ["POST PATCH /petitions/*", "/clerks/*"],
+  }
 }
 
 test "each route keeps citizens apart" with scenarios {
   set_time_limit(5m)
-  access_test.run(with_server, set_up_customer)
+  access_test.run(with_server, set_up_customer, [
+    :shared_reply("GET /petitions"),
+    :shared("GET /petitions/:number"),
+  ])
 }
 
 // This fails if a generated request breaks a rule in state.stet, causes a panic or gets a 500.

@@ -1,13 +1,19 @@
 // The routes for published petitions.
 import error
 import json { Json }
-import server/http { Created, Reply, Request, Response, Staff }
+import server/http { Anyone, Created, Reply, Request, Response, Staff }
 import server/verbs { Verbs }
-import ./catalog { Petition }
+import ./catalog { Catalog, Petition }
+import ./paging { Page }
 import ./proposal { Proposal }
 import ./state { database }
 
-pub fn add_routes(edit router: http.Router<Text>) { router.write("POST /petitions", publish) }
+pub fn add_routes(edit router: http.Router<Text>) {
+  router.read("GET /petitions", list)
+  router.read("GET /petitions/:number", show)
+  router.write("POST /petitions", publish)
+  router.write("PATCH /petitions/:number", set_open)
+}
 
 pub data PetitionView is Json {
   number: Int,
@@ -21,10 +27,34 @@ pub fn view(number: Int, petition: Petition) -> PetitionView {
   PetitionView { number, proposal, published_at, is_open }
 }
 
+fn find(catalog: Catalog, number: Int) -> PetitionView {
+  view(number, error.found(catalog.petitions.get(number)))
+}
+
+fn list(_: Anyone, request: Request, wanted: paging.Wanted) -> Page<PetitionView> {
+  database.read(request, state => {
+    newest_first = state.catalog.petitions.all().reversed()
+    paging.reply(newest_first.page(wanted.from, wanted.limit, (number, row) => view(number, row)))
+  })
+}
+
+fn show(_: Anyone, request: Request, number: Int) -> PetitionView {
+  database.read(request, state => find(state.catalog, number))
+}
+
 // This is how clerks enter the petitions that the office already has.
 fn publish(clerk: Staff<Text>, request: Request, proposal: Proposal) -> Response {
   database.write(request, clerk, (state, tx) => {
     number = state.catalog.publish(proposal, tx.now)
-    Created(view(number, error.found(state.catalog.petitions.get(number)))).respond()
+    Created(find(state.catalog, number)).respond()
+  })
+}
+
+data Opening is Json { is_open: Bool }
+
+fn set_open(clerk: Staff<Text>, request: Request, number: Int, opening: Opening) -> Response {
+  database.write(request, clerk, (state, _) => {
+    _ = state.catalog.petitions.update(number, petition => { petition.is_open = opening.is_open })
+    http.json_of(200, find(state.catalog, number))
   })
 }

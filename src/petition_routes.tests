@@ -28,3 +28,23 @@ test "a petition needs an action, a place and someone to act" with scenarios {
     }
   })
 }
+
+test "anyone can read the petitions, newest first, and clerks close and reopen them"
+    with scenarios {
+  with_server(() => {
+    (clerk, guest) = (head_clerk(), anonymous())
+    for action in ["Ban fireworks", "Plant trees"] { _ = helpers.publish(clerk, asking(action)) }
+
+    first = guest.get("/petitions?limit=1")
+    expect first.text_at("items.0.proposal.action") == "Plant trees"
+    expect guest.get("/petitions?from={first.text_at("next")}").int_at("items.0.number") == 1
+    expect guest.get("/petitions/3").status() == 404
+
+    expect sign_up("ann").patch("/petitions/1", `{"is_open":false}`).status() == 403
+    expect clerk.patch("/petitions/3", `{"is_open":false}`).status() == 404
+    for is_open in ["false", "true"] {
+      expect clerk.patch("/petitions/1", "\{\"is_open\":{is_open}}").status() == 200
+      expect guest.get("/petitions/1").json_at("is_open") == is_open
+    }
+  })
+}
