@@ -14,11 +14,13 @@ import ./accounts
 import ./clerk_routes
 import ./petition_routes
 import ./state { database }
+import ./synonym_routes
 
 fn add_routes(edit router: http.Router<Text>) {
   accounts.add_routes(edit router)
   clerk_routes.add_routes(edit router)
   petition_routes.add_routes(edit router)
+  synonym_routes.add_routes(edit router)
   router.health("/healthz", () => true)
 }
 

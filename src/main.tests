@@ -17,11 +17,12 @@ pub fn with_server(scene: fn()) {
 fn set_up_customer(name: Str) -> Customer {
   (citizen, clerk) = (sign_up(name), head_clerk())
   _ = publish(clerk, asking("Ban fireworks"))
+  expect clerk.put("/synonyms/ban", `{"phrases":["ban","prohibit"]}`).status() == 200
 
   Customer {
     people: [citizen],
     staff: [clerk],
-    staff_only: ["POST PATCH /petitions/*", "/clerks/*"],
+    staff_only: ["POST PATCH /petitions/*", "PUT DELETE /synonyms/*", "/clerks/*"],
   }
 }
 

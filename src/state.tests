@@ -1,6 +1,7 @@
 // These tests break each rule in `State.rules` on purpose. The routes never do, so nothing else
 // would notice if a rule were weakened or removed.
 import ./helpers { asking }
+import ./thesaurus { Synonyms }
 
 // Returns whether the rules let this member make this edit.
 fn is_allowed(before: State, user_id: Str, role: Int, make_edit: fn(edit State)) -> Bool {
@@ -25,4 +26,11 @@ test "a published petition is never reworded or removed" {
   publish(edit reworded, "Allow fireworks")
   expect not is_allowed(before, "clerk", 1, state => state.catalog = copy reworded.catalog)
   expect not is_allowed(before, "clerk", 1, state => state.catalog = Catalog {})
+}
+
+test "only clerks keep the synonym lists" {
+  role = each(0, 1)
+  list = Synonyms { phrases: ["ban", "prohibit"] }
+  expect is_allowed(State {}, "cy", role, state => state.catalog.thesaurus.lists.put("ban", list))
+    == (role == 1)
 }

@@ -20,6 +20,8 @@ pub fn of(text: Str) -> List<Word> {
 
 pub fn stems(text: Str) -> List<Text> { of(text).map(word => word.stem) }
 
+pub fn is_meaningful(text: Str) -> Bool { not of(text).is_empty() }
+
 fn is_in_word(c: Char) -> Bool {
   unicode.is_letter(c) or unicode.is_digit(c) or c is '\'' | '’' | '\u{300}'..='\u{36f}'
 }

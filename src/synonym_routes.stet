@@ -1,0 +1,47 @@
+// The routes by which clerks keep their synonym lists. Each list is under a name that they choose.
+import error
+import json { Json }
+import server/http { Anyone, Request, Response, Staff }
+import server/verbs { Verbs }
+import ./catalog { Label }
+import ./paging { Page }
+import ./state { database }
+import ./thesaurus { Phrases, Synonyms }
+import ./words
+
+pub fn add_routes(edit router: http.Router<Text>) {
+  router.read("GET /synonyms", list)
+  router.write("PUT /synonyms/:id", save)
+  router.write("DELETE /synonyms/:id", delete)
+}
+
+data SynonymsView is Json { id: Text, phrases: Phrases }
+
+fn list(_: Anyone, request: Request, wanted: paging.Wanted) -> Page<SynonymsView> {
+  database.read(request, state => {
+    rows = state.catalog.thesaurus.lists.all()
+    paging.reply(rows.page(wanted.from, wanted.limit, (id, row) => {
+      SynonymsView { id, phrases: row.phrases }
+    }))
+  })
+}
+
+fn save(clerk: Staff<Text>, request: Request, id: Label, synonyms: Synonyms) -> Response {
+  error.check(
+    synonyms.phrases.all(phrase => words.is_meaningful(phrase)),
+    "each phrase needs a word that isn't filler",
+  )
+
+  database.write(request, clerk, (state, _) => {
+    state.catalog.thesaurus.lists.put(id, synonyms)
+    http.json_of(200, SynonymsView { id, phrases: synonyms.phrases })
+  })
+}
+
+fn delete(clerk: Staff<Text>, request: Request, id: Label) -> Response {
+  database.write(request, clerk, (state, _) => {
+    if not state.catalog.thesaurus.lists.has(id) { fail error.not_found() }
+    state.catalog.thesaurus.lists.remove(id)
+    http.empty(204)
+  })
+}
