@@ -26,15 +26,17 @@ fn list(_: Anyone, request: Request, wanted: paging.Wanted) -> Page<SynonymsView
   })
 }
 
-fn save(clerk: Staff<Text>, request: Request, id: Label, synonyms: Synonyms) -> Response {
+data SentSynonyms is Json { phrases: Phrases }
+
+fn save(clerk: Staff<Text>, request: Request, id: Label, sent: SentSynonyms) -> Response {
   error.check(
-    synonyms.phrases.all(phrase => words.is_meaningful(phrase)),
+    sent.phrases.all(phrase => words.is_meaningful(phrase)),
     "each phrase needs a word that isn't filler",
   )
 
   database.write(request, clerk, (state, _) => {
-    state.catalog.thesaurus.lists.put(id, synonyms)
-    http.json_of(200, SynonymsView { id, phrases: synonyms.phrases })
+    state.catalog.thesaurus.lists.put(id, Synonyms { phrases: sent.phrases })
+    http.json_of(200, SynonymsView { id, phrases: sent.phrases })
   })
 }
 

@@ -1,12 +1,11 @@
 // The clerks' synonym lists, and what a text means in their light. They're applied when a question
 // is asked, so a new list takes effect at once for every petition.
-import json { Json }
 import server/store
 import ./proposal { Name }
 import ./words
 
 pub type Phrases = List<Name> where 2 <= it.size <= 50, "must have 2 to 50 phrases"
-pub data Synonyms is Json { phrases: Phrases }
+pub data Synonyms { phrases: Phrases }
 
 pub data SynonymIndexes { first_stem: store.Index<Text> }
 
