@@ -1,16 +1,42 @@
 // Everything that is public.
 import server/store
 import ./proposal { Proposal }
-import ./thesaurus { Thesaurus }
+import ./thesaurus { Term, Thesaurus }
+import ./words
 
 // What clerks call an entry in one of their lists.
 pub type Label = Text where 1 <= it.size <= 64
 
 pub data Petition { proposal: Proposal, published_at: Moment, is_open: Bool = true }
 
+// Where in a petition a word is looked for. Its subject is its action and its details together.
+pub type Part = action | subject | place | actor
+
+// Only open petitions are indexed. `word` has a Part's name and a stem.
+pub data PetitionIndexes { word: store.Index<(Text, Text)>, is_open: store.Index<Int> }
+
+pub PetitionIndexes is store.Indexes<Int, Petition> {
+  fn add_keys(edit self, _number: Int, petition: Petition) {
+    if not petition.is_open { return }
+    @is_open.add(1)
+    for part in Part.all {
+      for stem in words.stems(part.of(petition.proposal)) { @word.add((part.name, stem)) }
+    }
+  }
+}
+
+pub fn Part.of(self, proposal: Proposal) -> Text {
+  match self {
+    :action => proposal.action
+    :subject => "{proposal.action} {proposal.details}"
+    :place => proposal.place
+    :actor => proposal.actor
+  }
+}
+
 pub data Catalog {
   // By number. Petitions are numbered from 1 as they're published, and are never removed.
-  petitions: store.Table<Int, Petition> = store.Table(),
+  petitions: store.Table<Int, Petition, store.InMemory, PetitionIndexes> = store.Table(),
   thesaurus: Thesaurus = Thesaurus {},
 }
 
@@ -21,4 +47,29 @@ pub fn Catalog.publish(edit self, take proposal: Proposal, now: Moment) -> Int {
   number = @petitions.size() + 1
   @petitions.insert(number, Petition { proposal, published_at: now })
   number
+}
+
+pub fn Catalog.open_count(self) -> Int { @petitions.count_by(it => it.is_open, 1) }
+
+// Returns the numbers of the open petitions that use `term` in `part`, in ascending order.
+pub fn Catalog.petitions_using(self, term: Term, part: Part) -> List<Int> {
+  var found = List<Int>()
+  for wording in term.wordings {
+    var holders = List<Int>()
+    for i, stem in wording {
+      with_stem = @petitions.all_with_key(it => it.word, (part.name, stem)).keys()
+      if i == 0 {
+        holders = with_stem
+      } else {
+        others = Set.of(with_stem)
+        holders.retain(number => others.has(number))
+      }
+    }
+
+    found.append(holders)
+  }
+
+  found.sort()
+  found.dedup()
+  found
 }

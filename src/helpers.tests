@@ -1,6 +1,7 @@
 // What several files' tests share.
 import json
 import server/scenarios { TestClient, anonymous, as_user }
+import ./catalog { Catalog }
 import ./proposal { Proposal }
 
 pub fn asking(
@@ -10,6 +11,12 @@ pub fn asking(
   details: Str = "",
 ) -> Proposal {
   Proposal { action, place, actor, details }
+}
+
+pub fn catalog_of(proposals: [Proposal]) -> Catalog {
+  var catalog = Catalog {}
+  for proposal in proposals { _ = catalog.publish(proposal, Moment.epoch()) }
+  catalog
 }
 
 pub fn sign_up(name: Str) -> TestClient {

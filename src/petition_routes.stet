@@ -5,12 +5,14 @@ import server/http { Anyone, Created, Reply, Request, Response, Staff }
 import server/verbs { Verbs }
 import ./catalog { Catalog, Petition }
 import ./paging { Page }
-import ./proposal { Proposal }
+import ./proposal { Action, Name, Proposal }
+import ./ranking
 import ./state { database }
 
 pub fn add_routes(edit router: http.Router<Text>) {
   router.read("GET /petitions", list)
   router.read("GET /petitions/:number", show)
+  router.read("GET /matches", search)
   router.write("POST /petitions", publish)
   router.write("PATCH /petitions/:number", set_open)
 }
@@ -40,6 +42,32 @@ fn list(_: Anyone, request: Request, wanted: paging.Wanted) -> Page<PetitionView
 
 fn show(_: Anyone, request: Request, number: Int) -> PetitionView {
   database.read(request, state => find(state.catalog, number))
+}
+
+data Search is http.Query { action: Action, place: Name?, actor: Name? }
+data MatchView is Json { petition: PetitionView, score: Int, shared: List<Text> }
+data Matches is Json { matches: List<MatchView> }
+
+// For a description that's still being typed, so it saves nothing and needs only an action.
+fn search(_: Anyone, request: Request, wanted: Search) -> Matches {
+  database.read(request, state => {
+    query = ranking.query_for(
+      state.catalog,
+      wanted.action,
+      wanted.place else "",
+      wanted.actor else "",
+      "",
+    )
+    matches = ranking.rank(state.catalog, query).map(found => {
+      MatchView {
+        petition: view(found.number, found.petition),
+        score: found.score,
+        shared: found.shared,
+      }
+    })
+
+    Matches { matches }
+  })
 }
 
 // This is how clerks enter the petitions that the office already has.

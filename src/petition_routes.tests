@@ -48,3 +48,19 @@ test "anyone can read the petitions, newest first, and clerks close and reopen t
     }
   })
 }
+
+test "matches follow a description as it grows, and are the same after a restart" with scenarios {
+  with_server(() => {
+    (clerk, guest) = (head_clerk(), anonymous())
+    for place in ["York", "Leeds"] { _ = helpers.publish(clerk, asking("Fix potholes", place)) }
+    expect guest.get("/matches?action=pothole&place=").int_at("matches.0.petition.number") == 1
+    found = guest.get("/matches?action=pothole&place=leeds")
+    expect found.int_at("matches.0.petition.number") == 2
+    expect found.json_at("matches.0.shared") == `["pothole","leeds"]`
+    expect guest.get("/matches?place=leeds").status() == 400
+
+    kill()
+    start([])
+    expect guest.get("/matches?action=pothole&place=leeds").body == found.body
+  })
+}

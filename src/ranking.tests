@@ -1,0 +1,120 @@
+import ./helpers { asking, catalog_of }
+import ./thesaurus { Synonyms }
+import ./words
+
+fn matches(catalog: Catalog, wanted: Proposal) -> List<Match> {
+  rank(catalog, query_for(catalog, wanted.action, wanted.place, wanted.actor, wanted.details))
+}
+
+fn order(catalog: Catalog, wanted: Proposal) -> List<Int> {
+  matches(catalog, wanted).map(found => found.number)
+}
+
+expect [rarity(5, 5), rarity(1, 10), rarity(1, 1_000)] == [7, 24, 69]
+
+test "one uncommon word outranks one that many petitions have" {
+  actions = ["Fund schools", "Fund roads", "Fund nurses", "Protect hedgehogs", "Ban fireworks"]
+  catalog = catalog_of(actions.map(action => asking(action)))
+  expect order(catalog, asking("Fund hedgehog hospitals")) == [4, 1, 2, 3]
+}
+
+test "a place and an actor order the matches, but don't make one" {
+  catalog = catalog_of([
+    asking("Fix potholes", "York", "Parliament"),
+    asking("Fix potholes", "York", "The council"),
+    asking("Fix potholes", "Leeds", "Parliament"),
+    asking("Plant trees", "Leeds", "The council"),
+  ])
+
+  expect order(catalog, asking("Fix potholes", "Leeds", "Council")) == [3, 2, 1]
+  expect order(catalog, asking("Do it for them", "Leeds", "Council")).is_empty()
+  expect order(Catalog {}, asking("Fix potholes")).is_empty()
+}
+
+test "a word in a petition's action counts for more than one in its details" {
+  catalog = catalog_of([asking("Protect pets", details: "From fireworks"), asking("Ban fireworks")])
+  expect order(catalog, asking("Quieter fireworks")) == [2, 1]
+}
+
+test "synonyms and listed phrases match in both directions, as soon as they're listed" {
+  var catalog =
+    catalog_of([asking("Treat waste water"), asking("Clean up sewage"), asking("Cut waste")])
+  expect order(catalog, asking("Sewage")) == [2]
+  catalog.thesaurus.lists.insert("sewage", Synonyms { phrases: ["sewage", "waste water"] })
+  expect order(catalog, asking("Sewage")) == [1, 2]
+  expect order(catalog, asking("Waste water")) == [1, 2, 3]
+  expect matches(catalog, asking("Sewage", "england"))[0].shared
+    == ["Sewage", "england", "Parliament"]
+}
+
+test "a closed petition is neither matched nor counted" {
+  var catalog = catalog_of([asking("Ban fireworks"), asking("Ban fireworks")])
+  _ = catalog.petitions.update(2, petition => { petition.is_open = false })
+  alone = catalog_of([asking("Ban fireworks")])
+  expect matches(catalog, asking("Fireworks")) == matches(alone, asking("Fireworks"))
+}
+
+test "only the ten best are listed" {
+  catalog = catalog_of(List.filled(11, asking("Ban cars")) + [asking("Ban fireworks")])
+  expect order(catalog, asking("Ban fireworks")) == [12, 1, 2, 3, 4, 5, 6, 7, 8, 9]
+}
+
+test "only the rarest words of long details count" {
+  rare = List.filled_by(20, i => "w{i}").join(" ")
+  catalog = catalog_of([asking("Roads", details: rare), asking("Roads"), asking("Trees")])
+  expect order(catalog, asking("Trees", details: "roads")).has(2)
+  expect not order(catalog, asking("Trees", details: "roads {rare}")).has(2)
+}
+
+// The rest compares `rank` with a plain version, which reads every petition and uses no index.
+
+type Token = ban | outlaw | bus | coach | waste | water | sewage | leeds
+data Sketch { action: List<Token>, details: List<Token>, place: Token, actor: Token, is_open: Bool }
+
+fn Sketch.proposal(self) -> Proposal {
+  action = @action.first_items(4).map(token => token.name).join(" ")
+  details = @details.first_items(4).map(token => token.name).join(" ")
+  asking("The {action}", @place.name, @actor.name, details)
+}
+
+fn plain_points(
+  open: [Proposal],
+  one: Proposal,
+  terms: [Term],
+  text_of: fn(Proposal) -> Text,
+) -> Int {
+  terms.sum(term => {
+    using = open.filter(other => {
+      term.wordings.any(wording => wording.all(stem => words.stems(text_of(other)).has(stem)))
+    })
+
+    if using.has(one) { rarity(using.size, open.size) } else { 0 }
+  })
+}
+
+test "the ranking is that of the plain version" (sketches: List<Sketch>, wanted: Sketch) {
+  published = sketches.first_items(14)
+  var catalog = catalog_of(published.map(sketch => sketch.proposal()))
+  catalog.thesaurus.lists.insert("ban", Synonyms { phrases: ["ban", "outlaw"] })
+  catalog.thesaurus.lists.insert("sewage", Synonyms { phrases: ["sewage", "waste water"] })
+  for i, sketch in published {
+    _ = catalog.petitions.update(i + 1, petition => { petition.is_open = sketch.is_open })
+  }
+
+  open = published.filter(sketch => sketch.is_open).map(sketch => sketch.proposal())
+  Proposal { action, place, actor, details } = wanted.proposal()
+  query = query_for(catalog, action, place, actor, details)
+  var expected = List<(Int, Int)>()
+  for i, sketch in published {
+    one = sketch.proposal()
+    subject = 3 * plain_points(open, one, query.action, it => "{it.action} {it.details}")
+      + plain_points(open, one, query.details, it => "{it.action} {it.details}")
+    rest = 3 * plain_points(open, one, query.action, it => it.action)
+      + 2 * plain_points(open, one, query.place, it => it.place)
+      + plain_points(open, one, query.actor, it => it.actor)
+    if sketch.is_open and subject > 0 { expected.push((-subject - rest, i + 1)) }
+  }
+
+  expect rank(catalog, query).map(found => (-found.score, found.number))
+    == expected.sorted().first_items(10)
+}
