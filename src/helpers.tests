@@ -34,3 +34,8 @@ pub fn head_clerk() -> TestClient { log_in("head") }
 pub fn publish(clerk: TestClient, proposal: Proposal) -> Int {
   clerk.post("/petitions", json.encode(proposal)).int_at("number")
 }
+
+// Starts an interview, and returns its path.
+pub fn begin(citizen: TestClient, proposal: Proposal) -> Text {
+  "/interviews/{citizen.post("/interviews", json.encode(proposal)).text_at("id")}"
+}

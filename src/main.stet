@@ -8,17 +8,23 @@ import server/auth
 import server/config
 import server/http
 import server/members
+import server/private_rows
 import server/saved_state
 import ./access
 import ./accounts
 import ./clerk_routes
+import ./interview_routes
 import ./petition_routes
 import ./state { database }
 import ./synonym_routes
 
+// These are the only ways into a saved interview, and each claims whom it lets in.
+claim never uses private_rows.read_as except [access.viewer_for, access.writer_for]
+
 fn add_routes(edit router: http.Router<Text>) {
   accounts.add_routes(edit router)
   clerk_routes.add_routes(edit router)
+  interview_routes.add_routes(edit router)
   petition_routes.add_routes(edit router)
   synonym_routes.add_routes(edit router)
   router.health("/healthz", () => true)

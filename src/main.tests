@@ -3,7 +3,7 @@
 import server/access_test { Customer }
 import server/request_search
 import server/scenarios { day, wait }
-import ./helpers { asking, head_clerk, log_in, publish, sign_up }
+import ./helpers { asking, begin, head_clerk, log_in, publish, sign_up }
 
 pub fn with_server(scene: fn()) {
   scenarios.run(
@@ -15,14 +15,16 @@ pub fn with_server(scene: fn()) {
 
 // A customer is one citizen. The tests that use this find each route by themselves.
 fn set_up_customer(name: Str) -> Customer {
-  (citizen, clerk) = (sign_up(name), head_clerk())
+  (citizen, spare, clerk) = (sign_up(name), log_in(name), head_clerk())
   _ = publish(clerk, asking("Ban fireworks"))
   expect clerk.put("/synonyms/ban", `{"phrases":["ban","prohibit"]}`).status() == 200
+  _ = begin(citizen, asking("Ban fireworks near {name}"))
 
   Customer {
     people: [citizen],
     staff: [clerk],
     staff_only: ["POST PATCH /petitions/*", "PUT DELETE /synonyms/*", "/clerks/*"],
+    leavers: [(spare, spare.new_request("POST", "/logout", ""))],
   }
 }
 

@@ -1,20 +1,41 @@
 // The stored data, and the rules that every change to it has to pass.
+import uuid { Uuid }
+import server/private_rows { Private }
 import server/saved_state { Tx }
 import server/store
 import ./access
 import ./catalog { Catalog }
+import ./interview { Interview }
 
-pub type State { pub catalog: Catalog = Catalog {} }
+pub data InterviewIndexes { owner: store.Index<Text> }
+
+pub InterviewIndexes is store.Indexes<Uuid, Private<Interview>> {
+  fn add_keys(edit self, _id: Uuid, stored: Private<Interview>) { @owner.add(stored.owner) }
+}
+
+// What's public is kept apart from the drafts, so that matching can be given the catalog alone.
+pub type State {
+  pub catalog: Catalog = Catalog {},
+  pub interviews: store.Table<Uuid, Private<Interview>, store.InMemory, InterviewIndexes> =
+    store.Table(),
+}
+
 pub State is store.Tables
 
 pub const database = saved_state.Database<State>.new()
+
+// Deletes a removed member's interviews. The library calls it as that member.
+pub fn State.remove_member(edit self, edit tx: Tx, _member_id: Str) {
+  State { catalog: _, interviews: _ } = self  // A new table won't compile until it's listed here.
+  for id in @interviews.all_with_key(it => it.owner, tx.user_id).keys() { @interviews.remove(id) }
+}
 
 pub State is saved_state.Stored {
   keeps_members = true
 
   fn rules(before: State, after: State, edit tx: Tx) {
     // A new table won't compile until it's listed here.
-    State { catalog: Catalog { petitions, thesaurus } } = after
+    State { catalog: Catalog { petitions, thesaurus }, interviews } = after
     is_clerk = tx.role >= access.clerk_role
 
     only_clerks = petitions.all_changes(before.catalog.petitions, (_, _, _) => is_clerk)
@@ -27,5 +48,15 @@ pub State is saved_state.Stored {
     })
 
     tx.guard_rule("a published petition keeps its words", words_are_fixed)
+
+    only_own = interviews.all_old_rows(before.interviews, row => row.owner == tx.user_id)
+      and interviews.all_new_values(before.interviews, row => row.owner, id => id == tx.user_id)
+    tx.guard_rule("only its citizen changes an interview", only_own)
+
+    tx.guard_rule(
+      "a citizen has at most 200 interviews",
+      interviews.count_by(it => it.owner, tx.user_id) <= 200,
+      message: "You have 200 interviews. Delete one to start another.",
+    )
   }
 }

@@ -34,3 +34,33 @@ test "only clerks keep the synonym lists" {
   expect is_allowed(State {}, "cy", role, state => state.catalog.thesaurus.lists.put("ban", list))
     == (role == 1)
 }
+
+fn id_of(number: Int) -> Uuid { Uuid { high: 0, low: u64(number) } }
+
+fn save(edit state: State, owner: Str, number: Int, action: Str = "Ban fireworks") {
+  state.interviews.put(id_of(number), Private(owner, Interview(asking(action), Moment.epoch())))
+}
+
+test "only its citizen changes an interview" {
+  var before = State {}
+  save(edit before, "ann", 0)
+  (user, role) = each(("ann", 0), ("bo", 0), ("cy", 1))
+  is_ann = user == "ann"
+  expect is_allowed(before, user, role, state => state.interviews.remove(id_of(0))) == is_ann
+  expect is_allowed(before, user, role, state => save(edit state, "ann", 0, "Plant trees"))
+    == is_ann
+  expect is_allowed(before, user, role, state => save(edit state, "ann", 1)) == is_ann
+  expect not is_allowed(before, user, role, state => save(edit state, "bo", 0))
+}
+
+test "a citizen has at most 200 interviews" {
+  expect is_allowed(State {}, "ann", 0, state => for i in 0..200 { save(edit state, "ann", i) })
+  expect not is_allowed(State {}, "ann", 0, state => for i in 0..201 { save(edit state, "ann", i) })
+}
+
+test "a removed member's interviews are deleted, and nobody else's are" {
+  var state = State {}, tx = saved_state.fake_tx("ann", Moment.epoch())
+  for i, owner in ["ann", "bo", "ann"] { save(edit state, owner, i) }
+  state.remove_member(edit tx, "ann")
+  expect state.interviews.all().keys() == [id_of(1)]
+}

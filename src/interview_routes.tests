@@ -1,0 +1,51 @@
+import json
+import tasks
+import server/scenarios { TestClient, wait }
+import ./helpers { asking, begin, head_clerk, sign_up }
+import ./main { with_server }
+
+test "a citizen starts, rewords, lists and deletes her interviews" with scenarios {
+  with_server(() => {
+    ann = sign_up("ann")
+    first = begin(ann, asking("Ban fireworks"))
+    wait(1s)
+    _ = begin(ann, asking("Plant trees"))
+    expect ann.put("{first}/proposal", json.encode(asking("Ban loud fireworks"))).status() == 200
+    expect ann.get(first).text_at("proposal.action") == "Ban loud fireworks"
+    expect ann.get("/interviews").text_at("items.0.proposal.action") == "Plant trees"
+
+    expect ann.delete(first).status() == 204
+    expect ann.get(first).status() == 404 and ann.get("/interviews").int_at("items.size") == 1
+  })
+}
+
+test "an interview is hidden from other citizens and from clerks" with scenarios {
+  with_server(() => {
+    path = begin(sign_up("ann"), asking("Ban fireworks"))
+    for other in [sign_up("bo"), head_clerk()] {
+      expect other.get(path).status() == 404 and other.delete(path).status() == 404
+      expect other.put("{path}/proposal", json.encode(asking("Allow them"))).status() == 404
+      expect other.get("/interviews").int_at("items.size") == 0
+    }
+  })
+}
+
+fn start_once(citizen: TestClient, i: Int) -> scenarios.Reply {
+  citizen.with_header("idempotency-key", "key-{i}")
+    .post("/interviews", json.encode(asking("Trees")))
+}
+
+test "whatever fails, an acknowledged interview is kept and a retry doesn't start another"
+    with scenarios {
+  with_server(() => {
+    ann = sign_up("ann")
+    replies = simulate(() => tasks.map_index(3, i => start_once(ann, i)))
+    saved = ann.get("/interviews")
+    for reply in replies {
+      if reply.end is :status(201) { expect saved.contains(reply.text_at("id")) }
+    }
+
+    expect tasks.map_index(3, i => start_once(ann, i)).all(reply => reply.status() == 201)
+    expect ann.get("/interviews").int_at("items.size") == 3
+  })
+}
