@@ -39,3 +39,8 @@ pub fn publish(clerk: TestClient, proposal: Proposal) -> Int {
 pub fn begin(citizen: TestClient, proposal: Proposal) -> Text {
   "/interviews/{citizen.post("/interviews", json.encode(proposal)).text_at("id")}"
 }
+
+pub fn say_aim(citizen: TestClient, path: Str, petition: Int, aim: Str) -> Int {
+  body = json.object().put("about", "aim").put("petition", petition).put("answer", aim).finish()
+  citizen.post("{path}/answers", body).status()
+}

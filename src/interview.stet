@@ -1,8 +1,38 @@
-// One citizen's session. It knows nothing of the catalog.
+// One citizen's session: what she wants, and what she has answered. It knows nothing of the
+// catalog.
+import json { Json }
 import server/store
-import ./proposal { Proposal }
+import ./proposal { Action, Proposal }
 
-pub type Interview { pub readonly proposal: Proposal, pub readonly started_at: Moment }
+// For each kind of answer. The service asks far fewer questions than this.
+const max_answers = 100
+
+pub type Note = Text where it.char_count() <= 500, "must be at most 500 characters"
+
+// How the result that a petition seeks compares with hers.
+pub type Aim = same | opposite | different
+pub data Verdict { aim: Aim, note: Note = "" }
+
+// Whether a topic, a place or an actor suits her. One such answer can bear on many petitions.
+pub type About = topic | place | actor
+pub type Choice = yes | no | unsure
+pub data Fact { about: About, subject: Action, answer: Choice }
+pub Fact is Json
+
+pub type Refusal = already_opposed | too_many_answers
+
+pub type Interview {
+  pub readonly proposal: Proposal,
+  pub readonly started_at: Moment,
+  pub readonly verdicts: Map<Int, Verdict> = Map(),  // by petition number
+  pub readonly facts: List<Fact> = [],               // the latest last
+}
+  // Nothing undoes "this opposes my aim".
+  claim every method {
+    every number: Int {
+      if (old self).opposes(number) { @opposes(number) }
+    }
+  }
 
 pub Interview is store.Row
 pub Interview is Equal
@@ -11,4 +41,31 @@ pub fn Interview.new(take proposal: Proposal, now: Moment) -> Interview {
   Interview { proposal, started_at: now }
 }
 
-pub fn Interview.reword(edit self, take proposal: Proposal) { @proposal = proposal }
+pub fn Interview.aim_of(self, number: Int) -> Aim? { @verdicts.get(number)?.aim }
+
+pub fn Interview.opposes(self, number: Int) -> Bool { @aim_of(number) == :opposite }
+
+// Her other answers compared petitions with the old words, so they're asked again.
+pub fn Interview.reword(edit self, take proposal: Proposal) {
+  if proposal == @proposal { return }
+  @proposal = proposal
+  @verdicts.retain((_, verdict) => verdict.aim is :opposite)
+  @facts.clear()
+}
+
+pub fn Interview.judge(edit self, number: Int, take verdict: Verdict) {
+  claim if succeeds {
+    @verdicts.get(number) is some(saved) and saved.aim == old verdict.aim
+  }
+
+  if @opposes(number) and verdict.aim is not :opposite { fail Refusal.already_opposed }
+  if not @verdicts.has(number) and @verdicts.size >= max_answers { fail Refusal.too_many_answers }
+  @verdicts[number] = verdict
+}
+
+pub fn Interview.learn(edit self, take fact: Fact) {
+  others = @facts.filter(other => other.about != fact.about or other.subject != fact.subject)
+  if others.size >= max_answers { fail Refusal.too_many_answers }
+  @facts = others
+  @facts.push(fact)
+}

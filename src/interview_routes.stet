@@ -1,28 +1,58 @@
 // The routes for a citizen's own interviews.
+import error
 import json { Json }
 import uuid { Uuid }
 import server/http { Created, Reply, Request, Response, SignedIn }
 import server/private_rows { Private }
 import server/verbs { Verbs }
 import ./access
-import ./interview { Interview }
+import ./catalog { Catalog }
+import ./interview { About, Aim, Choice, Fact, Interview, Note, Refusal, Verdict }
 import ./paging { Page }
-import ./proposal { Proposal }
+import ./proposal { Action, Proposal }
 import ./state { database }
+import ./words
 
 pub fn add_routes(edit router: http.Router<Text>) {
   router.read("GET /interviews", list)
   router.read("GET /interviews/:id", show)
   router.write("POST /interviews", start)
   router.write("PUT /interviews/:id/proposal", reword)
+  router.write("POST /interviews/:id/answers", answer)
   router.write("DELETE /interviews/:id", delete)
 }
 
-data InterviewView { id: Uuid, proposal: Proposal, started_at: Moment }
+data AimAnswer is Json { petition: Int, answer: Aim, note: Note = "" }
+
+data InterviewView {
+  id: Uuid,
+  proposal: Proposal,
+  started_at: Moment,
+  aims: List<AimAnswer>,
+  facts: List<Fact>,
+}
+
 InterviewView is Json { writes_null = true }
 
 fn view(id: Uuid, interview: Interview) -> InterviewView {
-  InterviewView { id, proposal: interview.proposal, started_at: interview.started_at }
+  InterviewView {
+    id,
+    proposal: interview.proposal,
+    started_at: interview.started_at,
+    aims: interview.verdicts.map((petition, verdict) => {
+      AimAnswer { petition, answer: verdict.aim, note: verdict.note }
+    }),
+    facts: interview.facts,
+  }
+}
+
+fn refusal_error(refusal: Refusal) -> error.Error {
+  match refusal {
+    :already_opposed =>
+      error.conflict("you said that this petition opposes your aim", code: "opposed")
+    :too_many_answers =>
+      error.conflict("this interview has too many answers", code: "too_many_answers")
+  }
 }
 
 fn list(caller: SignedIn<Text>, request: Request, wanted: paging.Wanted) -> Page<InterviewView> {
@@ -49,13 +79,51 @@ fn start(caller: SignedIn<Text>, request: Request, proposal: Proposal) -> Respon
   })
 }
 
-fn reword(caller: SignedIn<Text>, request: Request, id: Uuid, proposal: Proposal) -> Response {
+// Edits one of the caller's interviews, and replies with it as it was saved.
+fn change(
+  caller: SignedIn<Text>,
+  request: Request,
+  id: Uuid,
+  make_edit: pure fn(edit Interview, Catalog) fails Refusal | error.Error,
+) -> Response {
   database.write(request, caller, (state, tx) => {
     var interview = access.interview(state, access.writer_for(tx), id)
-    interview.reword(proposal)
+    make_edit(edit interview, state.catalog) catch Refusal(refusal) { fail refusal_error(refusal) }
     state.interviews.put(id, Private(tx.user_id, interview))
     http.json_of(200, view(id, interview))
   })
+}
+
+fn reword(caller: SignedIn<Text>, request: Request, id: Uuid, proposal: Proposal) -> Response {
+  change(caller, request, id, (interview, _) => interview.reword(proposal))
+}
+
+data FactAnswer { subject: Action, answer: Choice }
+type Answer = aim(AimAnswer) | topic(FactAnswer) | place(FactAnswer) | actor(FactAnswer)
+Answer is Json { tag = :member("about") }
+
+// She needn't wait to be asked, and may answer about any published petition.
+fn answer(caller: SignedIn<Text>, request: Request, id: Uuid, sent: Answer) -> Response {
+  change(caller, request, id, (interview, catalog) => match sent {
+    :aim(given) => {
+      check_published(catalog, given.petition)
+      interview.judge(given.petition, Verdict { aim: given.answer, note: given.note })
+    }
+    :topic(given) => {
+      error.check(words.is_meaningful(given.subject), "a topic needs a word that isn't filler")
+      interview.learn(given.as_fact(:topic))
+    }
+    :place(given) => interview.learn(given.as_fact(:place))
+    :actor(given) => interview.learn(given.as_fact(:actor))
+  })
+}
+
+fn FactAnswer.as_fact(self, about: About) -> Fact {
+  Fact { about, subject: @subject, answer: @answer }
+}
+
+fn check_published(catalog: Catalog, number: Int) {
+  error.check(catalog.petitions.has(number), "there is no such petition", code: "no_such_petition")
 }
 
 fn delete(caller: SignedIn<Text>, request: Request, id: Uuid) -> Response {

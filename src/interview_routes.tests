@@ -1,7 +1,7 @@
 import json
 import tasks
 import server/scenarios { TestClient, wait }
-import ./helpers { asking, begin, head_clerk, sign_up }
+import ./helpers { asking, begin, head_clerk, publish, say_aim, sign_up }
 import ./main { with_server }
 
 test "a citizen starts, rewords, lists and deletes her interviews" with scenarios {
@@ -47,5 +47,34 @@ test "whatever fails, an acknowledged interview is kept and a retry doesn't star
 
     expect tasks.map_index(3, i => start_once(ann, i)).all(reply => reply.status() == 201)
     expect ann.get("/interviews").int_at("items.size") == 3
+  })
+}
+
+test "answers are checked and saved" with scenarios {
+  with_server(() => {
+    ann = sign_up("ann")
+    path = begin(ann, asking("Ban fireworks"))
+    expect say_aim(ann, path, 1, "same") == 400
+    _ = publish(head_clerk(), asking("Never ban fireworks"))
+    expect say_aim(ann, path, 1, "yes") == 400
+    expect say_aim(ann, path, 1, "opposite") == 200
+    expect say_aim(ann, path, 1, "same") == 409
+
+    expect ann.post("{path}/answers", `{"about":"topic","subject":"the","answer":"no"}`).status()
+      == 400
+    saved = ann.post("{path}/answers", `{"about":"place","subject":"York","answer":"no"}`)
+    expect saved.json_at("aims") == `[{"petition":1,"answer":"opposite","note":""}]`
+    expect saved.json_at("facts") == `[{"about":"place","subject":"York","answer":"no"}]`
+  })
+}
+
+test "opposition wins over answers that are sent at the same time" with scenarios {
+  with_server(() => {
+    ann = sign_up("ann")
+    _ = publish(head_clerk(), asking("Never ban fireworks"))
+    path = begin(ann, asking("Ban fireworks"))
+    aims = ["same", "opposite", "different"]
+    _ = simulate(only: [], () => tasks.map_index(3, i => say_aim(ann, path, 1, aims[i])))
+    expect ann.get(path).text_at("aims.0.answer") == "opposite"
   })
 }

@@ -3,7 +3,7 @@
 import server/access_test { Customer }
 import server/request_search
 import server/scenarios { day, wait }
-import ./helpers { asking, begin, head_clerk, log_in, publish, sign_up }
+import ./helpers { asking, begin, head_clerk, log_in, publish, say_aim, sign_up }
 
 pub fn with_server(scene: fn()) {
   scenarios.run(
@@ -18,7 +18,8 @@ fn set_up_customer(name: Str) -> Customer {
   (citizen, spare, clerk) = (sign_up(name), log_in(name), head_clerk())
   _ = publish(clerk, asking("Ban fireworks"))
   expect clerk.put("/synonyms/ban", `{"phrases":["ban","prohibit"]}`).status() == 200
-  _ = begin(citizen, asking("Ban fireworks near {name}"))
+  path = begin(citizen, asking("Ban fireworks near {name}"))
+  expect say_aim(citizen, path, 1, "opposite") == 200
 
   Customer {
     people: [citizen],
