@@ -13,13 +13,23 @@ pub fn with_server(scene: fn()) {
   )
 }
 
+// The catalog is everyone's, so it's filled once for each server.
+fn with_catalog(scene: fn()) {
+  with_server(() => {
+    clerk = head_clerk()
+    for action in ["Never ban fireworks", "Tax fireworks"] { _ = publish(clerk, asking(action)) }
+    expect clerk.put("/synonyms/ban", `{"phrases":["ban","prohibit"]}`).status() == 200
+    scene()
+  })
+}
+
 // A customer is one citizen. The tests that use this find each route by themselves.
 fn set_up_customer(name: Str) -> Customer {
   (citizen, spare, clerk) = (sign_up(name), log_in(name), head_clerk())
-  _ = publish(clerk, asking("Ban fireworks"))
-  expect clerk.put("/synonyms/ban", `{"phrases":["ban","prohibit"]}`).status() == 200
   path = begin(citizen, asking("Ban fireworks near {name}"))
   expect say_aim(citizen, path, 1, "opposite") == 200
+  note = `{"about":"aim","petition":2,"answer":"different","note":"Mine is about noise"}`
+  expect citizen.post("{path}/answers", note).status() == 200
 
   Customer {
     people: [citizen],
@@ -31,7 +41,7 @@ fn set_up_customer(name: Str) -> Customer {
 
 test "each route keeps citizens apart" with scenarios {
   set_time_limit(5m)
-  access_test.run(with_server, set_up_customer, [
+  access_test.run(with_catalog, set_up_customer, [
     :shared_reply("GET /petitions"),
     :shared("GET /petitions/:number"),
   ])
@@ -39,7 +49,7 @@ test "each route keeps citizens apart" with scenarios {
 
 // This fails if a generated request breaks a rule in state.stet, causes a panic or gets a 500.
 test "no sequence of requests breaks a rule" (seed: request_search.Seed) with scenarios {
-  request_search.run(with_server, seed, set_up_customer)
+  request_search.run(with_catalog, seed, set_up_customer)
 }
 
 test "an old session needs the password to delete the account" with scenarios {

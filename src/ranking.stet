@@ -31,8 +31,8 @@ pub data Match { number: Int, petition: Petition, score: Int, shared: List<Text>
 data Clue { written: Text, part: Part, holders: List<Int>, points: Int }
 
 // Returns the best matches, best first, and the older first in a tie. Sharing only a place or an
-// actor doesn't make a match.
-pub fn rank(catalog: Catalog, query: Query) -> List<Match> {
+// actor doesn't make a match. The petitions in `also` follow, if they aren't among the best.
+pub fn rank(catalog: Catalog, query: Query, also: [Int] = []) -> List<Match> {
   clues = find_clues(catalog, query)
   var scores = List.filled(catalog.petitions.size() + 1, 0)
   var is_related = List.filled(scores.size, false)
@@ -50,6 +50,7 @@ pub fn rank(catalog: Catalog, query: Query) -> List<Match> {
 
   numbers.sort_by_int(number => -scores[number])
   numbers.truncate(max_matches)
+  for number in also.sorted_by(number => (-scores[number], number)) { numbers.push_unique(number) }
 
   numbers.map(number => Match {
     number,

@@ -2,7 +2,7 @@
 // is asked, so a new list takes effect at once for every petition.
 import server/store
 import ./proposal { Name }
-import ./words
+import ./words { Word }
 
 pub type Phrases = List<Name> where 2 <= it.size <= 50, "must have 2 to 50 phrases"
 pub data Synonyms { phrases: Phrases }
@@ -62,3 +62,26 @@ fn new_term(written: Str, wordings: [Wording]) -> Term {
   distinct.dedup()
   Term { written, wordings: distinct }
 }
+
+// A text's words, and the stems of every way of saying them.
+pub data Meaning { words: List<Word>, implied: Set<Text> }
+
+pub fn Thesaurus.meaning(self, text: Str) -> Meaning {
+  var implied = Set<Text>()
+  for term in @terms(text) {
+    for wording in term.wordings { implied.extend(wording) }
+  }
+
+  Meaning { words: words.of(text), implied }
+}
+
+// Returns the words of `other` that this text doesn't say in any way.
+pub fn Meaning.lacks(self, other: Meaning) -> List<Text> {
+  other.words.filter(word => not @implied.has(word.stem)).map(word => word.written)
+}
+
+pub fn Meaning.covers(self, other: Meaning) -> Bool {
+  other.words.all(word => @implied.has(word.stem))
+}
+
+pub fn Meaning.is_same_as(self, other: Meaning) -> Bool { @covers(other) and other.covers(self) }

@@ -1,0 +1,56 @@
+// Where an interview stands. It's worked out at each request and never saved, so it can't repeat
+// advice that a later answer has ruled out.
+import json { Json }
+import uuid { Uuid }
+import server/http { Request, SignedIn }
+import server/verbs { Verbs }
+import ./access
+import ./comparison { Comparison }
+import ./interview { Aim, Fact }
+import ./petition_routes { PetitionView }
+import ./state { database }
+
+pub fn add_routes(edit router: http.Router<Text>) {
+  router.read("GET /interviews/:id/advice", show)
+}
+
+pub data ComparisonView {
+  petition: PetitionView,
+  score: Int,
+  shared: List<Text>,
+  only_in_draft: List<Text>,
+  only_in_petition: List<Text>,
+  is_close: Bool,
+  same_place: Bool,
+  same_actor: Bool,
+  aim: Aim?,
+  note: Text?,
+  facts: List<Fact>,
+}
+
+pub ComparisonView is Json { writes_null = true }
+
+pub fn comparison_view(compared: Comparison) -> ComparisonView {
+  ComparisonView {
+    petition: petition_routes.view(compared.found.number, compared.found.petition),
+    score: compared.found.score,
+    shared: compared.found.shared,
+    only_in_draft: compared.only_in_draft,
+    only_in_petition: compared.only_in_petition,
+    is_close: compared.is_close,
+    same_place: compared.same_place,
+    same_actor: compared.same_actor,
+    aim: compared.verdict?.aim,
+    note: compared.verdict?.note,
+    facts: compared.facts,
+  }
+}
+
+data Advice is Json { matches: List<ComparisonView> }
+
+fn show(caller: SignedIn<Text>, request: Request, id: Uuid) -> Advice {
+  database.read(request, state => {
+    interview = access.interview(state, access.viewer_for(caller), id)
+    Advice { matches: comparison.compare(state.catalog, interview).map(comparison_view) }
+  })
+}

@@ -1,0 +1,86 @@
+// Sets a draft beside the petitions that match it: how their words differ, and what the citizen has
+// said about each. Her questions are chosen from this, and the clerk reads it.
+import ./catalog { Catalog, Part }
+import ./interview { About, Fact, Interview, Verdict }
+import ./proposal { Proposal }
+import ./ranking { Match }
+import ./thesaurus { Meaning }
+
+pub data Meanings { action: Meaning, subject: Meaning, place: Meaning, actor: Meaning }
+
+pub fn meanings_of(catalog: Catalog, proposal: Proposal) -> Meanings {
+  Meanings {
+    action: catalog.thesaurus.meaning(proposal.action),
+    subject: catalog.thesaurus.meaning(Part.subject.of(proposal)),
+    place: catalog.thesaurus.meaning(proposal.place),
+    actor: catalog.thesaurus.meaning(proposal.actor),
+  }
+}
+
+// Whether an answer about this topic, place or actor is an answer about the proposal.
+pub fn Meanings.involves(self, about: About, subject: Meaning) -> Bool {
+  match about {
+    :topic => @action.covers(subject)
+    :place => @place.is_same_as(subject)
+    :actor => @actor.is_same_as(subject)
+  }
+}
+
+pub data Comparison {
+  found: Match,
+  meanings: Meanings,            // the petition's
+  only_in_draft: List<Text>,     // words of her action that the petition doesn't use
+  only_in_petition: List<Text>,  // words of its action that she doesn't use
+  is_close: Bool,                // worth asking her about
+  same_place: Bool,
+  same_actor: Bool,
+  verdict: Verdict?,
+  facts: List<Fact>,  // her other answers that bear on it
+}
+
+// Returns the best matches, best first, along with every petition whose aim she has judged.
+pub fn compare(catalog: Catalog, interview: Interview) -> List<Comparison> {
+  Proposal { action, place, actor, details } = interview.proposal
+  query = ranking.query_for(catalog, action, place, actor, details)
+  draft = meanings_of(catalog, interview.proposal)
+  known = current_facts(catalog, interview)
+
+  ranking.rank(catalog, query, also: interview.verdicts.keys()).map(found => {
+    meanings = meanings_of(catalog, found.petition.proposal)
+    Comparison {
+      found,
+      meanings,
+      only_in_draft: meanings.subject.lacks(draft.action),
+      only_in_petition: draft.subject.lacks(meanings.action),
+      is_close: overlaps(draft.action, meanings.subject)
+        or overlaps(meanings.action, draft.subject),
+      same_place: draft.place.is_same_as(meanings.place),
+      same_actor: draft.actor.is_same_as(meanings.actor),
+      verdict: interview.verdicts.get(found.number),
+      facts: known.filter_map(((fact, subject)) => {
+        if meanings.involves(fact.about, subject) { some(fact) } else { none }
+      }),
+    }
+  })
+}
+
+// Whether at least a quarter of one side's action is anywhere in the other's words.
+fn overlaps(action: Meaning, other: Meaning) -> Bool {
+  shared_count = action.words.size - other.lacks(action).size
+  shared_count > 0 and 4 * shared_count >= action.words.size
+}
+
+// If she has answered about one thing under two names, the later answer stands.
+fn current_facts(catalog: Catalog, interview: Interview) -> List<(Fact, Meaning)> {
+  var known = List<(Fact, Meaning)>()
+  for fact in interview.facts {
+    subject = catalog.thesaurus.meaning(fact.subject)
+    known.retain(((earlier, its_subject)) => {
+      earlier.about != fact.about or not its_subject.is_same_as(subject)
+    })
+
+    known.push((fact, subject))
+  }
+
+  known
+}

@@ -1,0 +1,57 @@
+import ./helpers { asking, catalog_of }
+import ./thesaurus { Synonyms }
+
+fn interview_on(take proposal: Proposal) -> Interview { Interview(proposal, Moment.epoch()) }
+
+test "a comparison says what each side has that the other lacks" {
+  var catalog = catalog_of([asking("Prohibit fireworks in gardens", "UK", "Councils", "At night")])
+  catalog.thesaurus.lists.insert("ban", Synonyms { phrases: ["ban", "prohibit"] })
+  catalog.thesaurus.lists.insert("uk", Synonyms { phrases: ["UK", "United Kingdom"] })
+  draft = asking("Ban loud fireworks at night", "the United Kingdom", "Parliament")
+  compared = compare(catalog, interview_on(draft))[0]
+  expect compared.only_in_draft == ["loud"] and compared.only_in_petition == ["gardens"]
+  expect compared.is_close and compared.same_place and not compared.same_actor
+}
+
+test "a place isn't the same as one whose name contains it" {
+  (theirs, hers) = each(("York", "New York"), ("New York", "York"))
+  catalog = catalog_of([asking("Fix potholes", theirs)])
+  expect not compare(catalog, interview_on(asking("Fix potholes", hers)))[0].same_place
+}
+
+test "a match is close if it shares a quarter of either action" {
+  catalog = catalog_of([
+    asking("Ban fireworks"),
+    asking("Restrict loud fireworks sales"),
+    asking("Restrict loud garden fireworks sales"),
+    asking("Protect pets", details: "Fireworks scare them"),
+  ])
+
+  compared = compare(catalog, interview_on(asking("Stop people setting fireworks alight")))
+  expect compared.map(each => each.is_close) == [true, true, false, false]
+}
+
+test "one answer bears on each petition with that place or topic, and the latest stands" {
+  catalog = catalog_of([
+    asking("Ban fireworks at night", "York"),
+    asking("Ban fireworks", "york"),
+    asking("Ban fireworks on all nights", "Leeds"),
+  ])
+
+  var interview = interview_on(asking("Ban fireworks"))
+  york = Fact { about: :place, subject: "YORK", answer: :no }
+  night = Fact { about: :topic, subject: "night", answer: :yes }
+  for fact in [Fact { ..york, subject: "York", answer: :yes }, york, night] {
+    interview.learn(fact)
+  }
+
+  expect compare(catalog, interview).map(each => each.facts) == [[york, night], [york], [night]]
+}
+
+test "a petition that she has judged is compared however little it matches" {
+  catalog = catalog_of([asking("Plant trees")] + List.filled(11, asking("Ban fireworks")))
+  var interview = interview_on(asking("Ban fireworks"))
+  for number in [1, 2, 12] { interview.judge(number, Verdict { aim: :different }) }
+  numbers = compare(catalog, interview).map(each => each.found.number)
+  expect numbers == [2, 3, 4, 5, 6, 7, 8, 9, 10, 11, 12, 1]
+}
