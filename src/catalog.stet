@@ -49,6 +49,10 @@ pub fn Catalog.publish(edit self, take proposal: Proposal, now: Moment) -> Int {
   number
 }
 
+pub fn Catalog.is_open(self, number: Int) -> Bool {
+  @petitions.get(number) is some(petition) and petition.is_open
+}
+
 pub fn Catalog.open_count(self) -> Int { @petitions.count_by(it => it.is_open, 1) }
 
 // Returns the numbers of the open petitions that use `term` in `part`, in ascending order.

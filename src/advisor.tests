@@ -1,0 +1,120 @@
+import ./helpers { asking, catalog_of }
+import ./interview { Aim, Fact, Verdict }
+import ./proposal { Proposal }
+import ./thesaurus { Synonyms }
+
+fn step_for(catalog: Catalog, interview: Interview) -> Step {
+  next_step(catalog, interview, comparison.compare(catalog, interview))
+}
+
+// Gives these answers in turn, and returns each question and then what comes next.
+fn transcript(catalog: Catalog, draft: Proposal, answers: [Str]) -> List<Text> {
+  var interview = Interview(draft, Moment.epoch()), lines = List<Text>()
+  for answer in answers {
+    step = step_for(catalog, interview)
+    lines.push(describe(step))
+    reply(edit interview, step, Aim.from_name(answer), Choice.from_name(answer))
+  }
+
+  lines + [describe(step_for(catalog, interview))]
+}
+
+fn describe(step: Step) -> Text {
+  match step {
+    :ask(:aim(number)) => "aim {number}"
+    :ask(:difference(asked)) => "{asked.about.name} {asked.subject}"
+    :join(number) => "join {number}"
+    :submit => "submit"
+  }
+}
+
+fn reply(edit interview: Interview, step: Step, aim: Aim?, choice: Choice?) {
+  match step {
+    :ask(:aim(number)) => interview.judge(number, Verdict { aim: aim else panic("needs an aim") })
+    :ask(:difference(asked)) => {
+      answer = choice else panic("needs a choice")
+      interview.learn(Fact { about: asked.about, subject: asked.subject, answer })
+    }
+    else => panic("nothing was asked")
+  }
+}
+
+test "with nothing close, she is advised to submit" {
+  catalog = catalog_of([asking("Protect pets", details: "Fireworks scare them")])
+  expect transcript(catalog, asking("Stop people setting fireworks alight"), []) == ["submit"]
+}
+
+test "even an identical petition is only joined on her word" {
+  (catalog, draft) = (catalog_of([asking("Ban fireworks")]), asking("Ban fireworks"))
+  expect transcript(catalog, draft, ["same"]) == ["aim 1", "join 1"]
+  expect transcript(catalog, draft, ["different"]) == ["aim 1", "submit"]
+  expect transcript(catalog, draft, ["opposite"]) == ["aim 1", "submit"]
+}
+
+test "she is led past an opposing petition to one that agrees" {
+  catalog = catalog_of([asking("Do not ban fireworks"), asking("End the sale of fireworks")])
+  expect transcript(catalog, asking("Ban fireworks"), ["opposite", "same"])
+    == ["aim 1", "aim 2", "join 2"]
+}
+
+test "another place or actor is asked about before the aim" {
+  (catalog, draft) =
+    (catalog_of([asking("Fix potholes", "York", "The mayor")]), asking("Fix potholes"))
+  expect transcript(catalog, draft, ["no"]) == ["place York", "submit"]
+  expect transcript(catalog, draft, ["yes", "no"]) == ["place York", "actor The mayor", "submit"]
+  expect transcript(catalog, draft, ["unsure", "yes", "same"]).last_items(2) == ["aim 1", "join 1"]
+}
+
+test "the question that divides the matches most evenly comes first" {
+  catalog = catalog_of([
+    asking("Ban loud fireworks"),
+    asking("Ban loud garden fireworks"),
+    asking("Ban loud fireworks at night"),
+    asking("Ban fireworks on weekday nights"),
+  ])
+
+  draft = asking("Ban fireworks")
+  expect transcript(catalog, draft, ["no"]) == ["topic night", "aim 1"]
+  expect transcript(catalog, draft, ["yes", "no"]) == ["topic night", "topic loud", "aim 4"]
+
+  // Those with her topic are asked about first, and the others aren't lost.
+  answers = ["yes", "unsure", "different", "different", "same"]
+  expect transcript(catalog, draft, answers)[2..] == ["aim 3", "aim 4", "aim 1", "join 1"]
+}
+
+test "a petition that has closed since she agreed with it isn't recommended" {
+  var catalog = catalog_of([asking("Ban fireworks")])
+  var interview = Interview(asking("Ban fireworks"), Moment.epoch())
+  interview.judge(1, Verdict { aim: :same })
+  _ = catalog.petitions.update(1, petition => { petition.is_open = false })
+  expect step_for(catalog, interview) is :submit
+}
+
+type Token = ban | outlaw | waste | water | sewage | night | the
+data Sketch { action: (Token, Token, Token), place: (Token, Token), actor: Token }
+
+fn Sketch.proposal(self) -> Proposal {
+  action = "{@action.0.name} {@action.1.name} {@action.2.name}"
+  asking(action, "{@place.0.name} {@place.1.name}", @actor.name)
+}
+
+// The most is three topics, and a place, an actor and an aim for each of ten matches.
+test "whatever she answers, no question comes twice and the interview ends" (
+  published: List<Sketch>,
+  draft: Sketch,
+  replies: [(Aim, Choice); 34],
+) {
+  var catalog = catalog_of(published.first_items(14).map(sketch => sketch.proposal()))
+  catalog.thesaurus.lists.insert("ban", Synonyms { phrases: ["ban", "outlaw"] })
+  catalog.thesaurus.lists.insert("sewage", Synonyms { phrases: ["sewage", "waste water"] })
+  var interview = Interview(draft.proposal(), Moment.epoch()), asked = Set<Text>()
+  for (aim, choice) in replies {
+    step = step_for(catalog, interview)
+    if step is :join(number) { expect interview.aim_of(number) == :same }
+    if step is not :ask(_) { return }
+    expect asked.add(describe(step))
+    reply(edit interview, step, aim, choice)
+  }
+
+  panic("the interview didn't end")
+}

@@ -1,0 +1,87 @@
+// Chooses the question that best separates the closest matches.
+import ./catalog { Catalog }
+import ./comparison { Comparison }
+import ./interview { About, Choice, Interview }
+
+// Topics are picked by counting words, so they're the likeliest questions to be beside the point.
+const max_topic_questions = 3
+
+// `petitions` are the remaining matches that have this topic, place or actor.
+pub data Difference { about: About, subject: Text, petitions: List<Int> }
+pub type Question = aim(Int) | difference(Difference)
+
+// Returns none once she has accounted for every close match.
+pub fn next(catalog: Catalog, interview: Interview, matches: [Comparison]) -> Question? {
+  remaining = matches.filter(is_undecided)
+  leader =
+    try remaining.max_by(each => (topics_confirmed(each), each.found.score, -each.found.number))
+  differences = open_differences(catalog, interview, remaining)
+
+  // A question that bears on only one petition is no quicker than asking about that petition.
+  widest = differences
+    .filter(each => each.petitions.size >= 2)
+    .min_by(each => (-evenness(each, remaining.size), -each.petitions.size))
+  if widest is some(difference) { return :difference(difference) }
+
+  own = differences.first_where(each => {
+    each.about is not :topic and each.petitions.has(leader.found.number)
+  })
+
+  if own is some(difference) { :difference(difference) } else { :aim(leader.found.number) }
+}
+
+// A "no" sets a petition aside. A "yes" to a topic doesn't set the others aside, since they may
+// say it in other words.
+fn is_undecided(compared: Comparison) -> Bool {
+  compared.is_close
+    and compared.verdict is none
+    and not compared.facts.any(fact => fact.answer is :no)
+}
+
+fn topics_confirmed(compared: Comparison) -> Int {
+  compared.facts.count(fact => fact.about is :topic and fact.answer is :yes)
+}
+
+// The size of the smaller side, which is largest for a question that halves the matches.
+fn evenness(difference: Difference, total: Int) -> Int {
+  min(difference.petitions.size, total - difference.petitions.size)
+}
+
+// Returns how the remaining matches differ from her draft, apart from what she has answered. Places
+// come first, then actors and then topics, which is also how ties are broken.
+fn open_differences(
+  catalog: Catalog,
+  interview: Interview,
+  remaining: [Comparison],
+) -> List<Difference> {
+  var found = List<Difference>()
+  for about in [About.place, :actor, :topic] {
+    answered = interview.facts
+      .filter(fact => fact.about == about)
+      .map(fact => catalog.thesaurus.meaning(fact.subject))
+    if about is :topic and answered.size >= max_topic_questions { continue }
+
+    for subject in Set.of(remaining.flat_map(each => unshared(each, about))) {
+      meaning = catalog.thesaurus.meaning(subject)
+      if answered.any(earlier => earlier.is_same_as(meaning)) { continue }
+      petitions = remaining.filter_map(each => {
+        if each.meanings.involves(about, meaning) { some(each.found.number) } else { none }
+      })
+
+      // A word that they all have separates none of them.
+      if about is :topic and petitions.size == remaining.size { continue }
+      found.push(Difference { about, subject, petitions })
+    }
+  }
+
+  found
+}
+
+fn unshared(compared: Comparison, about: About) -> List<Text> {
+  theirs = compared.found.petition.proposal
+  match about {
+    :place => if compared.same_place { [] } else { [theirs.place] }
+    :actor => if compared.same_actor { [] } else { [theirs.actor] }
+    :topic => compared.only_in_petition
+  }
+}
