@@ -5,9 +5,12 @@ import uuid { Uuid }
 import server/http { Request, SignedIn }
 import server/verbs { Verbs }
 import ./access
+import ./advisor
+import ./catalog { Catalog }
 import ./comparison { Comparison }
-import ./interview { Aim, Fact }
+import ./interview { Aim, Fact, Interview }
 import ./petition_routes { PetitionView }
+import ./prompts { Prompt }
 import ./state { database }
 
 pub fn add_routes(edit router: http.Router<Text>) {
@@ -46,11 +49,19 @@ pub fn comparison_view(compared: Comparison) -> ComparisonView {
   }
 }
 
-data Advice is Json { matches: List<ComparisonView> }
+data Advice is Json { next: Prompt, matches: List<ComparisonView> }
+
+fn advise(catalog: Catalog, interview: Interview) -> Advice {
+  matches = comparison.compare(catalog, interview)
+  step = advisor.next_step(catalog, interview, matches)
+  Advice {
+    next: prompts.prompt_for(catalog, interview.proposal, step),
+    matches: matches.map(comparison_view),
+  }
+}
 
 fn show(caller: SignedIn<Text>, request: Request, id: Uuid) -> Advice {
   database.read(request, state => {
-    interview = access.interview(state, access.viewer_for(caller), id)
-    Advice { matches: comparison.compare(state.catalog, interview).map(comparison_view) }
+    advise(state.catalog, access.interview(state, access.viewer_for(caller), id))
   })
 }

@@ -1,4 +1,4 @@
-import server/scenarios { anonymous }
+import server/scenarios { TestClient, anonymous }
 import server/two_worlds
 import ./helpers { asking, begin, head_clerk, publish, say_aim, sign_up }
 import ./main { with_server }
@@ -13,6 +13,43 @@ test "advice compares her draft with each match, and shows her answers" with sce
     expect say_aim(ann, path, 1, "opposite") == 200
     expect ann.get("{path}/advice").text_at("matches.0.aim") == "opposite"
     expect sign_up("bo").get("{path}/advice").status() == 404
+  })
+}
+
+// Answers the next question as a client would, from what the advice says, and returns its text.
+fn answer_next(citizen: TestClient, path: Str, answer: Str) -> Text {
+  advice = citizen.get("{path}/advice")
+  expect advice.json_at("next.choices").contains(json.quote(answer))
+  about = advice.text_at("next.about")
+  body = json.object().put("about", about).put("answer", answer)
+  sent = if about == "aim" {
+    body.put("petition", advice.int_at("next.petition")).finish()
+  } else {
+    body.put("subject", advice.text_at("next.subject")).finish()
+  }
+
+  expect citizen.post("{path}/answers", sent).status() == 200
+  advice.text_at("next.text")
+}
+
+test "an interview leads past an opposing petition, which rewording doesn't bring back"
+    with scenarios {
+  with_server(() => {
+    (ann, clerk) = (sign_up("ann"), head_clerk())
+    _ = publish(clerk, asking("Do not ban fireworks", "Leeds"))
+    _ = publish(clerk, asking("Prohibit fireworks"))
+    path = begin(ann, asking("Ban fireworks", "Leeds"))
+    expect answer_next(ann, path, "opposite").starts_with("Petition 1 says “Do not ban fireworks”.")
+    expect answer_next(ann, path, "yes")
+      == "You named “Leeds”. Would a petition about “England” cover the place you mean?"
+    _ = answer_next(ann, path, "same")
+    advice = ann.get("{path}/advice")
+    expect advice.text_at("next.type") == "join" and advice.int_at("next.petition") == 2
+
+    reworded = json.encode(asking("Do not ban fireworks", "Leeds"))
+    expect ann.put("{path}/proposal", reworded).status() == 200
+    _ = answer_next(ann, path, "no")
+    expect ann.get("{path}/advice").text_at("next.type") == "submit"
   })
 }
 

@@ -49,6 +49,11 @@ pub fn Catalog.publish(edit self, take proposal: Proposal, now: Moment) -> Int {
   number
 }
 
+// For a number that came from the catalog, or was checked against it before it was saved.
+pub fn Catalog.petition(self, number: Int) -> Petition {
+  @petitions.get(number) else panic("petitions are never removed")
+}
+
 pub fn Catalog.is_open(self, number: Int) -> Bool {
   @petitions.get(number) is some(petition) and petition.is_open
 }

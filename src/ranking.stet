@@ -54,7 +54,7 @@ pub fn rank(catalog: Catalog, query: Query, also: [Int] = []) -> List<Match> {
 
   numbers.map(number => Match {
     number,
-    petition: catalog.petitions.get(number) else panic("petitions are never removed"),
+    petition: catalog.petition(number),
     score: scores[number],
     shared: shared_words(clues, number),
   })
