@@ -1,11 +1,13 @@
 // Everything that is public.
 import server/store
+import ./authorities { Directory }
 import ./proposal { Proposal }
 import ./thesaurus { Term, Thesaurus }
 import ./words
 
 // What clerks call an entry in one of their lists.
-pub type Label = Text where 1 <= it.size <= 64
+pub type Label = Text
+  where 1 <= it.size <= 64 and it.bytes.all(byte => byte is 'a'..='z' | '0'..='9' | '-')
 
 pub data Petition { proposal: Proposal, published_at: Moment, is_open: Bool = true }
 
@@ -38,6 +40,7 @@ pub data Catalog {
   // By number. Petitions are numbered from 1 as they're published, and are never removed.
   petitions: store.Table<Int, Petition, store.InMemory, PetitionIndexes> = store.Table(),
   thesaurus: Thesaurus = Thesaurus {},
+  directory: Directory = Directory {},
 }
 
 pub Catalog is store.Tables

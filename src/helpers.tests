@@ -4,6 +4,9 @@ import server/scenarios { TestClient, anonymous, as_user }
 import ./catalog { Catalog }
 import ./proposal { Proposal }
 
+pub const leeds_council =
+  `{"name":"Leeds Council","contact":"Civic Hall","topics":["potholes"],"places":["Leeds"]}`
+
 pub fn asking(
   action: Str,
   place: Str = "England",

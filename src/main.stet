@@ -13,6 +13,7 @@ import server/saved_state
 import ./access
 import ./accounts
 import ./advice_routes
+import ./authority_routes
 import ./clerk_routes
 import ./interview_routes
 import ./petition_routes
@@ -25,6 +26,7 @@ claim never uses private_rows.read_as except [access.viewer_for, access.writer_f
 fn add_routes(edit router: http.Router<Text>) {
   accounts.add_routes(edit router)
   advice_routes.add_routes(edit router)
+  authority_routes.add_routes(edit router)
   clerk_routes.add_routes(edit router)
   interview_routes.add_routes(edit router)
   petition_routes.add_routes(edit router)

@@ -19,6 +19,7 @@ fn with_catalog(scene: fn()) {
     clerk = head_clerk()
     for action in ["Never ban fireworks", "Tax fireworks"] { _ = publish(clerk, asking(action)) }
     expect clerk.put("/synonyms/ban", `{"phrases":["ban","prohibit"]}`).status() == 200
+    expect clerk.put("/authorities/leeds", helpers.leeds_council).status() == 200
     scene()
   })
 }
@@ -34,7 +35,12 @@ fn set_up_customer(name: Str) -> Customer {
   Customer {
     people: [citizen],
     staff: [clerk],
-    staff_only: ["POST PATCH /petitions/*", "PUT DELETE /synonyms/*", "/clerks/*"],
+    staff_only: [
+      "POST PATCH /petitions/*",
+      "PUT DELETE /synonyms/*",
+      "PUT DELETE /authorities/*",
+      "/clerks/*",
+    ],
     leavers: [(spare, spare.new_request("POST", "/logout", ""))],
   }
 }

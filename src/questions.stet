@@ -18,9 +18,8 @@ pub fn next(catalog: Catalog, interview: Interview, matches: [Comparison]) -> Qu
   differences = open_differences(catalog, interview, remaining)
 
   // A question that bears on only one petition is no quicker than asking about that petition.
-  widest = differences
-    .filter(each => each.petitions.size >= 2)
-    .min_by(each => (-evenness(each, remaining.size), -each.petitions.size))
+  wide = differences.filter(each => each.petitions.size >= 2)
+  widest = wide.min_by(each => (-evenness(each, remaining.size), -each.petitions.size))
   if widest is some(difference) { return :difference(difference) }
 
   own = differences.first_where(each => {

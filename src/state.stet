@@ -35,11 +35,12 @@ pub State is saved_state.Stored {
 
   fn rules(before: State, after: State, edit tx: Tx) {
     // A new table won't compile until it's listed here.
-    State { catalog: Catalog { petitions, thesaurus }, interviews } = after
+    State { catalog: Catalog { petitions, thesaurus, directory }, interviews } = after
     is_clerk = tx.role >= access.clerk_role
 
     only_clerks = petitions.all_changes(before.catalog.petitions, (_, _, _) => is_clerk)
       and thesaurus.lists.all_changes(before.catalog.thesaurus.lists, (_, _, _) => is_clerk)
+      and directory.entries.all_changes(before.catalog.directory.entries, (_, _, _) => is_clerk)
     tx.guard_rule("only clerks change the catalog", only_clerks)
 
     // What a citizen has said about a petition would be wrong if its words could change.

@@ -1,5 +1,6 @@
 // These tests break each rule in `State.rules` on purpose. The routes never do, so nothing else
 // would notice if a rule were weakened or removed.
+import ./authorities { Authority }
 import ./helpers { asking }
 import ./thesaurus { Synonyms }
 
@@ -32,6 +33,13 @@ test "only clerks keep the synonym lists" {
   role = each(0, 1)
   list = Synonyms { phrases: ["ban", "prohibit"] }
   expect is_allowed(State {}, "cy", role, state => state.catalog.thesaurus.lists.put("ban", list))
+    == (role == 1)
+}
+
+test "only clerks keep the directory" {
+  role = each(0, 1)
+  entry = Authority { name: "Ofcom", contact: "By post", topics: [], places: [] }
+  expect is_allowed(State {}, "cy", role, state => state.catalog.directory.entries.put("a", entry))
     == (role == 1)
 }
 

@@ -84,4 +84,8 @@ pub fn Meaning.covers(self, other: Meaning) -> Bool {
   other.words.all(word => @implied.has(word.stem))
 }
 
+pub fn Meaning.mentions(self, phrase: Str) -> Bool {
+  words.stems(phrase).all(stem => @implied.has(stem))
+}
+
 pub fn Meaning.is_same_as(self, other: Meaning) -> Bool { @covers(other) and other.covers(self) }

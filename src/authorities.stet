@@ -1,0 +1,58 @@
+// The clerks' directory of other bodies that a citizen could approach.
+import server/store
+import ./proposal { Action, Name }
+import ./thesaurus { Meaning }
+import ./words
+
+const max_suggestions = 3
+
+pub type Names = List<Name> where it.size <= 100, "must have at most 100 entries"
+
+pub data Authority {
+  name: Name,
+  contact: Action,
+  topics: Names,
+  places: Names,  // If there are none, it acts everywhere.
+}
+
+pub data AuthorityIndexes { first_stem: store.Index<Text> }
+
+pub AuthorityIndexes is store.Indexes<Text, Authority> {
+  fn add_keys(edit self, _id: Text, authority: Authority) {
+    for phrase in authority.topics + [authority.name] {
+      if words.stems(phrase).first() is some(stem) { @first_stem.add(stem) }
+    }
+  }
+}
+
+pub data Directory {
+  entries: store.Table<Text, Authority, store.InMemory, AuthorityIndexes> = store.Table(),
+}
+
+pub Directory is store.Tables
+
+// In the order that they're suggested.
+type Fit = named | local | general
+
+// Returns the ids of the authorities that she has named, or that deal with her action in her place.
+pub fn Directory.suggest(self, action: Meaning, place: Meaning, actor: Meaning) -> List<Text> {
+  var ids = Set<Text>()
+  for stem in action.implied.union(actor.implied) {
+    ids.extend(@entries.all_with_key(it => it.first_stem, stem).keys())
+  }
+
+  var fitting = List<(Int, Text)>()
+  for (id, authority) in @entries.get_all(ids.keys()) {
+    if authority.fit(action, place, actor) is some(fit) { fitting.push((Int(fit), id)) }
+  }
+
+  fitting.sort()
+  fitting.first_items(max_suggestions).map(((_, id)) => id)
+}
+
+fn Authority.fit(self, action: Meaning, place: Meaning, actor: Meaning) -> Fit? {
+  if actor.mentions(@name) { return :named }
+  if not @topics.any(topic => action.mentions(topic)) { return none }
+  if @places.is_empty() { return :general }
+  if @places.any(area => place.mentions(area)) { :local } else { none }
+}

@@ -1,0 +1,31 @@
+import ./thesaurus { Synonyms, Thesaurus }
+
+fn suggestions(action: Str, place: Str, actor: Str) -> List<Text> {
+  var thesaurus = Thesaurus {}, directory = Directory {}
+  thesaurus.lists.insert("bins", Synonyms { phrases: ["bin collection", "rubbish"] })
+  rows: List<(Text, Text, List<Name>, List<Name>)> = [
+    ("highways", "National Highways", ["potholes"], []),
+    ("leeds", "Leeds Council", ["potholes", "bin collections"], ["Leeds", "Otley"]),
+    ("york", "York Council", ["potholes"], ["York"]),
+    ("york-parish", "Acomb Parish", ["potholes"], ["York"]),
+  ]
+
+  for (id, name, topics, places) in rows {
+    directory.entries.insert(id, Authority { name, contact: "By post", topics, places })
+  }
+
+  directory.suggest(thesaurus.meaning(action), thesaurus.meaning(place), thesaurus.meaning(actor))
+}
+
+test "an authority is suggested for its topics in its places, the local one first" {
+  expect suggestions("Fill a pothole", "Otley, Yorkshire", "Parliament") == ["leeds", "highways"]
+  expect suggestions("Fill a pothole", "Hull", "Parliament") == ["highways"]
+  expect suggestions("Take rubbish weekly", "Leeds", "Parliament") == ["leeds"]
+  expect suggestions("Add more bins", "Leeds", "The council").is_empty()
+}
+
+test "one that she names comes first, whatever the topic, and there are at most three" {
+  expect suggestions("Plant trees", "Hull", "York City Council") == ["york"]
+  expect suggestions("Fill potholes", "York or Leeds", "Acomb Parish")
+    == ["york-parish", "leeds", "york"]
+}
