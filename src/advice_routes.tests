@@ -53,6 +53,23 @@ test "an interview leads past an opposing petition, which rewording doesn't brin
   })
 }
 
+test "she is referred to an authority that she accepts, while it's listed" with scenarios {
+  with_server(() => {
+    (ann, clerk) = (sign_up("ann"), head_clerk())
+    path = begin(ann, asking("Fix the potholes", "Leeds"))
+    early = `{"about":"authority","subject":"leeds","answer":"yes"}`
+    expect ann.post("{path}/answers", early).status() == 400
+    expect clerk.put("/authorities/leeds", helpers.leeds_council).status() == 200
+    expect answer_next(ann, path, "yes").starts_with("Leeds Council may deal with this.")
+    advice = ann.get("{path}/advice")
+    expect advice.text_at("next.type") == "approach"
+      and advice.text_at("next.contact") == "Civic Hall"
+
+    expect clerk.delete("/authorities/leeds").status() == 204
+    expect ann.get("{path}/advice").text_at("next.type") == "submit"
+  })
+}
+
 // Bo's two matches are tied, so counting Ann's draft towards either word would reorder them.
 test "nobody else can tell that Ann has a draft" with scenarios {
   set_time_limit(5m)

@@ -1,5 +1,6 @@
+import ./authorities { Authority }
 import ./helpers { asking, catalog_of }
-import ./interview { Aim, Fact, Verdict }
+import ./interview { Aim, Choice, Fact, Verdict }
 import ./proposal { Proposal }
 import ./thesaurus { Synonyms }
 
@@ -24,6 +25,8 @@ fn describe(step: Step) -> Text {
     :ask(:aim(number)) => "aim {number}"
     :ask(:difference(asked)) => "{asked.about.name} {asked.subject}"
     :join(number) => "join {number}"
+    :offer(id) => "offer {id}"
+    :approach(id) => "approach {id}"
     :submit => "submit"
   }
 }
@@ -34,6 +37,13 @@ fn reply(edit interview: Interview, step: Step, aim: Aim?, choice: Choice?) {
     :ask(:difference(asked)) => {
       answer = choice else panic("needs a choice")
       interview.learn(Fact { about: asked.about, subject: asked.subject, answer })
+    }
+    :offer(id) => {
+      interview.learn(Fact {
+        about: :authority,
+        subject: id,
+        answer: choice else panic("needs a choice"),
+      })
     }
     else => panic("nothing was asked")
   }
@@ -88,6 +98,19 @@ test "a petition that has closed since she agreed with it isn't recommended" {
   interview.judge(1, Verdict { aim: :same })
   _ = catalog.petitions.update(1, petition => { petition.is_open = false })
   expect step_for(catalog, interview) is :submit
+}
+
+test "once no petition is left, other authorities are offered, and she may turn them down" {
+  var catalog = catalog_of([asking("Fix potholes")])
+  for id in ["council", "highways"] {
+    entry = Authority { name: id, contact: "By post", topics: ["potholes"], places: [] }
+    catalog.directory.entries.insert(id, entry)
+  }
+
+  draft = asking("Fix potholes")
+  expect transcript(catalog, draft, ["different", "no", "yes"])
+    == ["aim 1", "offer council", "offer highways", "approach highways"]
+  expect transcript(catalog, draft, ["different", "no", "unsure"]).last() == "submit"
 }
 
 type Token = ban | outlaw | waste | water | sewage | night | the

@@ -23,6 +23,7 @@ pub fn Meanings.involves(self, about: About, subject: Meaning) -> Bool {
     :topic => @action.covers(subject)
     :place => @place.is_same_as(subject)
     :actor => @actor.is_same_as(subject)
+    :authority => false
   }
 }
 

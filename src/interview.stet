@@ -13,8 +13,9 @@ pub type Note = Text where it.char_count() <= 500, "must be at most 500 characte
 pub type Aim = same | opposite | different
 pub data Verdict { aim: Aim, note: Note = "" }
 
-// Whether a topic, a place or an actor suits her. One such answer can bear on many petitions.
-pub type About = topic | place | actor
+// Whether a topic, a place or an actor suits her, which can bear on many petitions, or whether she
+// would approach an authority, whose id is then the subject.
+pub type About = topic | place | actor | authority
 pub type Choice = yes | no | unsure
 pub data Fact { about: About, subject: Action, answer: Choice }
 pub Fact is Json

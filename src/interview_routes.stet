@@ -6,6 +6,7 @@ import server/http { Created, Reply, Request, Response, SignedIn }
 import server/private_rows { Private }
 import server/verbs { Verbs }
 import ./access
+import ./authorities { Authority }
 import ./catalog { Catalog }
 import ./interview { About, Aim, Choice, Fact, Interview, Note, Refusal, Verdict }
 import ./paging { Page }
@@ -99,7 +100,14 @@ fn reword(caller: SignedIn<Text>, request: Request, id: Uuid, proposal: Proposal
 }
 
 data FactAnswer { subject: Action, answer: Choice }
-type Answer = aim(AimAnswer) | topic(FactAnswer) | place(FactAnswer) | actor(FactAnswer)
+
+type Answer =
+  | aim(AimAnswer)
+  | topic(FactAnswer)
+  | place(FactAnswer)
+  | actor(FactAnswer)
+  | authority(FactAnswer)
+
 Answer is Json { tag = :member("about") }
 
 // She needn't wait to be asked, and may answer about any published petition.
@@ -115,6 +123,10 @@ fn answer(caller: SignedIn<Text>, request: Request, id: Uuid, sent: Answer) -> R
     }
     :place(given) => interview.learn(given.as_fact(:place))
     :actor(given) => interview.learn(given.as_fact(:actor))
+    :authority(given) => {
+      _ = listed_authority(catalog, given.subject)
+      interview.learn(given.as_fact(:authority))
+    }
   })
 }
 
@@ -124,6 +136,11 @@ fn FactAnswer.as_fact(self, about: About) -> Fact {
 
 fn check_published(catalog: Catalog, number: Int) {
   error.check(catalog.petitions.has(number), "there is no such petition", code: "no_such_petition")
+}
+
+fn listed_authority(catalog: Catalog, id: Str) -> Authority {
+  catalog.directory.entries.get(id)
+    else fail error.bad_request("there is no such authority", code: "no_such_authority")
 }
 
 fn delete(caller: SignedIn<Text>, request: Request, id: Uuid) -> Response {

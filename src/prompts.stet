@@ -1,12 +1,13 @@
 // Puts a step of the interview into words, with what a client needs to answer it.
 import json { Json }
 import ./advisor { Step }
+import ./authorities { Authority }
 import ./catalog { Catalog }
-import ./interview { Aim, Choice }
+import ./interview { About, Aim, Choice }
 import ./proposal { Proposal }
 import ./questions { Difference }
 
-pub type Prompt = question(Asked) | join(Joining) | submit(Submitting)
+pub type Prompt = question(Asked) | join(Joining) | approach(Approaching) | submit(Submitting)
 pub Prompt is Json { tag = :member("type") }
 
 // An answer repeats `about`, and `petition` or `subject`.
@@ -20,6 +21,7 @@ pub data Asked {
 }
 
 pub data Joining { petition: Int, text: Text }
+pub data Approaching { authority: Text, name: Text, contact: Text, text: Text }
 pub data Submitting { text: Text }
 
 pub fn prompt_for(catalog: Catalog, draft: Proposal, step: Step) -> Prompt {
@@ -31,17 +33,23 @@ pub fn prompt_for(catalog: Catalog, draft: Proposal, step: Step) -> Prompt {
       choices: Aim.all.map(aim => copy aim.name),
       bears_on: [number],
     })
-    :ask(:difference(difference)) => :question(Asked {
-      about: difference.about.name,
-      subject: difference.subject,
-      text: word_difference(draft, difference),
-      choices: Choice.all.map(choice => copy choice.name),
-      bears_on: difference.petitions,
-    })
+    :ask(:difference(Difference { about, subject, petitions })) => {
+      :question(yes_or_no(catalog, draft, about, subject, petitions))
+    }
+    :offer(id) => :question(yes_or_no(catalog, draft, :authority, id, []))
     :join(petition) => :join(Joining {
       petition,
       text: "{quote(catalog, petition)} It seeks the same result as yours, so you could join it.",
     })
+    :approach(id) => {
+      Authority { name, contact, .. } = authority(catalog, id)
+      :approach(Approaching {
+        authority: id,
+        name,
+        contact,
+        text: "You could take this to {name}.",
+      })
+    }
     :submit => :submit(Submitting {
       text: "No close match is left. You can submit your draft, and a clerk will see how it compares.",
     })
@@ -52,12 +60,31 @@ fn quote(catalog: Catalog, number: Int) -> Text {
   "Petition {number} says “{catalog.petition(number).proposal.action}”."
 }
 
-fn word_difference(draft: Proposal, difference: Difference) -> Text {
-  subject = difference.subject
-  match difference.about {
+fn authority(catalog: Catalog, id: Str) -> Authority {
+  catalog.directory.entries.get(id) else panic("the advisor found it in this catalog")
+}
+
+fn yes_or_no(
+  catalog: Catalog,
+  draft: Proposal,
+  about: About,
+  subject: Str,
+  bears_on: [Int],
+) -> Asked {
+  text = match about {
     :place =>
       "You named “{draft.place}”. Would a petition about “{subject}” cover the place you mean?"
     :actor => "You want “{draft.actor}” to act. Would action by “{subject}” do as well?"
     :topic => "Some similar petitions mention “{subject}”. Is that part of what you want?"
+    :authority =>
+      "{authority(catalog, subject).name} may deal with this. Would you rather approach them?"
+  }
+
+  Asked {
+    about: about.name,
+    subject,
+    text,
+    choices: Choice.all.map(choice => copy choice.name),
+    bears_on,
   }
 }

@@ -82,5 +82,6 @@ fn unshared(compared: Comparison, about: About) -> List<Text> {
     :place => if compared.same_place { [] } else { [theirs.place] }
     :actor => if compared.same_actor { [] } else { [theirs.actor] }
     :topic => compared.only_in_petition
+    :authority => []
   }
 }
