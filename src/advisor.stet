@@ -5,10 +5,11 @@ import ./interview { Interview }
 import ./questions { Question }
 
 // `offer` asks whether she would approach the authority with this id.
-pub type Step = ask(Question) | offer(Text) | join(Int) | approach(Text) | submit
+pub type Step = ask(Question) | offer(Text) | join(Int) | approach(Text) | submit | finished
 
 // `matches` is what `comparison.compare` gave for this interview.
 pub fn next_step(catalog: Catalog, interview: Interview, matches: [Comparison]) -> Step {
+  if interview.outcome is not none { return :finished }
   numbers = matches.map(each => each.found.number)
   if petition_to_join(catalog, interview, numbers) is some(number) { return :join(number) }
   if chosen_authority(catalog, interview) is some(id) { return :approach(id) }

@@ -28,6 +28,7 @@ fn describe(step: Step) -> Text {
     :offer(id) => "offer {id}"
     :approach(id) => "approach {id}"
     :submit => "submit"
+    :finished => "finished"
   }
 }
 

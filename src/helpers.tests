@@ -47,3 +47,7 @@ pub fn say_aim(citizen: TestClient, path: Str, petition: Int, aim: Str) -> Int {
   body = json.object().put("about", "aim").put("petition", petition).put("answer", aim).finish()
   citizen.post("{path}/answers", body).status()
 }
+
+pub fn submit(citizen: TestClient, path: Str) -> Int {
+  citizen.post("{path}/outcome", `{"type":"submit","reason":"Mine goes further"}`).status()
+}

@@ -20,14 +20,23 @@ pub type Choice = yes | no | unsure
 pub data Fact { about: About, subject: Action, answer: Choice }
 pub Fact is Json
 
-pub type Refusal = already_opposed | too_many_answers
+// The name and contact are copied, since clerks may edit the directory later.
+pub data Referral { authority: Text, name: Text, contact: Text }
+pub data Submission { reason: Note, submitted_at: Moment }
+pub type Outcome = join(Int) | approach(Referral) | submit(Submission)
+
+pub type Refusal = already_opposed | too_many_answers | finished
 
 pub type Interview {
   pub readonly proposal: Proposal,
   pub readonly started_at: Moment,
   pub readonly verdicts: Map<Int, Verdict> = Map(),  // by petition number
   pub readonly facts: List<Fact> = [],               // the latest last
+  pub readonly outcome: Outcome? = none,             // none until she ends it
 }
+  // It never ends by joining a petition that she has said opposes her aim.
+  claim if @outcome is some(:join(number)) { not @opposes(number) }
+
   // Nothing undoes "this opposes my aim".
   claim every method {
     every number: Int {
@@ -46,8 +55,13 @@ pub fn Interview.aim_of(self, number: Int) -> Aim? { @verdicts.get(number)?.aim 
 
 pub fn Interview.opposes(self, number: Int) -> Bool { @aim_of(number) == :opposite }
 
+fn Interview.check_unfinished(self) {
+  if @outcome is not none { fail Refusal.finished }
+}
+
 // Her other answers compared petitions with the old words, so they're asked again.
 pub fn Interview.reword(edit self, take proposal: Proposal) {
+  @check_unfinished()
   if proposal == @proposal { return }
   @proposal = proposal
   @verdicts.retain((_, verdict) => verdict.aim is :opposite)
@@ -59,14 +73,36 @@ pub fn Interview.judge(edit self, number: Int, take verdict: Verdict) {
     @verdicts.get(number) is some(saved) and saved.aim == old verdict.aim
   }
 
+  @check_unfinished()
   if @opposes(number) and verdict.aim is not :opposite { fail Refusal.already_opposed }
   if not @verdicts.has(number) and @verdicts.size >= max_answers { fail Refusal.too_many_answers }
   @verdicts[number] = verdict
 }
 
 pub fn Interview.learn(edit self, take fact: Fact) {
+  @check_unfinished()
   others = @facts.filter(other => other.about != fact.about or other.subject != fact.subject)
   if others.size >= max_answers { fail Refusal.too_many_answers }
   @facts = others
   @facts.push(fact)
+}
+
+pub fn Interview.join(edit self, number: Int) {
+  @check_unfinished()
+  if @opposes(number) { fail Refusal.already_opposed }
+  @outcome = :join(number)
+}
+
+pub fn Interview.approach(edit self, take referral: Referral) {
+  @check_unfinished()
+  @outcome = :approach(referral)
+}
+
+// Neither the matches nor her answers have any say in this.
+pub fn Interview.submit(edit self, take reason: Note, now: Moment) {
+  claim succeeds == (old @outcome is none)
+  claim if succeeds { @outcome is some(:submit(_)) and @proposal == old @proposal }
+
+  @check_unfinished()
+  @outcome = :submit(Submission { reason, submitted_at: now })
 }

@@ -37,3 +37,22 @@ test "at the limit, she can correct an answer but can't add one" {
   interview.learn(Fact { about: :topic, subject: "w0", answer: :no })
   expect interview.opposes(0) and interview.facts.size == 100 and interview.facts[99].answer == :no
 }
+
+test "nothing changes once it has ended" {
+  var interview = fireworks()
+  referral = Referral { authority: "ofcom", name: "Ofcom", contact: "By post" }
+  match each(0..3) {
+    0 => interview.join(1)
+    1 => interview.approach(referral)
+    else => interview.submit("", Moment.epoch())
+  }
+
+  ended = copy interview
+  expect interview.reword(asking("Plant trees")) fails :finished
+  expect interview.judge(1, Verdict { aim: :opposite }) fails :finished
+  expect interview.learn(Fact { about: :place, subject: "York", answer: :no }) fails :finished
+  expect interview.join(2) fails :finished
+  expect interview.approach(referral) fails :finished
+  expect interview.submit("", Moment.epoch()) fails :finished
+  expect interview == ended
+}

@@ -8,7 +8,9 @@ import server/verbs { Verbs }
 import ./access
 import ./authorities { Authority }
 import ./catalog { Catalog }
-import ./interview { About, Aim, Choice, Fact, Interview, Note, Refusal, Verdict }
+import ./interview {
+  About, Aim, Choice, Fact, Interview, Note, Outcome, Referral, Refusal, Verdict,
+}
 import ./paging { Page }
 import ./proposal { Action, Proposal }
 import ./state { database }
@@ -20,10 +22,26 @@ pub fn add_routes(edit router: http.Router<Text>) {
   router.write("POST /interviews", start)
   router.write("PUT /interviews/:id/proposal", reword)
   router.write("POST /interviews/:id/answers", answer)
+  router.write("POST /interviews/:id/outcome", finish)
   router.write("DELETE /interviews/:id", delete)
 }
 
 data AimAnswer is Json { petition: Int, answer: Aim, note: Note = "" }
+
+data Joining { petition: Int }
+data SubmissionView { reason: Text, submitted_at: Moment }
+type OutcomeView = join(Joining) | approach(Referral) | submit(SubmissionView)
+OutcomeView is Json { tag = :member("type") }
+
+fn outcome_view(outcome: Outcome) -> OutcomeView {
+  match outcome {
+    :join(petition) => :join(Joining { petition })
+    :approach(referral) => :approach(referral)
+    :submit(submission) => {
+      :submit(SubmissionView { reason: submission.reason, submitted_at: submission.submitted_at })
+    }
+  }
+}
 
 data InterviewView {
   id: Uuid,
@@ -31,6 +49,7 @@ data InterviewView {
   started_at: Moment,
   aims: List<AimAnswer>,
   facts: List<Fact>,
+  outcome: OutcomeView?,
 }
 
 InterviewView is Json { writes_null = true }
@@ -44,11 +63,13 @@ fn view(id: Uuid, interview: Interview) -> InterviewView {
       AimAnswer { petition, answer: verdict.aim, note: verdict.note }
     }),
     facts: interview.facts,
+    outcome: interview.outcome.map(outcome_view),
   }
 }
 
 fn refusal_error(refusal: Refusal) -> error.Error {
   match refusal {
+    :finished => error.conflict("this interview has ended", code: "finished")
     :already_opposed =>
       error.conflict("you said that this petition opposes your aim", code: "opposed")
     :too_many_answers =>
@@ -85,18 +106,21 @@ fn change(
   caller: SignedIn<Text>,
   request: Request,
   id: Uuid,
-  make_edit: pure fn(edit Interview, Catalog) fails Refusal | error.Error,
+  make_edit: pure fn(edit Interview, Catalog, Moment) fails Refusal | error.Error,
 ) -> Response {
   database.write(request, caller, (state, tx) => {
     var interview = access.interview(state, access.writer_for(tx), id)
-    make_edit(edit interview, state.catalog) catch Refusal(refusal) { fail refusal_error(refusal) }
+    make_edit(edit interview, state.catalog, tx.now) catch Refusal(refusal) {
+      fail refusal_error(refusal)
+    }
+
     state.interviews.put(id, Private(tx.user_id, interview))
     http.json_of(200, view(id, interview))
   })
 }
 
 fn reword(caller: SignedIn<Text>, request: Request, id: Uuid, proposal: Proposal) -> Response {
-  change(caller, request, id, (interview, _) => interview.reword(proposal))
+  change(caller, request, id, (interview, _, _) => interview.reword(proposal))
 }
 
 data FactAnswer { subject: Action, answer: Choice }
@@ -112,7 +136,7 @@ Answer is Json { tag = :member("about") }
 
 // She needn't wait to be asked, and may answer about any published petition.
 fn answer(caller: SignedIn<Text>, request: Request, id: Uuid, sent: Answer) -> Response {
-  change(caller, request, id, (interview, catalog) => match sent {
+  change(caller, request, id, (interview, catalog, _) => match sent {
     :aim(given) => {
       check_published(catalog, given.petition)
       interview.judge(given.petition, Verdict { aim: given.answer, note: given.note })
@@ -132,6 +156,33 @@ fn answer(caller: SignedIn<Text>, request: Request, id: Uuid, sent: Answer) -> R
 
 fn FactAnswer.as_fact(self, about: About) -> Fact {
   Fact { about, subject: @subject, answer: @answer }
+}
+
+data Approaching { authority: Action }
+data Submitting { reason: Note = "" }
+type Ending = join(Joining) | approach(Approaching) | submit(Submitting)
+Ending is Json { tag = :member("type") }
+
+// The advice is only advice. She may end the interview at any point, in any of the three ways.
+fn finish(caller: SignedIn<Text>, request: Request, id: Uuid, ending: Ending) -> Response {
+  change(caller, request, id, (interview, catalog, now) => match ending {
+    :join(Joining { petition }) => {
+      check_open(catalog, petition)
+      interview.join(petition)
+    }
+    :approach(Approaching { authority }) => {
+      Authority { name, contact, .. } = listed_authority(catalog, authority)
+      interview.approach(Referral { authority, name, contact })
+    }
+    :submit(Submitting { reason }) => interview.submit(reason, now)
+  })
+}
+
+fn check_open(catalog: Catalog, number: Int) {
+  check_published(catalog, number)
+  if not catalog.is_open(number) {
+    fail error.conflict("that petition has closed", code: "closed")
+  }
 }
 
 fn check_published(catalog: Catalog, number: Int) {

@@ -1,7 +1,7 @@
 import json
 import tasks
 import server/scenarios { TestClient, wait }
-import ./helpers { asking, begin, head_clerk, publish, say_aim, sign_up }
+import ./helpers { asking, begin, head_clerk, publish, say_aim, sign_up, submit }
 import ./main { with_server }
 
 test "a citizen starts, rewords, lists and deletes her interviews" with scenarios {
@@ -76,5 +76,63 @@ test "opposition wins over answers that are sent at the same time" with scenario
     aims = ["same", "opposite", "different"]
     _ = simulate(only: [], () => tasks.map_index(3, i => say_aim(ann, path, 1, aims[i])))
     expect ann.get(path).text_at("aims.0.answer") == "opposite"
+  })
+}
+
+fn join(citizen: TestClient, path: Str, petition: Int) -> Int {
+  body = json.object().put("type", "join").put("petition", petition).finish()
+  citizen.post("{path}/outcome", body).status()
+}
+
+test "she can join an open petition, unless she has said that it opposes her" with scenarios {
+  with_server(() => {
+    (ann, clerk) = (sign_up("ann"), head_clerk())
+    for _ in 0..3 { _ = publish(clerk, asking("Ban fireworks")) }
+    path = begin(ann, asking("Ban fireworks"))
+    expect say_aim(ann, path, 1, "opposite") == 200
+    expect clerk.patch("/petitions/2", `{"is_open":false}`).status() == 200
+    expect [1, 2, 4, 3].map(petition => join(ann, path, petition)) == [409, 409, 400, 200]
+    expect ann.get(path).json_at("outcome") == `{"type":"join","petition":3}`
+    expect ann.get("{path}/advice").text_at("next.type") == "finished"
+    expect submit(ann, path) == 409
+  })
+}
+
+test "a referral outlasts the authority's entry" with scenarios {
+  with_server(() => {
+    (ann, clerk) = (sign_up("ann"), head_clerk())
+    path = begin(ann, asking("Fix potholes"))
+    ending = `{"type":"approach","authority":"leeds"}`
+    expect ann.post("{path}/outcome", ending).status() == 400
+    expect clerk.put("/authorities/leeds", helpers.leeds_council).status() == 200
+    expect ann.post("{path}/outcome", ending).status() == 200
+    expect clerk.delete("/authorities/leeds").status() == 204
+    expect ann.get(path).text_at("outcome.contact") == "Civic Hall"
+  })
+}
+
+test "a word-for-word copy of a petition can be submitted, whatever she has said of it"
+    with scenarios {
+  with_server(() => {
+    ann = sign_up("ann")
+    _ = publish(head_clerk(), asking("Ban fireworks"))
+    for aim in ["", "same", "opposite", "different"] {
+      path = begin(ann, asking("Ban fireworks"))
+      if aim != "" { expect say_aim(ann, path, 1, aim) == 200 }
+      expect ann.post("{path}/outcome", `{"type":"submit"}`).text_at("outcome.type") == "submit"
+    }
+  })
+}
+
+test "when joining races with opposing, only one succeeds" with scenarios {
+  with_server(() => {
+    ann = sign_up("ann")
+    _ = publish(head_clerk(), asking("Never ban fireworks"))
+    path = begin(ann, asking("Ban fireworks"))
+    statuses = simulate(only: [], () => tasks.map_index(2, i => {
+      if i == 0 { join(ann, path, 1) } else { say_aim(ann, path, 1, "opposite") }
+    }))
+
+    expect statuses.sorted() == [200, 409]
   })
 }

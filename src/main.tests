@@ -31,6 +31,12 @@ fn set_up_customer(name: Str) -> Customer {
   expect say_aim(citizen, path, 1, "opposite") == 200
   note = `{"about":"aim","petition":2,"answer":"different","note":"Mine is about noise"}`
   expect citizen.post("{path}/answers", note).status() == 200
+  refusal = `{"about":"authority","subject":"leeds","answer":"no"}`
+  expect citizen.post("{path}/answers", refusal).status() == 200
+  for ending in [`{"type":"join","petition":2}`, `{"type":"approach","authority":"leeds"}`] {
+    ended = begin(citizen, asking("Fix the potholes near {name}"))
+    expect citizen.post("{ended}/outcome", ending).status() == 200
+  }
 
   Customer {
     people: [citizen],

@@ -7,7 +7,13 @@ import ./interview { About, Aim, Choice }
 import ./proposal { Proposal }
 import ./questions { Difference }
 
-pub type Prompt = question(Asked) | join(Joining) | approach(Approaching) | submit(Submitting)
+pub type Prompt =
+  | question(Asked)
+  | join(Joining)
+  | approach(Approaching)
+  | submit(Submitting)
+  | finished
+
 pub Prompt is Json { tag = :member("type") }
 
 // An answer repeats `about`, and `petition` or `subject`.
@@ -53,6 +59,7 @@ pub fn prompt_for(catalog: Catalog, draft: Proposal, step: Step) -> Prompt {
     :submit => :submit(Submitting {
       text: "No close match is left. You can submit your draft, and a clerk will see how it compares.",
     })
+    :finished => :finished
   }
 }
 
