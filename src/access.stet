@@ -41,3 +41,11 @@ pub fn interview(state: State, viewer: Viewer, id: Uuid) -> Interview {
   stored = error.found(state.interviews.get(id))
   error.found(read_interview(viewer, stored))
 }
+
+// A clerk may read anyone's interview once it's submitted, and no other.
+pub fn read_submission(_clerk: http.Staff<Text>, stored: Private<Interview>) -> Interview? {
+  claim if result is some(interview) { interview.outcome is some(:submit(_)) }
+
+  interview = try stored.read(private_rows.read_as(stored.owner))
+  if interview.is_submitted() { interview } else { none }
+}

@@ -46,7 +46,10 @@ pub fn compare(catalog: Catalog, interview: Interview) -> List<Comparison> {
   draft = meanings_of(catalog, interview.proposal)
   known = current_facts(catalog, interview)
 
-  ranking.rank(catalog, query, also: interview.verdicts.keys()).map(found => {
+  var matches = ranking.rank(catalog, query, also: interview.verdicts.keys())
+  matches.retain(found => found.number != interview.published_as())
+
+  matches.map(found => {
     meanings = meanings_of(catalog, found.petition.proposal)
     Comparison {
       found,

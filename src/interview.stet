@@ -25,7 +25,11 @@ pub data Referral { authority: Text, name: Text, contact: Text }
 pub data Submission { reason: Note, submitted_at: Moment }
 pub type Outcome = join(Int) | approach(Referral) | submit(Submission)
 
-pub type Refusal = already_opposed | too_many_answers | finished
+pub type Reason = Note where proposal.is_filled(it), "can't be blank"
+pub data Declined { reason: Reason, join_instead: Int? }
+pub type Decision = published(Int) | declined(Declined)
+
+pub type Refusal = already_opposed | too_many_answers | finished | not_waiting
 
 pub type Interview {
   pub readonly proposal: Proposal,
@@ -33,9 +37,17 @@ pub type Interview {
   pub readonly verdicts: Map<Int, Verdict> = Map(),  // by petition number
   pub readonly facts: List<Fact> = [],               // the latest last
   pub readonly outcome: Outcome? = none,             // none until she ends it
+  pub readonly decision: Decision? = none,           // a clerk's, on a submitted draft
 }
   // It never ends by joining a petition that she has said opposes her aim.
   claim if @outcome is some(:join(number)) { not @opposes(number) }
+
+  // Nor does a clerk send her to one.
+  claim if @decision is some(:declined(declined)) and declined.join_instead is some(number) {
+    not @opposes(number)
+  }
+
+  claim if @decision is not none { @is_submitted() }
 
   // Nothing undoes "this opposes my aim".
   claim every method {
@@ -54,6 +66,26 @@ pub fn Interview.new(take proposal: Proposal, now: Moment) -> Interview {
 pub fn Interview.aim_of(self, number: Int) -> Aim? { @verdicts.get(number)?.aim }
 
 pub fn Interview.opposes(self, number: Int) -> Bool { @aim_of(number) == :opposite }
+
+pub fn Interview.is_submitted(self) -> Bool { @outcome is some(:submit(_)) }
+
+// Returns none unless it's waiting for a clerk.
+pub fn Interview.waiting_since(self) -> Moment? {
+  if @decision is none and @outcome is some(:submit(submission)) {
+    submission.submitted_at
+  } else {
+    none
+  }
+}
+
+pub fn Interview.published_as(self) -> Int? {
+  if @decision is some(:published(number)) { number } else { none }
+}
+
+// Whether this is `earlier` with a clerk's decision added, and nothing else changed.
+pub fn Interview.is_decision_on(self, earlier: Interview) -> Bool {
+  @decision is not none and Interview { ..self, decision: none } == earlier
+}
 
 fn Interview.check_unfinished(self) {
   if @outcome is not none { fail Refusal.finished }
@@ -105,4 +137,15 @@ pub fn Interview.submit(edit self, take reason: Note, now: Moment) {
 
   @check_unfinished()
   @outcome = :submit(Submission { reason, submitted_at: now })
+}
+
+pub fn Interview.decide(edit self, take decision: Decision) {
+  if @waiting_since() is none { fail Refusal.not_waiting }
+  if decision is :declined(declined)
+      and declined.join_instead is some(number)
+      and @opposes(number) {
+    fail Refusal.already_opposed
+  }
+
+  @decision = decision
 }

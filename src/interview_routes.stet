@@ -9,7 +9,7 @@ import ./access
 import ./authorities { Authority }
 import ./catalog { Catalog }
 import ./interview {
-  About, Aim, Choice, Fact, Interview, Note, Outcome, Referral, Refusal, Verdict,
+  About, Aim, Choice, Declined, Fact, Interview, Note, Outcome, Referral, Refusal, Verdict,
 }
 import ./paging { Page }
 import ./proposal { Action, Proposal }
@@ -29,21 +29,24 @@ pub fn add_routes(edit router: http.Router<Text>) {
 data AimAnswer is Json { petition: Int, answer: Aim, note: Note = "" }
 
 data Joining { petition: Int }
-data SubmissionView { reason: Text, submitted_at: Moment }
+data SubmissionView { reason: Text, submitted_at: Moment, published_as: Int?, declined: Declined? }
 type OutcomeView = join(Joining) | approach(Referral) | submit(SubmissionView)
 OutcomeView is Json { tag = :member("type") }
 
-fn outcome_view(outcome: Outcome) -> OutcomeView {
-  match outcome {
+fn outcome_view(interview: Interview) -> OutcomeView? {
+  match try interview.outcome {
     :join(petition) => :join(Joining { petition })
     :approach(referral) => :approach(referral)
-    :submit(submission) => {
-      :submit(SubmissionView { reason: submission.reason, submitted_at: submission.submitted_at })
-    }
+    :submit(submission) => :submit(SubmissionView {
+      reason: submission.reason,
+      submitted_at: submission.submitted_at,
+      published_as: interview.published_as(),
+      declined: if interview.decision is some(:declined(declined)) { declined } else { none },
+    })
   }
 }
 
-data InterviewView {
+pub data InterviewView {
   id: Uuid,
   proposal: Proposal,
   started_at: Moment,
@@ -52,9 +55,9 @@ data InterviewView {
   outcome: OutcomeView?,
 }
 
-InterviewView is Json { writes_null = true }
+pub InterviewView is Json { writes_null = true }
 
-fn view(id: Uuid, interview: Interview) -> InterviewView {
+pub fn view(id: Uuid, interview: Interview) -> InterviewView {
   InterviewView {
     id,
     proposal: interview.proposal,
@@ -63,15 +66,15 @@ fn view(id: Uuid, interview: Interview) -> InterviewView {
       AimAnswer { petition, answer: verdict.aim, note: verdict.note }
     }),
     facts: interview.facts,
-    outcome: interview.outcome.map(outcome_view),
+    outcome: outcome_view(interview),
   }
 }
 
-fn refusal_error(refusal: Refusal) -> error.Error {
+pub fn refusal_error(refusal: Refusal) -> error.Error {
   match refusal {
+    :not_waiting => error.conflict("this draft has been decided on", code: "decided")
     :finished => error.conflict("this interview has ended", code: "finished")
-    :already_opposed =>
-      error.conflict("you said that this petition opposes your aim", code: "opposed")
+    :already_opposed => error.conflict("that petition opposes the citizen's aim", code: "opposed")
     :too_many_answers =>
       error.conflict("this interview has too many answers", code: "too_many_answers")
   }
@@ -178,7 +181,7 @@ fn finish(caller: SignedIn<Text>, request: Request, id: Uuid, ending: Ending) ->
   })
 }
 
-fn check_open(catalog: Catalog, number: Int) {
+pub fn check_open(catalog: Catalog, number: Int) {
   check_published(catalog, number)
   if not catalog.is_open(number) {
     fail error.conflict("that petition has closed", code: "closed")

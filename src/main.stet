@@ -17,11 +17,17 @@ import ./authority_routes
 import ./clerk_routes
 import ./interview_routes
 import ./petition_routes
+import ./review_routes
 import ./state { database }
 import ./synonym_routes
 
-// These are the only ways into a saved interview, and each claims whom it lets in.
-claim never uses private_rows.read_as except [access.viewer_for, access.writer_for]
+// These are the only ways into a saved interview, and each of access.stet's claims whom it lets in.
+claim never uses private_rows.read_as except [
+  access.viewer_for,
+  access.writer_for,
+  access.read_submission,
+  state.State.rules,
+]
 
 fn add_routes(edit router: http.Router<Text>) {
   accounts.add_routes(edit router)
@@ -30,6 +36,7 @@ fn add_routes(edit router: http.Router<Text>) {
   clerk_routes.add_routes(edit router)
   interview_routes.add_routes(edit router)
   petition_routes.add_routes(edit router)
+  review_routes.add_routes(edit router)
   synonym_routes.add_routes(edit router)
   router.health("/healthz", () => true)
 }

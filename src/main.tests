@@ -1,5 +1,6 @@
 // Tests of the whole server, on a simulated network, disk and clock. Each module of routes has its
 // own scenes beside it.
+import json
 import server/access_test { Customer }
 import server/request_search
 import server/scenarios { day, wait }
@@ -31,12 +32,19 @@ fn set_up_customer(name: Str) -> Customer {
   expect say_aim(citizen, path, 1, "opposite") == 200
   note = `{"about":"aim","petition":2,"answer":"different","note":"Mine is about noise"}`
   expect citizen.post("{path}/answers", note).status() == 200
+  for about in ["topic", "place", "actor"] {
+    fact = json.object().put("about", about).put("subject", "York").put("answer", "yes").finish()
+    expect citizen.post("{path}/answers", fact).status() == 200
+  }
+
   refusal = `{"about":"authority","subject":"leeds","answer":"no"}`
   expect citizen.post("{path}/answers", refusal).status() == 200
   for ending in [`{"type":"join","petition":2}`, `{"type":"approach","authority":"leeds"}`] {
     ended = begin(citizen, asking("Fix the potholes near {name}"))
     expect citizen.post("{ended}/outcome", ending).status() == 200
   }
+
+  expect helpers.submit(citizen, begin(citizen, asking("Plant trees near {name}"))) == 200
 
   Customer {
     people: [citizen],
@@ -45,6 +53,7 @@ fn set_up_customer(name: Str) -> Customer {
       "POST PATCH /petitions/*",
       "PUT DELETE /synonyms/*",
       "PUT DELETE /authorities/*",
+      "/submissions/*",
       "/clerks/*",
     ],
     leavers: [(spare, spare.new_request("POST", "/logout", ""))],

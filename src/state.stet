@@ -7,10 +7,13 @@ import ./access
 import ./catalog { Catalog }
 import ./interview { Interview }
 
-pub data InterviewIndexes { owner: store.Index<Text> }
+pub data InterviewIndexes { owner: store.Index<Text>, waiting_since: store.Index<Moment> }
 
 pub InterviewIndexes is store.Indexes<Uuid, Private<Interview>> {
-  fn add_keys(edit self, _id: Uuid, stored: Private<Interview>) { @owner.add(stored.owner) }
+  fn add_keys(edit self, _id: Uuid, stored: Private<Interview>) {
+    @owner.add(stored.owner)
+    if stored.read_for_index(@waiting_since).waiting_since() is some(at) { @waiting_since.add(at) }
+  }
 }
 
 // What's public is kept apart from the drafts, so that matching can be given the catalog alone.
@@ -50,9 +53,22 @@ pub State is saved_state.Stored {
 
     tx.guard_rule("a published petition keeps its words", words_are_fixed)
 
-    only_own = interviews.all_old_rows(before.interviews, row => row.owner == tx.user_id)
-      and interviews.all_new_values(before.interviews, row => row.owner, id => id == tx.user_id)
-    tx.guard_rule("only its citizen changes an interview", only_own)
+    only_own = interviews.all_changes(before.interviews, (_, was, now) => match (was, now) {
+      (some(old_row), some(new_row)) => {
+        reader = private_rows.read_as(old_row.owner)
+        old_row.read(reader) is some(earlier)
+          and new_row.read(reader) is some(later)
+          and if earlier.outcome is none {
+            old_row.owner == tx.user_id and later.decision is none
+          } else {
+            is_clerk and later.is_decision_on(earlier)
+          }
+      }
+      (some(row), none) | (none, some(row)) => row.owner == tx.user_id
+      (none, none) => true
+    })
+
+    tx.guard_rule("only its citizen changes an interview, and only a clerk decides on it", only_own)
 
     tx.guard_rule(
       "a citizen has at most 200 interviews",

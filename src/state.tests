@@ -2,6 +2,7 @@
 // would notice if a rule were weakened or removed.
 import ./authorities { Authority }
 import ./helpers { asking }
+import ./interview { Decision, Declined, Refusal }
 import ./thesaurus { Synonyms }
 
 // Returns whether the rules let this member make this edit.
@@ -59,6 +60,25 @@ test "only its citizen changes an interview" {
     == is_ann
   expect is_allowed(before, user, role, state => save(edit state, "ann", 1)) == is_ann
   expect not is_allowed(before, user, role, state => save(edit state, "bo", 0))
+}
+
+fn change(edit state: State, make_edit: fn(edit Interview) fails Refusal) {
+  stored = state.interviews.get(id_of(0)) else panic("it was saved")
+  var interview: Interview = stored.read(private_rows.read_as("ann")) else panic("it's Ann's")
+  make_edit(edit interview) catch _ { panic("the interview refused") }
+  state.interviews.put(id_of(0), Private("ann", interview))
+}
+
+test "only a clerk decides on a submitted draft, and nobody rewrites it" {
+  var before = State {}
+  save(edit before, "ann", 0)
+  change(edit before, interview => interview.submit("", Moment.epoch()))
+  (user, role) = each(("ann", 0), ("bo", 0), ("cy", 1))
+  declined = Decision.declined(Declined { reason: "Not for us", join_instead: none })
+  is_decided =
+    is_allowed(before, user, role, state => change(edit state, it => it.decide(declined)))
+  expect is_decided == (role == 1)
+  expect not is_allowed(before, user, role, state => save(edit state, "ann", 0, "Plant trees"))
 }
 
 test "a citizen has at most 200 interviews" {

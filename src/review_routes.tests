@@ -1,0 +1,95 @@
+import tasks
+import server/scenarios { TestClient, anonymous, wait }
+import ./helpers { asking, begin, head_clerk, publish, say_aim, sign_up, submit }
+import ./main { with_server }
+
+const approval = `{"type":"publish"}`
+
+fn for_clerks(path: Str) -> Text { path.replace("interviews", "submissions") }
+
+fn rule_on(clerk: TestClient, path: Str, ruling: Str) -> Int {
+  clerk.post("{for_clerks(path)}/decision", ruling).status()
+}
+
+fn submitted(citizen: TestClient, action: Str) -> Text {
+  path = begin(citizen, asking(action))
+  expect submit(citizen, path) == 200
+  path
+}
+
+test "clerks see a draft from when it's submitted until it's withdrawn" with scenarios {
+  with_server(() => {
+    (ann, clerk) = (sign_up("ann"), head_clerk())
+    _ = publish(clerk, asking("Ban fireworks"))
+    path = begin(ann, asking("Ban loud fireworks"))
+    expect say_aim(ann, path, 1, "different") == 200
+    expect clerk.get(for_clerks(path)).status() == 404 and rule_on(clerk, path, approval) == 404
+    expect clerk.get("/submissions").int_at("items.size") == 0
+
+    expect submit(ann, path) == 200
+    review = clerk.get(for_clerks(path))
+    expect review.text_at("draft.outcome.reason") == "Mine goes further"
+    expect review.text_at("comparison.0.aim") == "different"
+    expect review.json_at("comparison.0.only_in_draft") == `["loud"]`
+    expect ann.get(for_clerks(path)).status() == 403 and rule_on(ann, path, approval) == 403
+
+    expect ann.delete(path).status() == 204
+    expect clerk.get(for_clerks(path)).status() == 404
+  })
+}
+
+test "a draft is matched only once it's published, and then outlasts her account" with scenarios {
+  with_server(() => {
+    (ann, bo, clerk) = (sign_up("ann"), sign_up("bo"), head_clerk())
+    anns = submitted(ann, "Ban fireworks")
+    wait(1s)
+    bos = submitted(bo, "Ban all fireworks")
+    expect clerk.get("/submissions").text_at("items.0.proposal.action") == "Ban fireworks"
+    expect clerk.get(for_clerks(bos)).int_at("comparison.size") == 0
+
+    expect rule_on(clerk, anns, approval) == 200
+    expect ann.get(anns).int_at("outcome.published_as") == 1
+    expect clerk.get("/submissions").int_at("items.size") == 1
+    expect clerk.get(for_clerks(bos)).int_at("comparison.0.petition.number") == 1
+    expect clerk.get(for_clerks(anns)).int_at("comparison.size") == 0
+
+    expect ann.delete("/me").status() == 204
+    wait(1m)
+    expect clerk.get(for_clerks(anns)).status() == 404
+    expect anonymous().get("/petitions/1").text_at("proposal.action") == "Ban fireworks"
+  })
+}
+
+test "a clerk who declines can't send her to an opposing or a closed petition" with scenarios {
+  with_server(() => {
+    (ann, clerk) = (sign_up("ann"), head_clerk())
+    for _ in 0..3 { _ = publish(clerk, asking("Ban fireworks")) }
+    expect clerk.patch("/petitions/2", `{"is_open":false}`).status() == 200
+    path = begin(ann, asking("Ban fireworks"))
+    expect say_aim(ann, path, 1, "opposite") == 200 and submit(ann, path) == 200
+    expect rule_on(clerk, path, `{"type":"decline","reason":" "}`) == 400
+
+    statuses = [1, 2, 4, 3].map(number => {
+      ruling =
+        json.object().put("type", "decline").put("reason", "Same").put("join_instead", number)
+      rule_on(clerk, path, ruling.finish())
+    })
+
+    expect statuses == [409, 409, 400, 200]
+    expect ann.get(path).json_at("outcome.declined") == `{"reason":"Same","join_instead":3}`
+    expect rule_on(clerk, path, approval) == 409 and clerk.get("/petitions/4").status() == 404
+  })
+}
+
+test "whatever fails, clerks who act at once publish a draft exactly once" with scenarios {
+  with_server(() => {
+    (ann, clerk) = (sign_up("ann"), head_clerk())
+    path = submitted(ann, "Ban fireworks")
+    decision = "{for_clerks(path)}/decision"
+    replies = simulate(() => tasks.map_index(2, _ => clerk.post(decision, approval)))
+    acknowledged = replies.count(reply => reply.end is :status(200))
+    expect acknowledged + Int(rule_on(clerk, path, approval) == 200) <= 1
+    expect clerk.get("/petitions").int_at("items.size") == 1
+    expect ann.get(path).int_at("outcome.published_as") == 1
+  })
+}
