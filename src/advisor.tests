@@ -129,8 +129,8 @@ test "whatever she answers, no question comes twice and the interview ends" (
   replies: [(Aim, Choice); 34],
 ) {
   var catalog = catalog_of(published.first_items(14).map(sketch => sketch.proposal()))
-  catalog.thesaurus.lists.insert("ban", Synonyms { phrases: ["ban", "outlaw"] })
-  catalog.thesaurus.lists.insert("sewage", Synonyms { phrases: ["sewage", "waste water"] })
+  catalog.thesaurus.lists.insert("ban", Synonyms(["ban", "outlaw"]))
+  catalog.thesaurus.lists.insert("sewage", Synonyms(["sewage", "waste water"]))
   var interview = Interview(draft.proposal(), Moment.epoch()), asked = Set<Text>()
   for (aim, choice) in replies {
     step = step_for(catalog, interview)

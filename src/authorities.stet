@@ -34,25 +34,37 @@ pub Directory is store.Tables
 // In the order that they're suggested.
 type Fit = named | local | general
 
+data Said { action: Set<Text>, place: Set<Text>, actor: Set<Text> }
+
 // Returns the ids of the authorities that she has named, or that deal with her action in her place.
 pub fn Directory.suggest(self, action: Meaning, place: Meaning, actor: Meaning) -> List<Text> {
+  said = Said {
+    action: action.implied_stems(),
+    place: place.implied_stems(),
+    actor: actor.implied_stems(),
+  }
+
   var ids = Set<Text>()
-  for stem in action.implied.union(actor.implied) {
+  for stem in said.action.union(said.actor) {
     ids.extend(@entries.all_with_key(it => it.first_stem, stem).keys())
   }
 
   var fitting = List<(Int, Text)>()
   for (id, authority) in @entries.get_all(ids.keys()) {
-    if authority.fit(action, place, actor) is some(fit) { fitting.push((Int(fit), id)) }
+    if authority.fit(said) is some(fit) { fitting.push((Int(fit), id)) }
   }
 
   fitting.sort()
   fitting.first_items(max_suggestions).map(((_, id)) => id)
 }
 
-fn Authority.fit(self, action: Meaning, place: Meaning, actor: Meaning) -> Fit? {
-  if actor.mentions(@name) { return :named }
-  if not @topics.any(topic => action.mentions(topic)) { return none }
+fn Authority.fit(self, said: Said) -> Fit? {
+  if mentions(said.actor, @name) { return :named }
+  if not @topics.any(topic => mentions(said.action, topic)) { return none }
   if @places.is_empty() { return :general }
-  if @places.any(area => place.mentions(area)) { :local } else { none }
+  if @places.any(area => mentions(said.place, area)) { :local } else { none }
+}
+
+fn mentions(said: Set<Text>, phrase: Str) -> Bool {
+  words.stems(phrase).all(stem => said.has(stem))
 }

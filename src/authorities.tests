@@ -2,7 +2,7 @@ import ./thesaurus { Synonyms, Thesaurus }
 
 fn suggestions(action: Str, place: Str, actor: Str) -> List<Text> {
   var thesaurus = Thesaurus {}, directory = Directory {}
-  thesaurus.lists.insert("bins", Synonyms { phrases: ["bin collection", "rubbish"] })
+  thesaurus.lists.insert("bins", Synonyms(["bin collection", "rubbish"]))
   rows: List<(Text, Text, List<Name>, List<Name>)> = [
     ("highways", "National Highways", ["potholes"], []),
     ("leeds", "Leeds Council", ["potholes", "bin collections"], ["Leeds", "Otley"]),

@@ -2,7 +2,7 @@
 import server/store
 import ./authorities { Directory }
 import ./proposal { Proposal }
-import ./thesaurus { Term, Thesaurus }
+import ./thesaurus { Thesaurus }
 import ./words
 
 // What clerks call an entry in one of their lists.
@@ -63,25 +63,7 @@ pub fn Catalog.is_open(self, number: Int) -> Bool {
 
 pub fn Catalog.open_count(self) -> Int { @petitions.count_by(it => it.is_open, 1) }
 
-// Returns the numbers of the open petitions that use `term` in `part`, in ascending order.
-pub fn Catalog.petitions_using(self, term: Term, part: Part) -> List<Int> {
-  var found = List<Int>()
-  for wording in term.wordings {
-    var holders = List<Int>()
-    for i, stem in wording {
-      with_stem = @petitions.all_with_key(it => it.word, (part.name, stem)).keys()
-      if i == 0 {
-        holders = with_stem
-      } else {
-        others = Set.of(with_stem)
-        holders.retain(number => others.has(number))
-      }
-    }
-
-    found.append(holders)
-  }
-
-  found.sort()
-  found.dedup()
-  found
+// Returns the numbers of the open petitions that have `stem` in `part`, in ascending order.
+pub fn Catalog.petitions_with(self, stem: Str, part: Part) -> List<Int> {
+  @petitions.all_with_key(it => it.word, (part.name, stem)).keys()
 }

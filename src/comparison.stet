@@ -5,13 +5,15 @@ import ./interview { About, Fact, Interview, Verdict }
 import ./proposal { Proposal }
 import ./ranking { Match }
 import ./thesaurus { Meaning }
+import ./words
 
-pub data Meanings { action: Meaning, subject: Meaning, place: Meaning, actor: Meaning }
+// `subject` has the stems of the action and the details.
+pub data Meanings { action: Meaning, subject: Set<Text>, place: Meaning, actor: Meaning }
 
 pub fn meanings_of(catalog: Catalog, proposal: Proposal) -> Meanings {
   Meanings {
     action: catalog.thesaurus.meaning(proposal.action),
-    subject: catalog.thesaurus.meaning(Part.subject.of(proposal)),
+    subject: Set.of(words.stems(Part.subject.of(proposal))),
     place: catalog.thesaurus.meaning(proposal.place),
     actor: catalog.thesaurus.meaning(proposal.actor),
   }
@@ -20,7 +22,7 @@ pub fn meanings_of(catalog: Catalog, proposal: Proposal) -> Meanings {
 // Whether an answer about this topic, place or actor is an answer about the proposal.
 pub fn Meanings.involves(self, about: About, subject: Meaning) -> Bool {
   match about {
-    :topic => @action.covers(subject)
+    :topic => subject.is_in(@action.stems)
     :place => @place.is_same_as(subject)
     :actor => @actor.is_same_as(subject)
     :authority => false
@@ -54,8 +56,8 @@ pub fn compare(catalog: Catalog, interview: Interview) -> List<Comparison> {
     Comparison {
       found,
       meanings,
-      only_in_draft: meanings.subject.lacks(draft.action),
-      only_in_petition: draft.subject.lacks(meanings.action),
+      only_in_draft: draft.action.missing_from(meanings.subject),
+      only_in_petition: meanings.action.missing_from(draft.subject),
       is_close: overlaps(draft.action, meanings.subject)
         or overlaps(meanings.action, draft.subject),
       same_place: draft.place.is_same_as(meanings.place),
@@ -69,8 +71,8 @@ pub fn compare(catalog: Catalog, interview: Interview) -> List<Comparison> {
 }
 
 // Whether at least a quarter of one side's action is anywhere in the other's words.
-fn overlaps(action: Meaning, other: Meaning) -> Bool {
-  shared_count = action.words.size - other.lacks(action).size
+fn overlaps(action: Meaning, other: Set<Text>) -> Bool {
+  shared_count = action.words.size - action.missing_from(other).size
   shared_count > 0 and 4 * shared_count >= action.words.size
 }
 

@@ -5,8 +5,8 @@ fn interview_on(take proposal: Proposal) -> Interview { Interview(proposal, Mome
 
 test "a comparison says what each side has that the other lacks" {
   var catalog = catalog_of([asking("Prohibit fireworks in gardens", "UK", "Councils", "At night")])
-  catalog.thesaurus.lists.insert("ban", Synonyms { phrases: ["ban", "prohibit"] })
-  catalog.thesaurus.lists.insert("uk", Synonyms { phrases: ["UK", "United Kingdom"] })
+  catalog.thesaurus.lists.insert("ban", Synonyms(["ban", "prohibit"]))
+  catalog.thesaurus.lists.insert("uk", Synonyms(["UK", "United Kingdom"]))
   draft = asking("Ban loud fireworks at night", "the United Kingdom", "Parliament")
   compared = compare(catalog, interview_on(draft))[0]
   expect compared.only_in_draft == ["loud"] and compared.only_in_petition == ["gardens"]

@@ -75,12 +75,40 @@ fn find_clues(catalog: Catalog, query: Query) -> List<Clue> {
 
 fn clues_for(catalog: Catalog, terms: [Term], part: Part, emphasis: Int) -> List<Clue> {
   open_count = catalog.open_count()
+
+  // Many phrases share a common word, so each stem is looked up only once.
+  var holders_of = Map<Text, List<Int>>()
+  for term in terms {
+    for wording in term.wordings {
+      for stem in wording {
+        if not holders_of.has(stem) { holders_of[stem] = catalog.petitions_with(stem, part) }
+      }
+    }
+  }
+
   terms.filter_map(term => {
-    holders = catalog.petitions_using(term, part)
+    var holders = term.wordings.flat_map(wording => holders_of_all(holders_of, wording))
+    holders.sort()
+    holders.dedup()
     if holders.is_empty() { return none }
     points = emphasis * rarity(holders.size, open_count)
     Clue { written: term.written, part, holders, points }
   })
+}
+
+fn holders_of_all(holders_of: Map<Text, List<Int>>, wording: [Text]) -> List<Int> {
+  var lists = List<[Int]>()
+  for stem in wording {
+    lists.push(holders_of.get(stem) else panic("every stem was looked up"))
+  }
+
+  lists.sort_by_int(list => list.size)
+  shortest = lists.first() else return []
+  shortest.filter(number => lists[1..].all(list => sorted_has(list, number)))
+}
+
+fn sorted_has(numbers: [Int], number: Int) -> Bool {
+  numbers.get(numbers.partition_point(each => each < number)) == number
 }
 
 // This is 7 for a word that every petition has, 24 for one in ten and 69 for one in a thousand.
@@ -92,8 +120,7 @@ fn rarity(holder_count: Int, open_count: Int) -> Int {
 fn shared_words(clues: [Clue], number: Int) -> List<Text> {
   var shared = List<Text>()
   for clue in clues {
-    at = clue.holders.partition_point(holder => holder < number)
-    if clue.holders.get(at) == number { shared.push_unique(clue.written) }
+    if sorted_has(clue.holders, number) { shared.push_unique(clue.written) }
   }
 
   shared

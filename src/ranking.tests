@@ -40,7 +40,7 @@ test "synonyms and listed phrases match in both directions, as soon as they're l
   var catalog =
     catalog_of([asking("Treat waste water"), asking("Clean up sewage"), asking("Cut waste")])
   expect order(catalog, asking("Sewage")) == [2]
-  catalog.thesaurus.lists.insert("sewage", Synonyms { phrases: ["sewage", "waste water"] })
+  catalog.thesaurus.lists.insert("sewage", Synonyms(["sewage", "waste water"]))
   expect order(catalog, asking("Sewage")) == [1, 2]
   expect order(catalog, asking("Waste water")) == [1, 2, 3]
   expect matches(catalog, asking("Sewage", "england"))[0].shared
@@ -95,8 +95,8 @@ fn plain_points(
 test "the ranking is that of the plain version" (sketches: List<Sketch>, wanted: Sketch) {
   published = sketches.first_items(14)
   var catalog = catalog_of(published.map(sketch => sketch.proposal()))
-  catalog.thesaurus.lists.insert("ban", Synonyms { phrases: ["ban", "outlaw"] })
-  catalog.thesaurus.lists.insert("sewage", Synonyms { phrases: ["sewage", "waste water"] })
+  catalog.thesaurus.lists.insert("ban", Synonyms(["ban", "outlaw"]))
+  catalog.thesaurus.lists.insert("sewage", Synonyms(["sewage", "waste water"]))
   for i, sketch in published {
     _ = catalog.petitions.update(i + 1, petition => { petition.is_open = sketch.is_open })
   }

@@ -32,7 +32,7 @@ test "a published petition is never reworded or removed" {
 
 test "only clerks keep the synonym lists" {
   role = each(0, 1)
-  list = Synonyms { phrases: ["ban", "prohibit"] }
+  list = Synonyms(["ban", "prohibit"])
   expect is_allowed(State {}, "cy", role, state => state.catalog.thesaurus.lists.put("ban", list))
     == (role == 1)
 }

@@ -35,7 +35,7 @@ fn save(clerk: Staff<Text>, request: Request, id: Label, sent: SentSynonyms) -> 
   )
 
   database.write(request, clerk, (state, _) => {
-    state.catalog.thesaurus.lists.put(id, Synonyms { phrases: sent.phrases })
+    state.catalog.thesaurus.lists.put(id, Synonyms(sent.phrases))
     http.json_of(200, SynonymsView { id, phrases: sent.phrases })
   })
 }

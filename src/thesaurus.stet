@@ -5,14 +5,33 @@ import ./proposal { Name }
 import ./words { Word }
 
 pub type Phrases = List<Name> where 2 <= it.size <= 50, "must have 2 to 50 phrases"
-pub data Synonyms { phrases: Phrases }
+
+// The stems of one phrase. A text uses the phrase if it has them all, in any order.
+pub type Wording = List<Text>
+
+// `wordings` is worked out from `phrases`, and saved because every request reads many lists. So a
+// release that changes how words.stet stems has to upgrade these rows.
+pub type Synonyms { pub readonly phrases: Phrases, wordings: List<Wording> }
+pub Synonyms is store.Row
+pub Synonyms is Equal
+
+pub fn Synonyms.new(take phrases: Phrases) -> Synonyms {
+  Synonyms { wordings: distinct(phrases.map(phrase => words.stems(phrase))), phrases }
+}
+
+fn distinct(take wordings: List<Wording>) -> List<Wording> {
+  var ordered = wordings
+  ordered.sort()
+  ordered.dedup()
+  ordered
+}
 
 pub data SynonymIndexes { first_stem: store.Index<Text> }
 
 pub SynonymIndexes is store.Indexes<Text, Synonyms> {
   fn add_keys(edit self, _id: Text, list: Synonyms) {
-    for phrase in list.phrases {
-      if words.stems(phrase).first() is some(stem) { @first_stem.add(stem) }
+    for wording in list.wordings {
+      if wording.first() is some(stem) { @first_stem.add(stem) }
     }
   }
 }
@@ -23,69 +42,69 @@ pub data Thesaurus {
 
 pub Thesaurus is store.Tables
 
-// The stems of one phrase. A text uses the phrase if it has them all, in any order.
-pub type Wording = List<Text>
+// A word or a listed phrase as someone wrote it, with every way of saying it, including their
+// `own`.
+pub data Term { written: Text, own: Wording, wordings: List<Wording> }
 
-// A word or a listed phrase as someone wrote it, with every way of saying it, including theirs.
-pub data Term { written: Text, wordings: List<Wording> }
+pub data Meaning { words: List<Word>, stems: Set<Text>, terms: List<Term> }
 
-// Returns the terms that `text` uses. Synonyms within the text count once. A listed phrase is a
-// term as well as its separate words, so adding a list never loses a match.
-pub fn Thesaurus.terms(self, text: Str) -> List<Term> {
+// A listed phrase is a term as well as its separate words, so adding a list never unmatches a word.
+pub fn Thesaurus.meaning(self, text: Str) -> Meaning {
   used = words.of(text)
   spelled = Map.of(used, word => (word.stem, word.written))
   var terms = List<Term>()
   for word in used {
-    var own: List<Wording> = [[word.stem]]
+    var synonyms: List<Wording> = [[word.stem]]
     for row in @lists.all_with_key(it => it.first_stem, word.stem) {
-      wordings = row.value().phrases.map(phrase => words.stems(phrase))
-      for wording in wordings {
-        if wording.first() != word.stem or not wording.all(stem => spelled.has(stem)) { continue }
-        if wording.size == 1 {
-          own.extend(wordings)
+      list = row.value()
+      for own in list.wordings {
+        if own.first() != word.stem or not own.all(stem => spelled.has(stem)) { continue }
+        if own.size == 1 {
+          synonyms.extend(list.wordings)
         } else {
-          terms.push(new_term(wording.filter_map(stem => spelled.get(stem)).join(" "), wordings))
+          written = own.filter_map(stem => spelled.get(stem)).join(" ")
+          terms.push(Term { written, own, wordings: list.wordings })
         }
       }
     }
 
-    terms.push(new_term(word.written, own))
+    terms.push(Term { written: word.written, own: [word.stem], wordings: distinct(synonyms) })
   }
 
-  var seen = Set<List<Wording>>()
+  Meaning { stems: Set.of(spelled.keys()), words: used, terms }
+}
+
+// Returns the terms that `text` uses, counting synonyms within it once.
+pub fn Thesaurus.terms(self, text: Str) -> List<Term> {
+  var terms = @meaning(text).terms, seen = Set<List<Wording>>()
   terms.retain(term => seen.add(term.wordings))
   terms
 }
 
-fn new_term(written: Str, wordings: [Wording]) -> Term {
-  var distinct = wordings.sorted()
-  distinct.dedup()
-  Term { written, wordings: distinct }
+// Returns its words that a text with these stems doesn't say in any way.
+pub fn Meaning.missing_from(self, stems: Set<Text>) -> List<Text> {
+  @words.filter(word => not @is_said(word, stems)).map(word => word.written)
 }
 
-// A text's words, and the stems of every way of saying them.
-pub data Meaning { words: List<Word>, implied: Set<Text> }
+fn Meaning.is_said(self, word: Word, stems: Set<Text>) -> Bool {
+  @terms.any(term => {
+    term.own.has(word.stem) and term.wordings.any(wording => wording.all(stem => stems.has(stem)))
+  })
+}
 
-pub fn Thesaurus.meaning(self, text: Str) -> Meaning {
+// Whether a text with these stems says all of its words, in some way.
+pub fn Meaning.is_in(self, stems: Set<Text>) -> Bool { @words.all(word => @is_said(word, stems)) }
+
+pub fn Meaning.is_same_as(self, other: Meaning) -> Bool {
+  @is_in(other.stems) and other.is_in(@stems)
+}
+
+// The stems of every way of saying its words.
+pub fn Meaning.implied_stems(self) -> Set<Text> {
   var implied = Set<Text>()
-  for term in @terms(text) {
+  for term in @terms {
     for wording in term.wordings { implied.extend(wording) }
   }
 
-  Meaning { words: words.of(text), implied }
+  implied
 }
-
-// Returns the words of `other` that this text doesn't say in any way.
-pub fn Meaning.lacks(self, other: Meaning) -> List<Text> {
-  other.words.filter(word => not @implied.has(word.stem)).map(word => word.written)
-}
-
-pub fn Meaning.covers(self, other: Meaning) -> Bool {
-  other.words.all(word => @implied.has(word.stem))
-}
-
-pub fn Meaning.mentions(self, phrase: Str) -> Bool {
-  words.stems(phrase).all(stem => @implied.has(stem))
-}
-
-pub fn Meaning.is_same_as(self, other: Meaning) -> Bool { @covers(other) and other.covers(self) }

@@ -1,7 +1,7 @@
 fn thesaurus_of(lists: [Str]) -> Thesaurus {
   var thesaurus = Thesaurus {}
   for i, list in lists {
-    thesaurus.lists.insert("{i}", Synonyms { phrases: list.split(',').map(phrase => copy phrase) })
+    thesaurus.lists.insert("{i}", Synonyms(list.split(',').map(phrase => copy phrase)))
   }
 
   thesaurus

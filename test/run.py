@@ -1,11 +1,20 @@
 #!/usr/bin/env python3
 """Runs the built server, on real sockets and files. PROGRAM is its path, and PORT a free port."""
 import http.client
+import itertools
 import json
 import os
+import random
 import subprocess
+import time
 
 PASSWORD = "a long password"
+
+# Set PETITIONS to try a larger catalog by hand.
+PETITIONS = int(os.environ.get("PETITIONS", 1500))
+WORDS = [f"w{n}" for n in range(20_000)]
+FREQUENCIES = list(itertools.accumulate(1 / (rank + 10) for rank in range(len(WORDS))))
+rng = random.Random(1)
 
 
 class Server:
@@ -43,15 +52,82 @@ class Server:
         return self.call(None, "POST", path, {"name": name, "password": PASSWORD})["token"]
 
 
+def prose(size):
+    """Text of this many characters, in which a few words are common and most are rare."""
+    return " ".join(rng.choices(WORDS, cum_weights=FREQUENCIES, k=size))[:size]
+
+
+def commonest(size):
+    """The costliest text of this size, since each of its words is in many petitions."""
+    return " ".join(WORDS[:size])[:size]
+
+
+def proposal(text, action=300, name=120, details=3000):
+    return {
+        "action": text(action), "place": text(name), "actor": text(name), "details": text(details)
+    }
+
+
+def timed(label, work):
+    began = time.monotonic()
+    result = work()
+    print(f"{label}: {time.monotonic() - began:.3f} s")
+    return result
+
+
+def fill_catalog(server, clerk):
+    for n in range(PETITIONS):
+        sizes = () if n < 100 else (60, 12, 600)
+        server.call(clerk, "POST", "/petitions", proposal(prose, *sizes))
+    for n in range(200):
+        phrases = [WORDS[n]] + [prose(120 if i % 10 == 0 else 12) for i in range(49)]
+        server.call(clerk, "PUT", f"/synonyms/s{n}", {"phrases": phrases})
+    for n in range(400):
+        lists = {part: [prose(12) for _ in range(100)] for part in ("topics", "places")}
+        entry = {"name": prose(120), "contact": prose(300), **lists}
+        server.call(clerk, "PUT", f"/authorities/a{n}", entry)
+
+
+def begin(server, citizen, draft):
+    return "/interviews/" + server.call(citizen, "POST", "/interviews", draft)["id"]
+
+
 def main():
     with Server() as server:
-        clerk = server.token("/login", "head")
-        proposal = {"action": "Ban fireworks", "place": "England", "actor": "Parliament"}
-        assert server.call(clerk, "POST", "/petitions", proposal)["number"] == 1
+        clerk, ann = server.token("/login", "head"), server.token("/join", "ann")
+        timed(f"entering {PETITIONS} petitions", lambda: fill_catalog(server, clerk))
+
+        known = server.call(None, "GET", f"/petitions/{PETITIONS}")["proposal"]
+        usual = begin(server, ann, known)
+        advice = timed("usual advice", lambda: server.call(ann, "GET", f"{usual}/advice"))
+        assert advice["matches"][0]["petition"]["number"] == PETITIONS
+
+        query = "/matches?action=" + commonest(300).replace(" ", "+")
+        assert len(timed("largest search", lambda: server.call(None, "GET", query))["matches"]) == 10
+
+        path = begin(server, ann, proposal(commonest))
+        timed("largest draft's advice", lambda: server.call(ann, "GET", f"{path}/advice"))
+        for n in range(100):
+            aim = {"about": "aim", "petition": n + 1, "answer": "opposite", "note": "🎆" * 500}
+            fact = {"about": "topic", "subject": prose(300), "answer": "no"}
+            for answer in (aim, fact):
+                server.call(ann, "POST", f"{path}/answers", answer)
+        timed("with every answer", lambda: server.call(ann, "GET", f"{path}/advice"))
+
+        # Every character of these takes twelve bytes as it's sent.
+        begin(server, ann, proposal(lambda size: "𝐀" * size))
+        server.call(ann, "POST", f"{path}/outcome", {"type": "submit", "reason": "🎆" * 500})
+        submission = path.replace("interviews", "submissions")
+        review = timed("its review", lambda: server.call(clerk, "GET", submission))
+        assert sum(each["aim"] == "opposite" for each in review["comparison"]) == 100
 
         server.kill()
-        server.start()
-        assert server.call(clerk, "POST", "/petitions", proposal)["number"] == 2
+        timed("starting again", server.start)
+        assert server.call(clerk, "GET", submission) == review
+        decided = server.call(clerk, "POST", f"{submission}/decision", {"type": "publish"})
+        assert decided["outcome"]["published_as"] == PETITIONS + 1
+        for listing in ("petitions", "synonyms", "authorities", "interviews"):
+            assert server.call(ann, "GET", f"/{listing}?limit=200")["items"]
 
         server.process.terminate()
         assert server.process.wait(20) == 0, "the server didn't stop cleanly"
