@@ -9,9 +9,23 @@ pub type Step = ask(Question) | offer(Text) | join(Int) | approach(Text) | submi
 
 // `matches` is what `comparison.compare` gave for this interview.
 pub fn next_step(catalog: Catalog, interview: Interview, matches: [Comparison]) -> Step {
+  // She's advised to join only an open petition that she has said seeks the same result.
+  claim if result is :join(number) {
+    interview.verdicts.get(number)?.aim == :same and catalog.petitions.row(number)?.is_open == true
+  }
+
+  // And she is advised to, as soon as a match is one.
+  claim if interview.outcome is none {
+    every each in matches {
+      if can_join(catalog, interview, each.found.number) { result is :join(_) }
+    }
+  }
+
   if interview.outcome is not none { return :finished }
-  numbers = matches.map(each => each.found.number)
-  if petition_to_join(catalog, interview, numbers) is some(number) { return :join(number) }
+  for each in matches {
+    if can_join(catalog, interview, each.found.number) { return :join(each.found.number) }
+  }
+
   if chosen_authority(catalog, interview) is some(id) { return :approach(id) }
   if questions.next(catalog, interview, matches) is some(question) { return :ask(question) }
   if authority_to_offer(catalog, interview) is some(id) { return :offer(id) }
@@ -19,12 +33,12 @@ pub fn next_step(catalog: Catalog, interview: Interview, matches: [Comparison]) 
 }
 
 // Only her own word makes a petition one to join. No score is high enough to.
-fn petition_to_join(catalog: Catalog, interview: Interview, best_first: [Int]) -> Int? {
-  for number in best_first {
-    if interview.aim_of(number) == :same and catalog.is_open(number) { return number }
-  }
+fn can_join(catalog: Catalog, interview: Interview, number: Int) -> Bool {
+  claim result
+    == (interview.verdicts.get(number)?.aim == :same
+      and catalog.petitions.row(number)?.is_open == true)
 
-  none
+  interview.aim_of(number) == :same and catalog.is_open(number)
 }
 
 fn chosen_authority(catalog: Catalog, interview: Interview) -> Text? {

@@ -40,14 +40,14 @@ pub type Interview {
   pub readonly decision: Decision? = none,           // a clerk's, on a submitted draft
 }
   // It never ends by joining a petition that she has said opposes her aim.
-  claim if @outcome is some(:join(number)) { not @opposes(number) }
+  claim if @outcome is some(:join(number)) { @verdicts.get(number)?.aim != :opposite }
 
   // Nor does a clerk send her to one.
   claim if @decision is some(:declined(declined)) and declined.join_instead is some(number) {
-    not @opposes(number)
+    @verdicts.get(number)?.aim != :opposite
   }
 
-  claim if @decision is not none { @is_submitted() }
+  claim if @decision is not none { @outcome is some(:submit(_)) }
 
   // Nothing undoes "this opposes my aim".
   claim every method {
