@@ -17,6 +17,8 @@ pub type HeadClerk = verbs.HasRole<Text, head_clerk_role>
 // The citizen who is asking.
 pub check Viewer { reader: Reader }
 
+pub fn Viewer.id(self) -> Str { @reader.owner }
+
 pub fn viewer_for(caller: http.SignedIn<Text>) -> Viewer {
   claim result.reader.owner == caller.id
 

@@ -4,14 +4,14 @@ import json { Json }
 import uuid { Uuid }
 import server/http { Request, SignedIn }
 import server/verbs { Verbs }
-import ./access
+import ./access { Viewer }
 import ./advisor
 import ./catalog { Catalog }
 import ./comparison { Comparison }
 import ./interview { Aim, Fact, Interview }
 import ./petition_routes { PetitionView }
 import ./prompts { Prompt }
-import ./state { database }
+import ./state { database, State }
 
 pub fn add_routes(edit router: http.Router<Text>) {
   router.read("GET /interviews/:id/advice", show)
@@ -49,7 +49,7 @@ pub fn comparison_view(compared: Comparison) -> ComparisonView {
   }
 }
 
-data Advice is Json { next: Prompt, matches: List<ComparisonView> }
+pub data Advice is Json { next: Prompt, matches: List<ComparisonView> }
 
 fn advise(catalog: Catalog, interview: Interview) -> Advice {
   // What is sent never recommends a petition that she has said opposes her aim.
@@ -66,8 +66,10 @@ fn advise(catalog: Catalog, interview: Interview) -> Advice {
   }
 }
 
+pub fn advice_on(state: State, viewer: Viewer, id: Uuid) -> Advice {
+  advise(state.catalog, access.interview(state, viewer, id))
+}
+
 fn show(caller: SignedIn<Text>, request: Request, id: Uuid) -> Advice {
-  database.read(request, state => {
-    advise(state.catalog, access.interview(state, access.viewer_for(caller), id))
-  })
+  database.read(request, state => advice_on(state, access.viewer_for(caller), id))
 }

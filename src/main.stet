@@ -17,6 +17,7 @@ import ./authority_routes
 import ./clerk_routes
 import ./interview_routes
 import ./petition_routes
+import ./privacy
 import ./review_routes
 import ./state { database }
 import ./synonym_routes

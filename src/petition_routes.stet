@@ -6,8 +6,8 @@ import server/verbs { Verbs }
 import ./catalog { Catalog, Petition }
 import ./paging { Page }
 import ./proposal { Action, Name, Proposal }
-import ./ranking
-import ./state { database }
+import ./ranking { Match }
+import ./state { database, State }
 
 pub fn add_routes(edit router: http.Router<Text>) {
   router.read("GET /petitions", list)
@@ -44,30 +44,24 @@ fn show(_: Anyone, request: Request, number: Int) -> PetitionView {
   database.read(request, state => find(state.catalog, number))
 }
 
-data Search is http.Query { action: Action, place: Name?, actor: Name? }
-data MatchView is Json { petition: PetitionView, score: Int, shared: List<Text> }
-data Matches is Json { matches: List<MatchView> }
+pub data Search is http.Query { action: Action, place: Name?, actor: Name? }
+pub data MatchView is Json { petition: PetitionView, score: Int, shared: List<Text> }
+pub data Matches is Json { matches: List<MatchView> }
+
+pub fn matches_for(state: State, wanted: Search) -> Matches {
+  (place, actor) = (wanted.place else "", wanted.actor else "")
+  query = ranking.query_for(state.catalog, wanted.action, place, actor, details: "")
+  Matches { matches: ranking.rank(state.catalog, query).map(match_view) }
+}
+
+fn match_view(found: Match) -> MatchView {
+  Match { number, petition, score, shared } = found
+  MatchView { petition: view(number, petition), score, shared }
+}
 
 // For a description that's still being typed, so it saves nothing and needs only an action.
 fn search(_: Anyone, request: Request, wanted: Search) -> Matches {
-  database.read(request, state => {
-    query = ranking.query_for(
-      state.catalog,
-      wanted.action,
-      wanted.place else "",
-      wanted.actor else "",
-      "",
-    )
-    matches = ranking.rank(state.catalog, query).map(found => {
-      MatchView {
-        petition: view(found.number, found.petition),
-        score: found.score,
-        shared: found.shared,
-      }
-    })
-
-    Matches { matches }
-  })
+  database.read(request, state => matches_for(state, wanted))
 }
 
 // This is how clerks enter the petitions that the office already has.
