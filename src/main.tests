@@ -70,6 +70,7 @@ test "each route keeps citizens apart" with scenarios {
 
 // This fails if a generated request breaks a rule in state.stet, causes a panic or gets a 500.
 test "no sequence of requests breaks a rule" (seed: request_search.Seed) with scenarios {
+  set_time_limit(5m)
   request_search.run(with_catalog, seed, set_up_customer)
 }
 

@@ -70,6 +70,29 @@ pub State is saved_state.Stored {
 
     tx.guard_rule("only its citizen changes an interview, and only a clerk decides on it", only_own)
 
+    // Interview's own methods keep this. The rule also covers saving a new Interview over an old
+    // one.
+    stays_opposed = interviews.all_changes(before.interviews, (_, was, now) => {
+      (some(old_row), some(new_row)) = (was, now) else return true
+      reader = private_rows.read_as(old_row.owner)
+      old_row.read(reader) is some(earlier)
+        and new_row.read(reader) is some(later)
+        and earlier.verdicts.all(
+          (number, _) => later.opposes(number) or not earlier.opposes(number)
+        )
+    })
+
+    tx.guard_rule("an opposing petition stays marked", stays_opposed)
+
+    is_faithful = interviews.all_changes(before.interviews, (_, _, now) => {
+      row = now else return true
+      draft = row.read(private_rows.read_as(row.owner)) else return false
+      number = draft.published_as() else return true
+      not before.catalog.petitions.has(number) and petitions.get(number)?.proposal == draft.proposal
+    })
+
+    tx.guard_rule("a draft is published as a new petition, in its own words", is_faithful)
+
     tx.guard_rule(
       "a citizen has at most 200 interviews",
       interviews.count_by(it => it.owner, tx.user_id) <= 200,

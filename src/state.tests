@@ -2,7 +2,7 @@
 // would notice if a rule were weakened or removed.
 import ./authorities { Authority }
 import ./helpers { asking }
-import ./interview { Decision, Declined, Refusal }
+import ./interview { Decision, Declined, Refusal, Verdict }
 import ./thesaurus { Synonyms }
 
 // Returns whether the rules let this member make this edit.
@@ -79,6 +79,28 @@ test "only a clerk decides on a submitted draft, and nobody rewrites it" {
     is_allowed(before, user, role, state => change(edit state, it => it.decide(declined)))
   expect is_decided == (role == 1)
   expect not is_allowed(before, user, role, state => save(edit state, "ann", 0, "Plant trees"))
+}
+
+test "an opposing petition stays marked" {
+  aim = each(interview.Aim.all)
+  var before = State {}
+  save(edit before, "ann", 0)
+  change(edit before, it => it.judge(1, Verdict { aim }))
+  expect is_allowed(before, "ann", 0, state => save(edit state, "ann", 0)) == (aim != :opposite)
+}
+
+test "a draft is published as a new petition, in its own words" {
+  var before = State {}
+  publish(edit before, "Ban fireworks")
+  save(edit before, "ann", 0, "Ban fireworks")
+  change(edit before, it => it.submit("", Moment.epoch()))
+  (action, number) = (each("Ban fireworks", "Allow fireworks"), each(1, 2, 3))
+  is_published = is_allowed(before, "cy", 1, state => {
+    publish(edit state, action)
+    change(edit state, it => it.decide(:published(number)))
+  })
+
+  expect is_published == (action == "Ban fireworks" and number == 2)
 }
 
 test "a citizen has at most 200 interviews" {
