@@ -71,17 +71,29 @@ test "she is referred to an authority that she accepts, while it's listed" with 
 }
 
 // Bo's two matches are tied, so counting Ann's draft towards either word would reorder them.
-test "nobody else can tell that Ann has a draft" with scenarios {
+test "nobody else can tell that Ann has a draft, and only clerks that she has submitted one"
+    with scenarios {
   set_time_limit(5m)
+  is_submitted = each(false, true)
   two_worlds.run(with_server, worlds => {
     (ann, bo, clerk) = (sign_up("ann"), sign_up("bo"), head_clerk())
     for action in ["Ban fireworks", "Ban lanterns"] { _ = publish(clerk, asking(action)) }
     path = begin(bo, asking("Ban fireworks and lanterns"))
-    _ = worlds.secretly(
-      owner: ann,
-      outsiders: [bo, clerk, anonymous()],
-      () => ann.post("/interviews", json.encode(asking("Ban fireworks"))),
-    )
+    outsiders: List<TestClient> = if is_submitted {
+      [bo, anonymous()]
+    } else {
+      [bo, clerk, anonymous()]
+    }
+
+    _ = worlds.secretly(owner: ann, outsiders: outsiders, () => {
+      started = ann.post("/interviews", json.encode(asking("Ban fireworks")))
+      if is_submitted {
+        expect helpers.submit(ann, "/interviews/{started.text_at("id")}") == 200
+      }
+
+      started
+    })
+
     worlds.also_get(["{path}/advice", "/matches?action=fireworks+lanterns"])
   })
 }

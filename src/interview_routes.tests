@@ -136,3 +136,21 @@ test "when joining races with opposing, only one succeeds" with scenarios {
     expect statuses.sorted() == [200, 409]
   })
 }
+
+test "nobody else can answer for her or end her interview" with scenarios {
+  with_server(() => {
+    (ann, bo, clerk) = (sign_up("ann"), sign_up("bo"), head_clerk())
+    _ = publish(clerk, asking("Ban fireworks"))
+    expect clerk.put("/authorities/leeds", helpers.leeds_council).status() == 200
+    path = begin(ann, asking("Ban fireworks"))
+    for (client, status) in [(bo, 404), (clerk, 404), (ann, 200)] {
+      expect say_aim(client, path, 1, "same") == status
+      for about in ["topic", "place", "actor", "authority"] {
+        body = json.object().put("about", about).put("subject", "leeds").put("answer", "no")
+        expect client.post("{path}/answers", body.finish()).status() == status
+      }
+
+      expect submit(client, path) == status
+    }
+  })
+}
