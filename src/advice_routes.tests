@@ -53,6 +53,23 @@ test "an interview leads past an opposing petition, which rewording doesn't brin
   })
 }
 
+test "a question about a topic takes no side, so she can find a petition against it"
+    with scenarios {
+  with_server(() => {
+    (ann, clerk) = (sign_up("ann"), head_clerk())
+    for action in ["Ban fireworks", "Do not ban fireworks", "Tax fireworks"] {
+      _ = publish(clerk, asking(action))
+    }
+
+    path = begin(ann, asking("Keep fireworks legal"))
+    expect answer_next(ann, path, "yes")
+      .ends_with("“Ban”. Is yours about that too, either for or against?")
+    for aim in ["opposite", "same"] { _ = answer_next(ann, path, aim) }
+    advice = ann.get("{path}/advice")
+    expect advice.text_at("next.type") == "join" and advice.int_at("next.petition") == 2
+  })
+}
+
 test "she is referred to an authority that she accepts, while it's listed" with scenarios {
   with_server(() => {
     (ann, clerk) = (sign_up("ann"), head_clerk())

@@ -82,7 +82,9 @@ fn yes_or_no(
     :place =>
       "You named “{draft.place}”. Would a petition about “{subject}” cover the place you mean?"
     :actor => "You want “{draft.actor}” to act. Would action by “{subject}” do as well?"
-    :topic => "Some similar petitions mention “{subject}”. Is that part of what you want?"
+    // This mustn't ask what she wants. If she's against a ban, "no" would lose "Do not ban it".
+    :topic =>
+      "Some similar petitions mention “{subject}”. Is yours about that too, either for or against?"
     :authority =>
       "{authority(catalog, subject).name} may deal with this. Would you rather approach them?"
   }
