@@ -22,3 +22,43 @@ SPEC.md is silent on these. Each says what the program does until the owner deci
 5. I'm only advised to join a petition that is open, and that I've said seeks the same result.
 6. What gets published is what I submitted, once, and a published petition's words never change.
 7. Only clerks publish petitions and keep the lists of synonyms and authorities.
+
+## Other rules
+**Matching**
+- Text is taken to be English. Case, accents, plurals, -ed and -ing are ignored, and so are filler
+  words, "not" among them. The service never guesses which side a petition is on.
+- A word counts for more the fewer open petitions use it. Her action counts most, and only the 20
+  rarest shared words of her details count. A place or an actor orders matches, but doesn't make one.
+- There are at most ten matches, the older first in a tie. Petitions whose aim she has judged are
+  listed as well, even if they have closed.
+- A synonym may be a phrase, whose words can come in any order. Lists that share a word aren't
+  merged. A change to a list applies at once.
+
+**Questions**
+- She's asked only about close matches, where a quarter of the words of either action are in the
+  other's action or details.
+- A place, an actor or a topic that two or more of them have comes first, the most even split
+  first. Otherwise she's asked about the best one's place, actor and aim. There are at most three
+  topics for each wording of her draft.
+- "No" sets those petitions aside, unless she says that one seeks the same result. "Yes" to a topic
+  brings its petitions forward, and "unsure" only skips the question.
+- When no close match is left, she's offered up to three authorities: any that she named, and then
+  those that list her topic and her place. One that lists no places acts everywhere.
+- She can answer without being asked, and change any answer but "opposite". Rewording forgets all
+  the others.
+
+**Endings**
+- She can end an interview at any point, whatever the advice, though she can't join a closed or an
+  opposing petition. After that she can't change it.
+- A clerk sees a submitted draft with all of its answers and notes, but not whose it is. Its
+  comparison has the petitions as they are when the clerk looks. A decision is final.
+- Deleting an interview withdraws its draft, and leaving deletes them all. A petition that has been
+  published stays.
+- A petition can be closed and reopened, but not edited or removed. A head clerk can't be dismissed.
+
+**Sizes**
+- An action or a contact has at most 300 characters, details 3,000, and a note or a reason 500. A
+  place, an actor, a name or a phrase has 120. A request has at most 64 KiB.
+- A citizen has at most 200 interviews, each with 100 aims and 100 other answers.
+- A synonym list has 2 to 50 phrases, and an authority up to 100 topics and 100 places. Their ids
+  are 1 to 64 lower-case letters, digits and hyphens.
