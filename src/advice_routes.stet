@@ -58,6 +58,14 @@ fn advise(catalog: Catalog, interview: Interview) -> Advice {
     interview.aim_of(joining.petition) == :same and catalog.is_open(joining.petition)
   }
 
+  // Never recommending anything wouldn't do.
+  claim every each in result.matches {
+    number = each.petition.number
+    if interview.outcome is none and interview.aim_of(number) == :same and catalog.is_open(number) {
+      result.next is :join(_)
+    }
+  }
+
   matches = comparison.compare(catalog, interview)
   step = advisor.next_step(catalog, interview, matches)
   Advice {
