@@ -8,11 +8,12 @@ pub data Word { stem: Text, written: Text }
 // Returns each meaningful word of `text` once, in the order of its first use.
 pub fn of(text: Str) -> List<Word> {
   var found = List<Word>(), seen = Set<Text>()
-  for written in unicode.split_where(text, c => not is_in_word(c)) {
+  for quoted in unicode.split_where(text, c => not is_in_word(c)) {
+    written = unicode.trim_where(quoted, c => c is '\'' | '’')
     plain = text_search.fold(written).replace("’", "'").trim_suffix("'s").replace("'", "")
     if plain.is_empty() or filler.has(plain) { continue }
     stem = stem_of(plain)
-    if seen.add(stem) { found.push(Word { stem, written: written.trim_chars("'") }) }
+    if seen.add(stem) { found.push(Word { stem, written }) }
   }
 
   found

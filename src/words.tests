@@ -10,6 +10,11 @@ test "a word keeps the spelling that it first had" {
   expect of("'Fireworks' or a firework") == [Word { stem: "firework", written: "Fireworks" }]
 }
 
+test "quotation marks don't hide a possessive" {
+  expect stems("s's'") == ["s"]
+  expect of("‘children’s’") == [Word { stem: "child", written: "children’s" }]
+}
+
 test "the forms of a word have one stem" {
   forms = each(
     "ban bans banned banning",
