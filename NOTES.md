@@ -1,18 +1,5 @@
 # Notes
 
-## Open questions
-SPEC.md is silent on these. Each says what the program does until the owner decides.
-
-- **Does joining sign the petition?** No. An interview ends by naming the petition to join, and
-  signatures are collected elsewhere.
-- **Can a citizen take back "this opposes my aim"?** Not in the same interview, even by rewording
-  her petition. If it was a slip she starts another interview. That one has an aim of its own, so
-  it starts with no marks.
-- **May a clerk decline a draft as a duplicate?** Yes. The service never refuses a submission for
-  its wording, but publishing it is a clerk's decision, and declining takes a reason.
-- **Are closed petitions matched?** No. They can't be joined, and they would crowd out those that
-  can.
-
 ## Rules that must always hold
 1. However much my petition sounds like another, I can still submit it.
 2. Once I've said that a petition opposes my aim, I'm never told to join it, by the service or by a
@@ -29,8 +16,8 @@ SPEC.md is silent on these. Each says what the program does until the owner deci
   words, "not" among them. The service never guesses which side a petition is on.
 - A word counts for more the fewer open petitions use it. Her action counts most, and only the 20
   rarest shared words of her details count. A place or an actor orders matches, but doesn't make one.
-- There are at most ten matches, the older first in a tie. Petitions whose aim she has judged are
-  listed as well, even if they have closed.
+- There are at most ten matches, the older first in a tie. Closed petitions aren't matched, but
+  those whose aim she has judged are listed as well, even if they have closed.
 - A synonym may be a phrase, whose words can come in any order. Lists that share a word aren't
   merged. A change to a list applies at once.
 
@@ -46,12 +33,15 @@ SPEC.md is silent on these. Each says what the program does until the owner deci
   those that list her topic and her place. One that lists no places acts everywhere.
 - She can answer without being asked, and change any answer but "opposite". Rewording forgets all
   the others.
+- "Opposite" is final within its interview. Another interview starts with no marks.
 
 **Endings**
 - She can end an interview at any point, whatever the advice, though she can't join a closed or an
   opposing petition. After that she can't change it.
+- Joining names a petition, and doesn't sign it. Signatures are collected elsewhere.
 - A clerk sees a submitted draft with all of its answers and notes, but not whose it is. Its
   comparison has the petitions as they are when the clerk looks. A decision is final.
+- A clerk may decline a draft as a duplicate. Declining takes a reason.
 - Deleting an interview withdraws its draft, and leaving deletes them all. A petition that has been
   published stays.
 - A petition can be closed and reopened, but not edited or removed. A head clerk can't be dismissed.
