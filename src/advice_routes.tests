@@ -87,6 +87,43 @@ test "she is referred to an authority that she accepts, while it's listed" with 
   })
 }
 
+test "a draft about a GP is asked about a petition for GPs" with scenarios {
+  with_server(() => {
+    ann = sign_up("ann")
+    _ = publish(head_clerk(), asking("Recruit more GPs", "UK", "Government"))
+    path = begin(ann, asking("Let everyone see a GP within a week", "UK", "Government"))
+    advice = ann.get("{path}/advice")
+    expect advice.int_at("matches.size") == 1 and advice.json_at("matches.0.is_close") == "true"
+    expect advice.json_at("matches.0.shared") == `["GP","UK","Government"]`
+    expect advice.text_at("next.about") == "aim" and advice.int_at("next.petition") == 1
+  })
+}
+
+test "she isn't asked whether MPs would do as well as an MP" with scenarios {
+  with_server(() => {
+    ann = sign_up("ann")
+    _ = publish(head_clerk(), asking("Ban MPs from having second jobs", "UK", "MPs"))
+    path = begin(ann, asking("An MP should not have a second job", "UK", "MP"))
+    advice = ann.get("{path}/advice")
+    expect advice.json_at("matches.0.same_actor") == "true"
+    expect advice.json_at("matches.0.only_in_draft") == "[]"
+    expect advice.json_at("matches.0.only_in_petition") == `["Ban"]`
+    expect advice.text_at("next.about") == "aim" and advice.int_at("next.petition") == 1
+  })
+}
+
+test "an authority for taxis is offered for a draft about a taxi" with scenarios {
+  with_server(() => {
+    ann = sign_up("ann")
+    council = `{"name":"Leeds City Council","contact":"Hall","topics":["taxis"],"places":["Leeds"]}`
+    expect head_clerk().put("/authorities/leeds", council).status() == 200
+    path = begin(ann, asking("Put a camera in every taxi", "Leeds", "Government"))
+    advice = ann.get("{path}/advice")
+    expect advice.text_at("next.type") == "question"
+    expect advice.text_at("next.about") == "authority" and advice.text_at("next.subject") == "leeds"
+  })
+}
+
 // Bo's two matches are tied, so counting Ann's draft towards either word would reorder them.
 test "nobody else can tell that Ann has a draft, and only clerks that she has submitted one"
     with scenarios {

@@ -47,6 +47,53 @@ test "synonyms and listed phrases match in both directions, as soon as they're l
     == ["Sewage", "england", "Parliament"]
 }
 
+fn finds(search: Str, action: Str) -> Bool {
+  order(catalog_of([asking(action)]), asking(search)) == [1]
+}
+
+test "a word and its regular form find each other" {
+  (word, form) = each(
+    ("EV", "EVs"),
+    ("ad", "ads"),
+    ("taxi", "taxis"),
+    ("menu", "menus"),
+    ("calorie", "calories"),
+    ("movie", "movies"),
+    ("use", "used"),
+    ("use", "using"),
+    ("age", "aged"),
+    ("sue", "sued"),
+    ("agree", "agreed"),
+    ("guarantee", "guaranteed"),
+    ("control", "controlled"),
+    ("cancel", "cancelled"),
+    ("travel", "travelling"),
+    ("bus", "buses"),
+    ("gas", "gases"),
+    ("virus", "viruses"),
+    ("fill", "filled"),
+    ("speed", "speeding"),
+  )
+
+  expect finds(word, form) and finds(form, word)
+}
+
+test "a word doesn't find another that only looks like its form" {
+  (word, other) = each(
+    ("US", "use"),
+    ("fee", "feed"),
+    ("see", "seed"),
+    ("tax", "taxis"),
+    ("ad", "add"),
+    ("fill", "file"),
+    ("car", "care"),
+    ("plan", "plane"),
+    ("new", "news"),
+  )
+
+  expect not finds(word, other) and not finds(other, word)
+}
+
 test "a closed petition is neither matched nor counted" {
   var catalog = catalog_of([asking("Ban fireworks"), asking("Ban fireworks")])
   _ = catalog.petitions.update(2, petition => { petition.is_open = false })

@@ -38,14 +38,15 @@ class Server:
         self.process.kill()
         self.process.wait()
 
-    def call(self, token, method, path, body=None):
+    def call(self, token, method, path, body=None, status=None):
         headers = {"content-type": "application/json"} if body is not None else {}
         if token:
             headers["authorization"] = f"Bearer {token}"
         self.connection.request(method, path, None if body is None else json.dumps(body), headers)
         reply = self.connection.getresponse()
         text = reply.read()
-        assert reply.status < 300, (method, path, reply.status, text[:500])
+        is_expected = reply.status == status if status else reply.status < 300
+        assert is_expected, (method, path, reply.status, text[:500])
         return json.loads(text) if text else None
 
     def token(self, path, name):
