@@ -45,3 +45,108 @@ test "different words keep different stems" {
 test "a word as it was written reads back as the same word" (text: Text) {
   for word in of(text) { expect stems(word.written) == [word.stem] }
 }
+
+// The rest goes the other way from the stemmer: it spells a word's forms as a grammar says to, and
+// tries that on made-up words of every shape, which no list of exceptions can know.
+
+fn ends_in(word: Str, endings: Str) -> Bool {
+  endings.words().any(ending => word.ends_with(ending))
+}
+
+// "Stop" is "ccvc".
+fn shape_of(word: Str) -> Text {
+  word.bytes.map(letter => if "aeiou".has(letter) { "v" } else { "c" }).join("")
+}
+
+// Where stress or taste decides between two spellings, this gives both.
+fn regular_forms(word: Str) -> List<Text> {
+  shape = shape_of(word)
+  start = word[..word.size - 1]
+  if word.ends_with("y") and shape.ends_with("cc") {
+    return ["{start}ies", "{start}ied", "{word}ing"]
+  }
+
+  if word.strip_suffix("ie") is some(rest) { return ["{word}s", "{word}d", "{rest}ying"] }
+  if ends_in(word, "ee oe ye") { return ["{word}s", "{word}d", "{word}ing"] }
+  if word.ends_with("e") { return ["{word}s", "{word}d", "{start}ing", "{word}ing"] }
+
+  // Its -ied would spell the past tense of a word in -y, so such verbs are listed.
+  if word.ends_with("i") { return ["{word}s", "{word}ing"] }
+
+  // As "fezzes" and "embedded" show, these always double.
+  if shape.ends_with("cvc") and word.ends_with("z") {
+    return ["{word}zes", "{word}zed", "{word}zing"]
+  }
+
+  if shape.ends_with("cvc") and word.ends_with("ed") {
+    return ["{word}s", "{word}ded", "{word}ding"]
+  }
+
+  var forms: List<Text> = [if ends_in(word, "s x z ch sh") { "{word}es" } else { "{word}s" }]
+  if word.ends_with("o") { forms.push("{word}es") }
+
+  is_long = shape.count("v") > 1
+  may_double = (shape.ends_with("cvc") and not ends_in(word, "w x y")) or ends_in(word, "ial uel")
+  if may_double {
+    doubled = word + word[word.size - 1..]
+    forms.extend(["{doubled}ed", "{doubled}ing"])
+    if word.ends_with("s") { forms.push("{doubled}es") }
+  }
+
+  if is_long or not may_double { forms.extend(["{word}ed", "{word}ing"]) }
+  if is_long and word.ends_with("ic") { forms.extend(["{word}ked", "{word}king"]) }
+  forms
+}
+
+fn made_up(starts: Str, endings: Str) -> List<Text> {
+  starts.words().list().flat_map(start => endings.words().map(ending => "{start}{ending}"))
+}
+
+const closed_endings = """
+  ab ad ag al am an ap ar at ef ez ix ow ay ed ic ack ank ilt urd otch ash ail eam oof eed ing
+  ill aff oss uzz ott urr
+  """
+
+const endings_in_e = "abe ade age ale ame ane ape are ate ede ice ise ose use inge urse ie oe ue ye"
+
+fn has_one_stem(word: Str, forms: [Text]) -> Bool { forms.all(form => stems(form) == stems(word)) }
+
+test "a word of any shape has the stem of its regular forms" {
+  short = made_up("k z gl spl", "{closed_endings} {endings_in_e}")
+    + made_up("gl spl", "y o oo")
+    + made_up("a e i o u", "be ge pe xe ze bb zz lk")
+  long = made_up("bomb unkr tarapl", "{closed_endings} {endings_in_e} y a i o u ee us is ial uel")
+  misses = (short + long).filter(word => not has_one_stem(word, regular_forms(word)))
+  expect misses == []
+}
+
+test "a word in -ing or -ed has the stem of its own plural" {
+  for word in made_up("k gl bomb", "{closed_endings} {endings_in_e}") {
+    for form in regular_forms(word).filter(each => ends_in(each, "ing ed")) {
+      expect stems("{form}s") == stems(word)
+    }
+  }
+}
+
+test "an abbreviation or a number has the stem of its plural" {
+  pairs = made_up("B E G K 4 M2", "A B E G I O P U V X Y 0 5")
+  codes = pairs + made_up("C O", pairs.join(" ")) + ["B", "E", "5"]
+  misses = codes.filter(code => is_meaningful(code) and not has_one_stem(code, ["{code}s"]))
+  expect misses == ["BU", "GA"]  // Case is ignored, so their plurals are "bus" and "gas".
+}
+
+// A stemmer that cut every word short would pass the tests above.
+test "words that share no form don't share a stem" {
+  var word_with = Map<Text, Text>(), confused = List<(Text, Text)>()
+  short = made_up("k z gl spl", "{closed_endings} {endings_in_e} a ee i y")
+  long = made_up("bomb", "{closed_endings} y a i ee").filter(word => not ends_in(word, "ed ing"))
+  for word in short + long {
+    other = copy word_with.get_or_insert(stems(word)[0], word)
+    if not regular_forms(word).any(form => regular_forms(other).has(form)) {
+      confused.push((other, word))
+    }
+  }
+
+  // A longer word may end in -ie, -y or -ye as it likes, as "auntie" and "stye" do.
+  expect confused == [("glie", "glye"), ("splie", "splye")]
+}
