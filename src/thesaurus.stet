@@ -10,10 +10,20 @@ pub type Phrases = List<Name> where 2 <= it.size <= 50, "must have 2 to 50 phras
 pub type Wording = List<Text>
 
 // `wordings` is worked out from `phrases`, and saved because every request reads many lists. So a
-// release that changes how words.stet stems has to upgrade these rows.
+// release that changes how words.stet stems has to give these rows a new version.
 pub type Synonyms { pub readonly phrases: Phrases, wordings: List<Wording> }
-pub Synonyms is store.Row
 pub Synonyms is Equal
+
+pub Synonyms is store.Row {
+  version = 2
+  fn upgrade(take old: SynonymsV1) -> Synonyms {
+    _ = old.wordings  // These have an earlier release's stems.
+    Synonyms(old.phrases)
+  }
+}
+
+type SynonymsV1 { phrases: Phrases, wordings: List<Wording> }
+pub SynonymsV1 is store.Row
 
 pub fn Synonyms.new(take phrases: Phrases) -> Synonyms {
   Synonyms { wordings: distinct(phrases.map(phrase => words.stems(phrase))), phrases }

@@ -29,63 +29,119 @@ fn is_in_word(c: Char) -> Bool {
 
 // "Not" and its kin are here on purpose. Wording can't tell what side a petition is on, so
 // opposites should match, and the citizen is asked.
-const filler: Set<Text> = Set.of(
-  """
-    a about after again against all also am an and any are as at be because been before being
-    between both but by can cannot cant could did do does doesnt doing dont during each every for
-    from had has have having he her here him his how i if in into is isnt it its just let make may me
-    might more most much must my near need no nor not of on once only onto or other our over own
-    petition please shall she should shouldnt so some such than that the their them then there these
-    they this those through to too until upon very want was we were what when where which while who
-    whom why will with within wont would you your
-    """.words()
-    .map(word => copy word)
-)
+const filler: Set<Text> = set_of("""
+  a about after again against all also am an and any are as at be because been before being
+  between both but by can cannot cant could did do does doesnt doing dont during each every for
+  from had has have having he her here him his how i if in into is isnt it its just let make may me
+  might more most much must my near need no nor not of on once only onto or other our over own
+  petition please shall she should shouldnt so some such than that the their them then there these
+  they this those through to too until upon very want was we were what when where which while who
+  whom why will with within wont would you your
+  """)
 
+// The stems of words that the rules below would get wrong.
 table irregular(word: Str) -> Str? {
-  "buses"    => "bus"
-  "children" => "child"
-  "gases"    => "gas"
-  "men"      => "man"
-  "news"     => "news"
-  "women"    => "woman"
-  else       => none
+  "children"                                 => "child"
+  "men"                                      => "man"
+  "women"                                    => "woman"
+  "news"                                     => "news"
+  "us"                                       => "us"
+  "sett" or "setts"                          => "sett"
+  "goes"                                     => "go"
+  "skied"                                    => "ski"
+  "taxying"                                  => "taxi"
+  "upped" or "upping"                        => "up"
+  "djed" or "djing"                          => "dj"
+  "ided" or "iding"                          => "id"
+  "oked" or "oking"                          => "ok"
+  "summonsed" or "summonses" or "summonsing" => "summon"
+  else                                       => none
 }
+
+// These only look like plurals. Most others in -us and -is needn't be listed: see `root_of`.
+const ends_in_own_s: Set<Text> = set_of("""
+  alias atlas bias bus canvas christmas cosmos ethos fracas gas lens pancreas plus pus rhinoceros
+  sms status thermos venus yes
+  """)
+
+// Their -ies and -ied don't stand for a "y", as those of "cities" and "tried" do.
+const ends_in_own_i: Set<Text> = set_of("alibi alkali bikini chili chilli graffiti safari taxi")
+
+// Any other word of one syllable keeps its -eed, as "feed" and "seed" do.
+const past_in_eed: Set<Text> = set_of("freed kneed peed teed treed")
+
+fn set_of(text: Str) -> Set<Text> { Set.of(text.words().map(word => copy word)) }
 
 // Gives the forms of a word one spelling, as "close", "closes", "closed" and "closing" all have.
 // It leaves endings such as -er and -ion alone, since they often change the meaning.
 fn stem_of(word: Str) -> Text {
   if irregular(word) is some(stem) { return stem }
-  if word.size <= 3 or not word.bytes.all(byte => byte.is_letter()) { return word }
-
-  stem = without_tense(singular(word))
-  if stem.strip_suffix("e") is some(rest) and rest.size >= 3 and not is_short_syllable(rest) {
-    return rest
-  }
-
-  stem
+  single = singular(word)
+  if single.bytes.all(byte => byte.is_letter()) { root_of(without_tense(single)) } else { single }
 }
 
+// Leaves the "e" of -es and the "ie" of -ies, as if they were the word's own.
 fn singular(word: Str) -> Text {
-  if word.size > 4 and word.strip_suffix("ies") is some(rest) { return "{rest}y" }
-  if ["ss", "us", "is"].any(ending => word.ends_with(ending)) { return word }
+  if word == "s" or word.ends_with("ss") or ends_in_own_s.has(word) { return word }
   word.trim_suffix("s")
 }
 
+// allow(deep-input): Each call shortens the word, and no field has more than 3,000 characters.
 fn without_tense(word: Str) -> Text {
-  if word.size > 4 and word.strip_suffix("ied") is some(rest) { return "{rest}y" }
-  if word.ends_with("eed") { return word }
-  rest = word.strip_suffix("ing") else word.strip_suffix("ed") else return word
-  if rest.size < 3 or not rest.bytes.any(is_vowel) { return word }
+  claim terminates
 
-  last = rest[rest.size - 1]
-  is_doubled = rest.size > 3 and last == rest[rest.size - 2] and not "aeiouflsz".has(last)
-  if is_doubled {
-    rest[..rest.size - 1]
-  } else if is_short_syllable(rest) {
-    "{rest}e"
+  if word.strip_suffix("eed") is some(start) {
+    return if start.bytes.any(is_vowel) or past_in_eed.has(word) { "{start}ee" } else { word }
+  }
+
+  // "Infringed" could be from "infring", so "infringe" is read that way too.
+  if word.ends_with("inge") { return without_tense(word.trim_suffix("e")) }
+
+  rest = word.strip_suffix("ing") else word.strip_suffix("ed") else return word
+  if rest.size < 2 or not rest.bytes.any(is_vowel) { return word }
+
+  // "Exceed", "hamstring" and "embed" seem to have a tense, so their forms have to lose as much.
+  if ["eed", "ing", "inge"].any(ending => rest.ends_with(ending)) { return without_tense(rest) }
+  if rest.ends_with("edd") { return without_tense(rest.trim_suffix("d")) }
+
+  if rest.size == 2 and word.ends_with("ing") {
+    if rest != "ey" and rest.strip_suffix("y") is some(start) { return "{start}ie" }  // "dying"
+    if rest.ends_with("e") or rest.ends_with("o") { return rest }                     // "going"
+  }
+
+  if rest.size == 2 or word.ends_with("ied") or is_short_syllable(rest) { "{rest}e" } else { rest }
+}
+
+// Drops the last letters that a word's forms don't agree on. It does so in the word itself too,
+// since "boycotted" and "plotted", or "viruses" and "abuses", don't show how their words end.
+fn root_of(word: Str) -> Text {
+  if word.size > 3 and word.strip_suffix("ie") is some(start) {
+    return if ends_in_own_i.has("{start}i") { "{start}i" } else { "{start}y" }
+  }
+
+  root = undoubled(without_silent_e(word))
+  if root.bytes.count(is_vowel) < 2 or ends_in_own_s.has(root) { return root }
+
+  // "Trafficked" gains a "k", and `singular` takes the "s" from "virus" and "iris".
+  if root.ends_with("ck") { return root.trim_suffix("k") }
+  if root.ends_with("us") or root.ends_with("is") { root.trim_suffix("s") } else { root }
+}
+
+// The "e" stays where it makes another word, as in "use" and "care".
+fn without_silent_e(word: Str) -> Str {
+  rest = word.strip_suffix("e") else return word
+  if ends_in_own_s.has(rest) or rest.ends_with("x") { return rest }
+  if rest.size < 3 or is_short_syllable(rest) { word } else { rest }
+}
+
+// Three letters stay, since "add" isn't "ad".
+fn undoubled(word: Str) -> Text {
+  if word.size <= 3 { return word }
+  last = word[word.size - 1]
+  if last == word[word.size - 2] and not is_vowel(last) {
+    word.first_bytes(word.size - 1)
   } else {
-    rest
+    word
   }
 }
 

@@ -36,9 +36,70 @@ test "the forms of a word have one stem" {
   expect stems(forms).size == 1
 }
 
+test "so have those of the words that spelling alone would get wrong" {
+  forms = each(
+    "A&E A&Es",
+    "1990 1990s",
+    "go goes going",
+    "up ups upped upping",
+    "die dies died dying",
+    "dye dyes dyed dyeing",
+    "eye eyes eyed eying eyeing",
+    "ox oxes",
+    "ID IDs IDed",
+    "free frees freed freeing",
+    "exceed exceeds exceeded exceeding",
+    "embed embeds embedded embedding",
+    "infringe infringes infringed infringing",
+    "sky skies",
+    "ski skis skied skiing",
+    "taxi taxis taxied taxiing taxying",
+    "chilli chillies",
+    "boycott boycotted",
+    "programme programmes programmed programming",
+    "traffic trafficked trafficking",
+    "fuel fuelled fueled",
+    "quiz quizzes quizzed",
+    "focus focuses focused focussed",
+    "iris irises",
+    "gas gases gassed gassing",
+    "bus buses busses bused bussed",
+    "bias biases biased",
+    "lens lenses",
+    "status statuses",
+    "summon summons summonses summoned summonsed",
+  )
+
+  expect stems(forms).size == 1
+}
+
 test "different words keep different stems" {
   expect stems(each("car care", "plan plane", "new news", "far fare", "red ring", "US use")).size
     == 2
+}
+
+test "so do those that differ by what could be an ending" {
+  pair = each(
+    "status statue",
+    "Venus venue",
+    "Lee Leeds",
+    "ten tense",
+    "tea tease",
+    "era erase",
+    "ski sky",
+    "die dye",
+    "EV eve",
+    "US U",
+    "set setts",
+    "prince princess",
+    "loss lose",
+    "stamp stampede",
+    "subsidy subsidise",
+    "10 100",
+    "100 1000",
+  )
+
+  expect stems(pair).size == 2
 }
 
 // A question quotes a word as it was written, and the answer names it the same way.

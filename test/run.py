@@ -115,6 +115,10 @@ def main():
                 server.call(ann, "POST", f"{path}/answers", answer)
         timed("with every answer", lambda: server.call(ann, "GET", f"{path}/advice"))
 
+        # Each part of this is one word, whose endings come off one at a time.
+        endings = begin(server, ann, proposal(lambda size: "ing" * (size // 3)))
+        timed("longest words' advice", lambda: server.call(ann, "GET", f"{endings}/advice"))
+
         # Every character of these takes twelve bytes as it's sent.
         begin(server, ann, proposal(lambda size: "𝐀" * size))
         server.call(ann, "POST", f"{path}/outcome", {"type": "submit", "reason": "🎆" * 500})
