@@ -9,11 +9,15 @@
 5. I'm only advised to join a petition that is open, and that I've said seeks the same result.
 6. What gets published is what I submitted, once, and a published petition's words never change.
 7. Only clerks publish petitions and keep the lists of synonyms and authorities.
+8. Whether I write a word or its regular plural, -ed or -ing form, I find the same petitions.
+   README.md gives the limits, where spelling can't settle it.
+9. Nothing that a clerk or a citizen has saved is lost or stops working. When matching changes, it
+   changes for what's already saved too.
 
 ## Other rules
 **Matching**
-- Text is taken to be English. Case, accents, plurals, -ed and -ing are ignored, and so are filler
-  words, "not" among them. The service never guesses which side a petition is on.
+- Text is taken to be English. Filler words are ignored, "not" among them. The service never guesses
+  which side a petition is on.
 - A word counts for more the fewer open petitions use it. Her action counts most, and only the 20
   rarest shared words of her details count. A place or an actor orders matches, but doesn't make one.
 - There are at most ten matches, the older first in a tie. Closed petitions aren't matched, but
