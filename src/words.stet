@@ -86,23 +86,16 @@ fn singular(word: Str) -> Text {
   word.trim_suffix("s")
 }
 
-// allow(deep-input): Each call shortens the word, and no field has more than 3,000 characters.
-fn without_tense(word: Str) -> Text {
-  claim terminates
+fn without_tense(form: Str) -> Text {
+  var word = form
+  while seeming_tense_in(word) is some(shorter) { word = shorter }
 
   if word.strip_suffix("eed") is some(start) {
     return if start.bytes.any(is_vowel) or past_in_eed.has(word) { "{start}ee" } else { word }
   }
 
-  // "Infringed" could be from "infring", so "infringe" is read that way too.
-  if word.ends_with("inge") { return without_tense(word.trim_suffix("e")) }
-
   rest = word.strip_suffix("ing") else word.strip_suffix("ed") else return word
   if rest.size < 2 or not rest.bytes.any(is_vowel) { return word }
-
-  // "Exceed", "hamstring" and "embed" seem to have a tense, so their forms have to lose as much.
-  if ["eed", "ing", "inge"].any(ending => rest.ends_with(ending)) { return without_tense(rest) }
-  if rest.ends_with("edd") { return without_tense(rest.trim_suffix("d")) }
 
   if rest.size == 2 and word.ends_with("ing") {
     if rest != "ey" and rest.strip_suffix("y") is some(start) { return "{start}ie" }  // "dying"
@@ -110,6 +103,17 @@ fn without_tense(word: Str) -> Text {
   }
 
   if rest.size == 2 or word.ends_with("ied") or is_short_syllable(rest) { "{rest}e" } else { rest }
+}
+
+// "Exceed", "hamstring" and "embed" seem to have a tense, so their forms have to lose as much. This
+// returns such a word from its form.
+fn seeming_tense_in(word: Str) -> Str? {
+  // "Infringed" could be from "infring", so "infringe" is read that way too.
+  if word.ends_with("inge") { return word.trim_suffix("e") }
+  rest = word.strip_suffix("ing") else try word.strip_suffix("ed")
+  if word.ends_with("eed") { return none }
+  if rest.ends_with("edd") { return rest.trim_suffix("d") }
+  if ["eed", "ing", "inge"].any(ending => rest.ends_with(ending)) { rest } else { none }
 }
 
 // Drops the last letters that a word's forms don't agree on. It does so in the word itself too,
