@@ -29,6 +29,12 @@ fn with_catalog(scene: fn()) {
 fn set_up_customer(name: Str) -> Customer {
   (citizen, spare, clerk) = (sign_up(name), log_in(name), head_clerk())
   path = begin(citizen, asking("Ban fireworks near {name}"))
+
+  // This has to be her first answer. The access test makes the other kinds from that one, and can't
+  // guess an authority's id.
+  refusal = `{"about":"authority","subject":"leeds","answer":"no"}`
+  expect citizen.post("{path}/answers", refusal).status() == 200
+
   expect say_aim(citizen, path, 1, "opposite") == 200
   note = `{"about":"aim","petition":2,"answer":"different","note":"Mine is about noise"}`
   expect citizen.post("{path}/answers", note).status() == 200
@@ -37,8 +43,6 @@ fn set_up_customer(name: Str) -> Customer {
     expect citizen.post("{path}/answers", fact).status() == 200
   }
 
-  refusal = `{"about":"authority","subject":"leeds","answer":"no"}`
-  expect citizen.post("{path}/answers", refusal).status() == 200
   for ending in [`{"type":"join","petition":2}`, `{"type":"approach","authority":"leeds"}`] {
     ended = begin(citizen, asking("Fix the potholes near {name}"))
     expect citizen.post("{ended}/outcome", ending).status() == 200
