@@ -1,4 +1,5 @@
-// The stored data, and the rules that every change to it has to pass.
+// The stored data, and the rules that every change to it has to pass. Those that have a
+// `proved require` are proved for every route, including any that's added later.
 import uuid { Uuid }
 import server/private_rows { Private }
 import server/saved_state { Tx }
@@ -44,14 +45,16 @@ pub State is saved_state.Stored {
     only_clerks = petitions.all_changes(before.catalog.petitions, (_, _, _) => is_clerk)
       and thesaurus.lists.all_changes(before.catalog.thesaurus.lists, (_, _, _) => is_clerk)
       and directory.entries.all_changes(before.catalog.directory.entries, (_, _, _) => is_clerk)
-    tx.guard_rule("only clerks change the catalog", only_clerks)
+    kept_only_clerks = tx.keeps_rule("only clerks change the catalog", only_clerks)
+    proved require kept_only_clerks
 
     // What a citizen has said about a petition would be wrong if its words could change.
     words_are_fixed = petitions.all_changes(before.catalog.petitions, (_, was, now) => {
       was is none or now?.proposal == was?.proposal
     })
 
-    tx.guard_rule("a published petition keeps its words", words_are_fixed)
+    kept_words_are_fixed = tx.keeps_rule("a published petition keeps its words", words_are_fixed)
+    proved require kept_words_are_fixed
 
     only_own = interviews.all_changes(before.interviews, (_, was, now) => match (was, now) {
       (some(old_row), some(new_row)) => {
@@ -64,11 +67,18 @@ pub State is saved_state.Stored {
             is_clerk and later.is_decision_on(earlier)
           }
       }
-      (some(row), none) | (none, some(row)) => row.owner == tx.user_id
+      (none, some(row)) => {
+        row.read(private_rows.read_as(tx.user_id)) is some(started) and started.decision is none
+      }
+      (some(row), none) => row.owner == tx.user_id
       (none, none) => true
     })
 
-    tx.guard_rule("only its citizen changes an interview, and only a clerk decides on it", only_own)
+    kept_only_own = tx.keeps_rule(
+      "only its citizen changes an interview, and only a clerk decides on it",
+      only_own,
+    )
+    proved require kept_only_own
 
     // Interview's own methods keep this. The rule also covers saving a new Interview over an old
     // one.
@@ -82,7 +92,8 @@ pub State is saved_state.Stored {
         )
     })
 
-    tx.guard_rule("an opposing petition stays marked", stays_opposed)
+    kept_stays_opposed = tx.keeps_rule("an opposing petition stays marked", stays_opposed)
+    proved require kept_stays_opposed
 
     is_faithful = interviews.all_changes(before.interviews, (_, _, now) => {
       row = now else return true
@@ -91,7 +102,9 @@ pub State is saved_state.Stored {
       not before.catalog.petitions.has(number) and petitions.get(number)?.proposal == draft.proposal
     })
 
-    tx.guard_rule("a draft is published as a new petition, in its own words", is_faithful)
+    kept_is_faithful =
+      tx.keeps_rule("a draft is published as a new petition, in its own words", is_faithful)
+    proved require kept_is_faithful
 
     tx.guard_rule(
       "a citizen has at most 200 interviews",

@@ -81,6 +81,35 @@ test "only a clerk decides on a submitted draft, and nobody rewrites it" {
   expect not is_allowed(before, user, role, state => save(edit state, "ann", 0, "Plant trees"))
 }
 
+test "a citizen can't add an interview that has been decided on" {
+  is_added = is_allowed(State {}, "ann", 0, state => {
+    save(edit state, "ann", 0)
+    change(edit state, it => it.submit("", Moment.epoch()))
+    change(edit state, it => it.decide(:declined(Declined { reason: "No", join_instead: none })))
+  })
+
+  expect not is_added
+}
+
+test "a decision is final" {
+  var waiting = State {}
+  save(edit waiting, "ann", 0)
+  change(edit waiting, it => it.submit("", Moment.epoch()))
+  var before = copy waiting
+  publish(edit before, "Ban fireworks")
+  change(edit before, it => it.decide(:published(1)))
+
+  // A clerk can't put the draft back in the queue, or publish it again.
+  is_published_again = each(false, true)
+  expect not is_allowed(before, "cy", 1, state => {
+    state.interviews = copy waiting.interviews
+    if is_published_again {
+      publish(edit state, "Ban fireworks")
+      change(edit state, it => it.decide(:published(2)))
+    }
+  })
+}
+
 test "an opposing petition stays marked" {
   aim = each(interview.Aim.all)
   var before = State {}
