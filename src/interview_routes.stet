@@ -2,8 +2,9 @@
 import error
 import json { Json }
 import uuid { Uuid }
-import server/http { Created, Reply, Request, Response, SignedIn }
+import server/http { Request, Response, SignedIn }
 import server/private_rows { Private }
+import server/saved_state { Database, Tx }
 import server/verbs { Verbs }
 import ./access
 import ./authorities { Authority }
@@ -13,7 +14,7 @@ import ./interview {
 }
 import ./paging { Page }
 import ./proposal { Action, Proposal }
-import ./state { database }
+import ./state { database, State }
 import ./words
 
 pub fn add_routes(edit router: http.Router<Text>) {
@@ -94,36 +95,60 @@ fn show(caller: SignedIn<Text>, request: Request, id: Uuid) -> InterviewView {
   database.read(request, state => view(id, access.interview(state, access.viewer_for(caller), id)))
 }
 
+// A handler claims these to say that it refuses nothing by itself. Its reply is then the one that
+// its change claims, unless the store fails or the request is a repeat.
+spec fn is_from_its_write(reply: Response) -> Bool {
+  Database.write.calls.size == 1
+    and last Database<State>.write returned written
+    and identical(written, reply)
+}
+
+spec fn has_failed_write() -> Bool { Database.write.calls.size == 1 and Database.write failed _ }
+
 fn start(caller: SignedIn<Text>, request: Request, proposal: Proposal) -> Response {
+  claim if succeeds { is_from_its_write(result) } else { has_failed_write() }
+
   database.write(request, caller, (state, tx) => {
+    // No wording is refused.
+    claim succeeds and result.status == 201
+    claim any id: Uuid {
+      (old state).saved(id) is none
+        and state.has_unfinished(tx.user_id, id)
+        and state.saved(id)?.proposal == proposal
+    }
+
     // An id from `tx.new_id()` has a counter, which would tell her how busy others have been.
     id = uuid.v7(tx.now, Random.bytes(16))
     interview = Interview(proposal, tx.now)
     state.interviews.insert(id, Private(tx.user_id, interview))
-    Created(view(id, interview)).respond()
+    http.json_of(201, view(id, interview))
   })
 }
 
 // Edits one of the caller's interviews, and replies with it as it was saved.
 fn change(
-  caller: SignedIn<Text>,
-  request: Request,
+  edit state: State,
+  tx: Tx,
   id: Uuid,
-  make_edit: pure fn(edit Interview, Catalog, Moment) fails Refusal | error.Error,
+  make_edit: pure fn(edit Interview, Catalog) fails Refusal | error.Error,
 ) -> Response {
-  database.write(request, caller, (state, tx) => {
-    var interview = access.interview(state, access.writer_for(tx), id)
-    make_edit(edit interview, state.catalog, tx.now) catch Refusal(refusal) {
-      fail refusal_error(refusal)
-    }
-
-    state.interviews.put(id, Private(tx.user_id, interview))
-    http.json_of(200, view(id, interview))
-  })
+  var interview = access.interview(state, access.writer_for(tx), id)
+  make_edit(edit interview, state.catalog) catch Refusal(refusal) { fail refusal_error(refusal) }
+  state.interviews.put(id, Private(tx.user_id, interview))
+  http.json_of(200, view(id, interview))
 }
 
 fn reword(caller: SignedIn<Text>, request: Request, id: Uuid, proposal: Proposal) -> Response {
-  change(caller, request, id, (interview, _, _) => interview.reword(proposal))
+  claim if succeeds { is_from_its_write(result) } else { has_failed_write() }
+
+  database.write(request, caller, (state, tx) => {
+    // No wording is refused.
+    claim if (old state).has_unfinished(tx.user_id, id) {
+      succeeds and result.status == 200 and state.saved(id)?.proposal == proposal
+    }
+
+    change(edit state, tx, id, (interview, _) => interview.reword(proposal))
+  })
 }
 
 data FactAnswer { subject: Action, answer: Choice }
@@ -139,21 +164,23 @@ Answer is Json { tag = :member("about") }
 
 // She needn't wait to be asked, and may answer about any published petition.
 fn answer(caller: SignedIn<Text>, request: Request, id: Uuid, sent: Answer) -> Response {
-  change(caller, request, id, (interview, catalog, _) => match sent {
-    :aim(given) => {
-      check_published(catalog, given.petition)
-      interview.judge(given.petition, Verdict { aim: given.answer, note: given.note })
-    }
-    :topic(given) => {
-      error.check(words.is_meaningful(given.subject), "a topic needs a word that isn't filler")
-      interview.learn(given.as_fact(:topic))
-    }
-    :place(given) => interview.learn(given.as_fact(:place))
-    :actor(given) => interview.learn(given.as_fact(:actor))
-    :authority(given) => {
-      _ = listed_authority(catalog, given.subject)
-      interview.learn(given.as_fact(:authority))
-    }
+  database.write(request, caller, (state, tx) => {
+    change(edit state, tx, id, (interview, catalog) => match sent {
+      :aim(given) => {
+        check_published(catalog, given.petition)
+        interview.judge(given.petition, Verdict { aim: given.answer, note: given.note })
+      }
+      :topic(given) => {
+        error.check(words.is_meaningful(given.subject), "a topic needs a word that isn't filler")
+        interview.learn(given.as_fact(:topic))
+      }
+      :place(given) => interview.learn(given.as_fact(:place))
+      :actor(given) => interview.learn(given.as_fact(:actor))
+      :authority(given) => {
+        _ = listed_authority(catalog, given.subject)
+        interview.learn(given.as_fact(:authority))
+      }
+    })
   })
 }
 
@@ -168,16 +195,25 @@ Ending is Json { tag = :member("type") }
 
 // The advice is only advice. She may end the interview at any point, in any of the three ways.
 fn finish(caller: SignedIn<Text>, request: Request, id: Uuid, ending: Ending) -> Response {
-  change(caller, request, id, (interview, catalog, now) => match ending {
-    :join(Joining { petition }) => {
-      check_open(catalog, petition)
-      interview.join(petition)
+  claim if succeeds { is_from_its_write(result) } else { has_failed_write() }
+
+  database.write(request, caller, (state, tx) => {
+    // Her draft is submitted as it is, whatever the catalog holds and whatever she has answered.
+    claim if ending is :submit(_) and (old state).has_unfinished(tx.user_id, id) {
+      succeeds and result.status == 200 and state.is_submission(old state, tx.user_id, id)
     }
-    :approach(Approaching { authority }) => {
-      Authority { name, contact, .. } = listed_authority(catalog, authority)
-      interview.approach(Referral { authority, name, contact })
-    }
-    :submit(Submitting { reason }) => interview.submit(reason, now)
+
+    change(edit state, tx, id, (interview, catalog) => match ending {
+      :join(Joining { petition }) => {
+        check_open(catalog, petition)
+        interview.join(petition)
+      }
+      :approach(Approaching { authority }) => {
+        Authority { name, contact, .. } = listed_authority(catalog, authority)
+        interview.approach(Referral { authority, name, contact })
+      }
+      :submit(Submitting { reason }) => interview.submit(reason, tx.now)
+    })
   })
 }
 

@@ -30,6 +30,12 @@ claim never uses private_rows.read_as except [
   state.State.rules,
 ]
 
+// Every other rule is proved never to refuse a route, so none can stand in the way of a submission.
+claim never uses saved_state.Tx.guard_rule except [
+  saved_state.Tx.keeps_rule,
+  state.State.limit_interviews,
+]
+
 fn add_routes(edit router: http.Router<Text>) {
   accounts.add_routes(edit router)
   advice_routes.add_routes(edit router)

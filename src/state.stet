@@ -28,6 +28,33 @@ pub State is store.Tables
 
 pub const database = saved_state.Database<State>.new()
 
+// For claims: the interview that's saved under `id`, whoever it belongs to.
+pub spec fn State.saved(self, id: Uuid) -> Interview? {
+  row = try @interviews.row(id)
+  row.read(private_rows.read_as(row.owner))
+}
+
+pub spec fn State.has_unfinished(self, citizen: Str, id: Uuid) -> Bool {
+  @interviews.row(id)?.owner == citizen
+    and @saved(id) is some(interview)
+    and interview.outcome is none
+}
+
+// Whether this is `before` with one of the citizen's drafts submitted as it was, and nothing else
+// changed.
+pub spec fn State.is_submission(self, before: State, citizen: Str, id: Uuid) -> Bool {
+  before.has_unfinished(citizen, id)
+    and identical(@catalog, before.catalog)
+    and @interviews.differs_only_at(before.interviews, id)
+    and @interviews.row(id)?.owner == citizen
+    and before.saved(id) is some(earlier)
+    and @saved(id) is some(later)
+    and later.outcome is some(:submit(_))
+    and later.decision is none
+    and later.proposal == earlier.proposal
+    and identical(later.verdicts, earlier.verdicts)
+}
+
 // Deletes a removed member's interviews. The library calls it as that member.
 pub fn State.remove_member(edit self, edit tx: Tx, _member_id: Str) {
   State { catalog: _, interviews: _ } = self  // A new table won't compile until it's listed here.
@@ -106,10 +133,14 @@ pub State is saved_state.Stored {
       tx.keeps_rule("a draft is published as a new petition, in its own words", is_faithful)
     proved require kept_is_faithful
 
-    tx.guard_rule(
-      "a citizen has at most 200 interviews",
-      interviews.count_by(it => it.owner, tx.user_id) <= 200,
-      message: "You have 200 interviews. Delete one to start another.",
-    )
+    after.limit_interviews(edit tx)
   }
+}
+
+fn State.limit_interviews(self, edit tx: Tx) {
+  tx.guard_rule(
+    "a citizen has at most 200 interviews",
+    @interviews.count_by(it => it.owner, tx.user_id) <= 200,
+    message: "You have 200 interviews. Delete one to start another.",
+  )
 }

@@ -137,6 +137,17 @@ test "a citizen has at most 200 interviews" {
   expect not is_allowed(State {}, "ann", 0, state => for i in 0..201 { save(edit state, "ann", i) })
 }
 
+test "at her limit, she can still submit one" {
+  var before = State {}
+  for i in 0..200 { save(edit before, "ann", i) }
+  expect is_allowed(
+    before,
+    "ann",
+    0,
+    state => change(edit state, it => it.submit("", Moment.epoch())),
+  )
+}
+
 test "a removed member's interviews are deleted, and nobody else's are" {
   var state = State {}, tx = saved_state.fake_tx("ann", Moment.epoch())
   for i, owner in ["ann", "bo", "ann"] { save(edit state, owner, i) }
