@@ -4,7 +4,7 @@ import json { Json }
 import uuid { Uuid }
 import server/http { Request, Response, SignedIn }
 import server/private_rows { Private }
-import server/saved_state { Database, Tx }
+import server/saved_state { Tx }
 import server/verbs { Verbs }
 import ./access
 import ./authorities { Authority }
@@ -14,7 +14,7 @@ import ./interview {
 }
 import ./paging { Page }
 import ./proposal { Action, Proposal }
-import ./state { database, State }
+import ./state { database, has_failed_write, is_from_its_write, State }
 import ./words
 
 pub fn add_routes(edit router: http.Router<Text>) {
@@ -95,16 +95,6 @@ fn show(caller: SignedIn<Text>, request: Request, id: Uuid) -> InterviewView {
   database.read(request, state => view(id, access.interview(state, access.viewer_for(caller), id)))
 }
 
-// A handler claims these to say that it refuses nothing by itself. Its reply is then the one that
-// its change claims, unless the store fails or the request is a repeat.
-spec fn is_from_its_write(reply: Response) -> Bool {
-  Database.write.calls.size == 1
-    and last Database<State>.write returned written
-    and identical(written, reply)
-}
-
-spec fn has_failed_write() -> Bool { Database.write.calls.size == 1 and Database.write failed _ }
-
 fn start(caller: SignedIn<Text>, request: Request, proposal: Proposal) -> Response {
   claim if succeeds { is_from_its_write(result) } else { has_failed_write() }
 
@@ -164,7 +154,20 @@ Answer is Json { tag = :member("about") }
 
 // She needn't wait to be asked, and may answer about any published petition.
 fn answer(caller: SignedIn<Text>, request: Request, id: Uuid, sent: Answer) -> Response {
+  claim if succeeds { is_from_its_write(result) } else { has_failed_write() }
+
   database.write(request, caller, (state, tx) => {
+    // The aim that's saved is the one that she sent, and she's taken to have judged nothing else.
+    claim if succeeds {
+      every number: Int {
+        if sent is :aim(given) and given.petition == number {
+          state.saved_aim(id, number) == given.answer
+        } else {
+          state.saved_aim(id, number) == (old state).saved_aim(id, number)
+        }
+      }
+    }
+
     change(edit state, tx, id, (interview, catalog) => match sent {
       :aim(given) => {
         check_published(catalog, given.petition)

@@ -12,7 +12,7 @@ import ./comparison
 import ./interview { Decision, Declined, Reason }
 import ./interview_routes { InterviewView }
 import ./paging { Page }
-import ./state { database }
+import ./state { database, has_failed_write, is_from_its_write }
 
 pub fn add_routes(edit router: http.Router<Text>) {
   router.read("GET /submissions", list)
@@ -48,7 +48,34 @@ type Ruling = publish | decline(Declining)
 Ruling is Json { tag = :member("type") }
 
 fn decide(clerk: Staff<Text>, request: Request, id: Uuid, ruling: Ruling) -> Response {
+  claim if succeeds { is_from_its_write(result) } else { has_failed_write() }
+
   database.write(request, clerk, (state, tx) => {
+    // Only a waiting draft is decided on, and one can always be published.
+    claim if succeeds { (old state).is_waiting(id) and not state.is_waiting(id) }
+    claim if ruling is :publish and (old state).is_waiting(id) { succeeds }
+
+    // Publishing adds just one petition, which is open and has her words.
+    claim if succeeds and ruling is :publish {
+      number = (old state).catalog.petitions.size() + 1
+      state.saved(id)?.decision == :published(number)
+        and state.catalog.petitions.differs_only_at((old state).catalog.petitions, number)
+        and state.catalog.petitions.row(number) is some(petition)
+        and petition.is_open
+        and petition.proposal == (old state).saved(id)?.proposal
+    }
+
+    // Declining publishes nothing, and only sends her to an open petition that she doesn't oppose.
+    claim if succeeds and ruling is :decline(declining) {
+      identical(state.catalog, (old state).catalog)
+        and state.saved(id)?.decision is some(:declined(declined))
+        and declined.join_instead == declining.join_instead
+        and if declined.join_instead is some(number) {
+          state.catalog.petitions.row(number)?.is_open == true
+            and state.saved_aim(id, number) != :opposite
+        }
+    }
+
     stored = error.found(state.interviews.get(id))
     var interview = error.found(access.read_submission(clerk, stored))
     decision: Decision = match ruling {

@@ -1,12 +1,13 @@
 // The stored data, and the rules that every change to it has to pass. Those that have a
 // `proved require` are proved for every route, including any that's added later.
 import uuid { Uuid }
+import server/http { Response }
 import server/private_rows { Private }
-import server/saved_state { Tx }
+import server/saved_state { Database, Tx }
 import server/store
 import ./access
 import ./catalog { Catalog }
-import ./interview { Interview }
+import ./interview { Aim, Interview }
 
 pub data InterviewIndexes { owner: store.Index<Text>, waiting_since: store.Index<Moment> }
 
@@ -28,16 +29,38 @@ pub State is store.Tables
 
 pub const database = saved_state.Database<State>.new()
 
+// A handler claims these to say that it refuses nothing by itself. Its reply is then the one that
+// its change claims, unless the store fails or the request is a repeat.
+pub spec fn is_from_its_write(reply: Response) -> Bool {
+  Database.write.calls.size == 1
+    and last Database<State>.write returned written
+    and identical(written, reply)
+}
+
+pub spec fn has_failed_write() -> Bool {
+  Database.write.calls.size == 1 and Database.write failed _
+}
+
 // For claims: the interview that's saved under `id`, whoever it belongs to.
 pub spec fn State.saved(self, id: Uuid) -> Interview? {
   row = try @interviews.row(id)
   row.read(private_rows.read_as(row.owner))
 }
 
+pub spec fn State.saved_aim(self, id: Uuid, number: Int) -> Aim? {
+  @saved(id)?.verdicts.get(number)?.aim
+}
+
 pub spec fn State.has_unfinished(self, citizen: Str, id: Uuid) -> Bool {
   @interviews.row(id)?.owner == citizen
     and @saved(id) is some(interview)
     and interview.outcome is none
+}
+
+pub spec fn State.is_waiting(self, id: Uuid) -> Bool {
+  @saved(id) is some(interview)
+    and interview.outcome is some(:submit(_))
+    and interview.decision is none
 }
 
 // Whether this is `before` with one of the citizen's drafts submitted as it was, and nothing else
