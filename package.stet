@@ -8,3 +8,5 @@ limits src/main.stet
   may edit ($DATA or data) including $MORE_DATA
   // No change is let off the proofs of the rules in src/state.stet.
   nobody may use saved_state.Tx.skip_proof
+  // Other modules read through src/access.stet, which keeps drafts out of their reach.
+  only src/access, src/interview_routes, src/review_routes may use saved_state.Database.state

@@ -1,12 +1,13 @@
 // Who may do what. Handlers look inside an interview only through these functions.
 import error
 import uuid { Uuid }
-import server/http
+import server/http { Request }
 import server/private_rows { Private, Reader }
 import server/saved_state { Tx }
 import server/verbs
+import ./catalog { Catalog }
 import ./interview { Interview }
-import ./state { State }
+import ./state { database, State }
 
 pub const citizen_role = 0
 pub const clerk_role = 1
@@ -50,4 +51,59 @@ pub fn read_submission(_clerk: http.Staff<Text>, stored: Private<Interview>) -> 
 
   interview = try stored.read(private_rows.read_as(stored.owner))
   if interview.is_submitted() { interview } else { none }
+}
+
+// Like `interview`, a draft that hasn't been submitted gets 404.
+pub fn submission(state: State, clerk: http.Staff<Text>, id: Uuid) -> Interview {
+  error.found(read_submission(clerk, error.found(state.interviews.get(id))))
+}
+
+// A read makes its reply in `show`, which is given the catalog and at most one interview. So no
+// part of a reply can come from any other draft.
+
+pub fn with_catalog<T: Copy + Owned>(
+  request: Request,
+  show: pure fn(Catalog) -> T fails error.Error,
+) -> T {
+  database.read(request, state => to_anyone(state, show))
+}
+
+pub fn with_interview<T: Copy + Owned>(
+  caller: http.SignedIn<Text>,
+  request: Request,
+  id: Uuid,
+  show: pure fn(Catalog, Interview) -> T,
+) -> T {
+  database.read(request, state => to_citizen(state, caller, id, show))
+}
+
+pub fn with_submission<T: Copy + Owned>(
+  clerk: http.Staff<Text>,
+  request: Request,
+  id: Uuid,
+  show: pure fn(Catalog, Interview) -> T,
+) -> T {
+  database.read(request, state => to_clerk(state, clerk, id, show))
+}
+
+pub fn to_anyone<T>(state: State, show: pure fn(Catalog) -> T fails error.Error) -> T {
+  show(state.catalog)
+}
+
+pub fn to_citizen<T: Owned>(
+  state: State,
+  caller: http.SignedIn<Text>,
+  id: Uuid,
+  show: pure fn(Catalog, Interview) -> T,
+) -> T {
+  show(state.catalog, interview(state, viewer_for(caller), id))
+}
+
+pub fn to_clerk<T: Owned>(
+  state: State,
+  clerk: http.Staff<Text>,
+  id: Uuid,
+  show: pure fn(Catalog, Interview) -> T,
+) -> T {
+  show(state.catalog, submission(state, clerk, id))
 }

@@ -4,14 +4,13 @@ import json { Json }
 import uuid { Uuid }
 import server/http { Request, SignedIn }
 import server/verbs { Verbs }
-import ./access { Viewer }
+import ./access
 import ./advisor
 import ./catalog { Catalog }
 import ./comparison { Comparison }
 import ./interview { Aim, Fact, Interview }
 import ./petition_routes { PetitionView }
 import ./prompts { Prompt }
-import ./state { database, State }
 
 pub fn add_routes(edit router: http.Router<Text>) {
   router.read("GET /interviews/:id/advice", show)
@@ -74,10 +73,6 @@ fn advise(catalog: Catalog, interview: Interview) -> Advice {
   }
 }
 
-pub fn advice_on(state: State, viewer: Viewer, id: Uuid) -> Advice {
-  advise(state.catalog, access.interview(state, viewer, id))
-}
-
 fn show(caller: SignedIn<Text>, request: Request, id: Uuid) -> Advice {
-  database.read(request, state => advice_on(state, access.viewer_for(caller), id))
+  access.with_interview(caller, request, id, advise)
 }

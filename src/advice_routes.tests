@@ -133,6 +133,8 @@ test "nobody else can tell that Ann has a draft, and only clerks that she has su
     (ann, bo, clerk) = (sign_up("ann"), sign_up("bo"), head_clerk())
     for action in ["Ban fireworks", "Ban lanterns"] { _ = publish(clerk, asking(action)) }
     path = begin(bo, asking("Ban fireworks and lanterns"))
+    waiting = begin(bo, asking("Ban fireworks and lanterns"))
+    expect helpers.submit(bo, waiting) == 200
     outsiders: List<TestClient> = if is_submitted {
       [bo, anonymous()]
     } else {
@@ -148,6 +150,10 @@ test "nobody else can tell that Ann has a draft, and only clerks that she has su
       started
     })
 
-    worlds.also_get(["{path}/advice", "/matches?action=fireworks+lanterns"])
+    worlds.also_get([
+      "{path}/advice",
+      waiting.replace("interviews", "submissions"),
+      "/matches?action=fireworks+lanterns",
+    ])
   })
 }

@@ -3,6 +3,7 @@ import error
 import json { Json }
 import server/http { Anyone, Request, Response, Staff }
 import server/verbs { Verbs }
+import ./access
 import ./authorities { Authority, Names }
 import ./catalog { Label }
 import ./paging { Page }
@@ -24,8 +25,8 @@ fn view(id: Str, authority: Authority) -> AuthorityView {
 }
 
 fn list(_: Anyone, request: Request, wanted: paging.Wanted) -> Page<AuthorityView> {
-  database.read(request, state => {
-    rows = state.catalog.directory.entries.all()
+  access.with_catalog(request, catalog => {
+    rows = catalog.directory.entries.all()
     paging.reply(rows.page(wanted.from, wanted.limit, (id, row) => view(id, row)))
   })
 }

@@ -83,6 +83,13 @@ pub fn refusal_error(refusal: Refusal) -> error.Error {
 
 fn list(caller: SignedIn<Text>, request: Request, wanted: paging.Wanted) -> Page<InterviewView> {
   database.read(request, state => {
+    // She's shown only her own.
+    claim every item in result.items {
+      state.interviews.row(item.id)?.owner == caller.id
+        and state.saved(item.id) is some(interview)
+        and identical(item, view(item.id, interview))
+    }
+
     viewer = access.viewer_for(caller)
     newest_first = state.interviews.all_with_key(it => it.owner, caller.id).reversed()
     paging.reply(newest_first.page(wanted.from, wanted.limit, (id, stored) => {
@@ -92,7 +99,14 @@ fn list(caller: SignedIn<Text>, request: Request, wanted: paging.Wanted) -> Page
 }
 
 fn show(caller: SignedIn<Text>, request: Request, id: Uuid) -> InterviewView {
-  database.read(request, state => view(id, access.interview(state, access.viewer_for(caller), id)))
+  access.with_interview(caller, request, id, (_, interview) => view(id, interview))
+}
+
+// Whether a write's reply has this interview as it's saved, and nothing else.
+pub spec fn shows_saved(reply: Response, state: State, id: Uuid) -> Bool {
+  state.saved(id) is some(interview)
+    and (identical(reply, http.json_of(200, view(id, interview)))
+      or identical(reply, http.json_of(201, view(id, interview))))
 }
 
 fn start(caller: SignedIn<Text>, request: Request, proposal: Proposal) -> Response {
@@ -101,8 +115,9 @@ fn start(caller: SignedIn<Text>, request: Request, proposal: Proposal) -> Respon
   database.write(request, caller, (state, tx) => {
     // No wording is refused.
     claim succeeds and result.status == 201
-    claim any id: Uuid {
+    claim succeeds and any id: Uuid {
       (old state).saved(id) is none
+        and shows_saved(result, state, id)
         and state.has_unfinished(tx.user_id, id)
         and state.saved(id)?.proposal == proposal
     }
@@ -122,6 +137,10 @@ fn change(
   id: Uuid,
   make_edit: pure fn(edit Interview, Catalog) fails Refusal | error.Error,
 ) -> Response {
+  claim if succeeds {
+    shows_saved(result, state, id) and state.interviews.row(id)?.owner == tx.user_id
+  }
+
   var interview = access.interview(state, access.writer_for(tx), id)
   make_edit(edit interview, state.catalog) catch Refusal(refusal) { fail refusal_error(refusal) }
   state.interviews.put(id, Private(tx.user_id, interview))

@@ -30,6 +30,16 @@ claim never uses private_rows.read_as except [
   state.State.rules,
 ]
 
+// These are the only reads of the data. privacy.stet has a proof for each of access.stet's, and the
+// two lists claim what their items are.
+claim never uses saved_state.Database.read except [
+  access.with_catalog,
+  access.with_interview,
+  access.with_submission,
+  interview_routes.list,
+  review_routes.list,
+]
+
 // Every other rule is proved never to refuse a route, so none can stand in the way of a submission.
 claim never uses saved_state.Tx.guard_rule except [
   saved_state.Tx.keeps_rule,

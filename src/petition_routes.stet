@@ -3,11 +3,12 @@ import error
 import json { Json }
 import server/http { Anyone, Created, Reply, Request, Response, Staff }
 import server/verbs { Verbs }
+import ./access
 import ./catalog { Catalog, Petition }
 import ./paging { Page }
 import ./proposal { Action, Name, Proposal }
 import ./ranking { Match }
-import ./state { database, State }
+import ./state { database }
 
 pub fn add_routes(edit router: http.Router<Text>) {
   router.read("GET /petitions", list)
@@ -34,24 +35,24 @@ fn find(catalog: Catalog, number: Int) -> PetitionView {
 }
 
 fn list(_: Anyone, request: Request, wanted: paging.Wanted) -> Page<PetitionView> {
-  database.read(request, state => {
-    newest_first = state.catalog.petitions.all().reversed()
+  access.with_catalog(request, catalog => {
+    newest_first = catalog.petitions.all().reversed()
     paging.reply(newest_first.page(wanted.from, wanted.limit, (number, row) => view(number, row)))
   })
 }
 
 fn show(_: Anyone, request: Request, number: Int) -> PetitionView {
-  database.read(request, state => find(state.catalog, number))
+  access.with_catalog(request, catalog => find(catalog, number))
 }
 
-pub data Search is http.Query { action: Action, place: Name?, actor: Name? }
-pub data MatchView is Json { petition: PetitionView, score: Int, shared: List<Text> }
-pub data Matches is Json { matches: List<MatchView> }
+data Search is http.Query { action: Action, place: Name?, actor: Name? }
+data MatchView is Json { petition: PetitionView, score: Int, shared: List<Text> }
+data Matches is Json { matches: List<MatchView> }
 
-pub fn matches_for(state: State, wanted: Search) -> Matches {
+fn matches_for(catalog: Catalog, wanted: Search) -> Matches {
   (place, actor) = (wanted.place else "", wanted.actor else "")
-  query = ranking.query_for(state.catalog, wanted.action, place, actor, details: "")
-  Matches { matches: ranking.rank(state.catalog, query).map(match_view) }
+  query = ranking.query_for(catalog, wanted.action, place, actor, details: "")
+  Matches { matches: ranking.rank(catalog, query).map(match_view) }
 }
 
 fn match_view(found: Match) -> MatchView {
@@ -61,7 +62,7 @@ fn match_view(found: Match) -> MatchView {
 
 // For a description that's still being typed, so it saves nothing and needs only an action.
 fn search(_: Anyone, request: Request, wanted: Search) -> Matches {
-  database.read(request, state => matches_for(state, wanted))
+  access.with_catalog(request, catalog => matches_for(catalog, wanted))
 }
 
 // This is how clerks enter the petitions that the office already has.

@@ -23,6 +23,13 @@ pub fn add_routes(edit router: http.Router<Text>) {
 // Lists those that are waiting, the oldest first.
 fn list(clerk: Staff<Text>, request: Request, wanted: paging.Wanted) -> Page<InterviewView> {
   database.read(request, state => {
+    // Clerks are shown only what has been submitted.
+    claim every item in result.items {
+      state.saved(item.id) is some(interview)
+        and interview.outcome is some(:submit(_))
+        and identical(item, interview_routes.view(item.id, interview))
+    }
+
     waiting = state.interviews.all_by(it => it.waiting_since)
     paging.reply(waiting.page(wanted.from, wanted.limit, (id, stored) => {
       interview_routes.view(id, try access.read_submission(clerk, stored))
@@ -34,12 +41,9 @@ data Review is Json { draft: InterviewView, comparison: List<ComparisonView> }
 
 // The comparison is made now, so it has the petitions that were published while this one waited.
 fn show(clerk: Staff<Text>, request: Request, id: Uuid) -> Review {
-  database.read(request, state => {
-    interview = error.found(access.read_submission(clerk, error.found(state.interviews.get(id))))
-    Review {
-      draft: interview_routes.view(id, interview),
-      comparison: comparison.compare(state.catalog, interview).map(advice_routes.comparison_view),
-    }
+  access.with_submission(clerk, request, id, (catalog, interview) => Review {
+    draft: interview_routes.view(id, interview),
+    comparison: comparison.compare(catalog, interview).map(advice_routes.comparison_view),
   })
 }
 
@@ -54,6 +58,8 @@ fn decide(clerk: Staff<Text>, request: Request, id: Uuid, ruling: Ruling) -> Res
     // Only a waiting draft is decided on, and one can always be published.
     claim if succeeds { (old state).is_waiting(id) and not state.is_waiting(id) }
     claim if ruling is :publish and (old state).is_waiting(id) { succeeds }
+
+    claim if succeeds { interview_routes.shows_saved(result, state, id) }
 
     // Publishing adds just one petition, which is open and has her words.
     claim if succeeds and ruling is :publish {

@@ -60,6 +60,20 @@ test "a draft is matched only once it's published, and then outlasts her account
   })
 }
 
+// The matches are tied, so counting Ann's draft towards either word would reorder them.
+test "another submitted draft changes nothing in a clerk's comparison" with scenarios {
+  with_server(() => {
+    clerk = head_clerk()
+    for action in ["Ban fireworks", "Ban lanterns"] { _ = publish(clerk, asking(action)) }
+    review = for_clerks(submitted(sign_up("bo"), "Ban fireworks and lanterns"))
+    alone = clerk.get(review)
+    expect alone.int_at("comparison.size") == 2
+
+    _ = submitted(sign_up("ann"), "Ban fireworks")
+    expect clerk.get(review).body == alone.body
+  })
+}
+
 test "a clerk who declines can't send her to an opposing or a closed petition" with scenarios {
   with_server(() => {
     (ann, clerk) = (sign_up("ann"), head_clerk())

@@ -3,6 +3,7 @@ import error
 import json { Json }
 import server/http { Anyone, Request, Response, Staff }
 import server/verbs { Verbs }
+import ./access
 import ./catalog { Label }
 import ./paging { Page }
 import ./state { database }
@@ -18,8 +19,8 @@ pub fn add_routes(edit router: http.Router<Text>) {
 data SynonymsView is Json { id: Text, phrases: Phrases }
 
 fn list(_: Anyone, request: Request, wanted: paging.Wanted) -> Page<SynonymsView> {
-  database.read(request, state => {
-    rows = state.catalog.thesaurus.lists.all()
+  access.with_catalog(request, catalog => {
+    rows = catalog.thesaurus.lists.all()
     paging.reply(rows.page(wanted.from, wanted.limit, (id, row) => {
       SynonymsView { id, phrases: row.phrases }
     }))
