@@ -9,16 +9,29 @@ pub type Phrases = List<Name> where 2 <= it.size <= 50, "must have 2 to 50 phras
 // The stems of one phrase. A text uses the phrase if it has them all, in any order.
 pub type Wording = List<Text>
 
-// `wordings` is worked out from `phrases`, and saved because every request reads many lists. So a
-// release that changes how words.stet stems has to give these rows a new version.
+// `wordings` is kept because every request reads many lists.
 pub type Synonyms { pub readonly phrases: Phrases, wordings: List<Wording> }
-pub Synonyms is Equal
+  // Its stems are always this release's, whichever release saved the list.
+  claim @wordings == wordings_of(@phrases)
 
-pub Synonyms is store.Row {
+pub Synonyms is Equal
+pub Synonyms is store.Row
+
+// Only the phrases are saved, and the stems are worked out as a list is loaded. So a change to
+// words.stet needs no new version, and if `stet check` stops at one, `:same` is the right answer.
+pub Synonyms is StandIn {
+  fn stand_in(self) -> SavedSynonyms { SavedSynonyms { phrases: @phrases } }
+  fn from_stand_in(take saved: SavedSynonyms) -> Synonyms? { Synonyms(saved.phrases) }
+}
+
+type SavedSynonyms { phrases: Phrases }
+
+pub SavedSynonyms is store.Row {
   version = 2
-  fn upgrade(take old: SynonymsV1) -> Synonyms {
+  removed = ["wordings"]
+  fn upgrade(take old: SynonymsV1) -> SavedSynonyms {
     _ = old.wordings  // These have an earlier release's stems.
-    Synonyms(old.phrases)
+    SavedSynonyms { phrases: old.phrases }
   }
 }
 
@@ -26,7 +39,12 @@ type SynonymsV1 { phrases: Phrases, wordings: List<Wording> }
 pub SynonymsV1 is store.Row
 
 pub fn Synonyms.new(take phrases: Phrases) -> Synonyms {
-  Synonyms { wordings: distinct(phrases.map(phrase => words.stems(phrase))), phrases }
+  Synonyms { wordings: wordings_of(phrases), phrases }
+}
+
+// A saved phrase may have become all filler. It's left out, since every text would seem to use it.
+fn wordings_of(phrases: Phrases) -> List<Wording> {
+  distinct(phrases.map(phrase => words.stems(phrase)).filter(wording => not wording.is_empty()))
 }
 
 fn distinct(take wordings: List<Wording>) -> List<Wording> {

@@ -28,3 +28,15 @@ test "a phrase needs all of its words, which also count by themselves" {
   expect wordings_in(thesaurus, "Waste water") == ["sewag/wast water", "wast", "water"]
   expect thesaurus.terms("Waste water")[0].written == "Waste water"
 }
+
+test "a list is saved without its stems, and gets today's as it's loaded" {
+  saved = Synonyms(["GPs", "family doctors"]).stand_in()
+  expect saved == SavedSynonyms { phrases: ["GPs", "family doctors"] }
+  expect Synonyms.from_stand_in(saved)?.wordings == [["family", "doctor"], ["gp"]]
+}
+
+test "a saved phrase that has become filler says nothing, and the rest of its list still works" {
+  ban = thesaurus_of(["ban,outlaw,do not"]).meaning("ban")
+  expect ban.is_in(Set.of(words.stems("Outlaw dogs")))
+  expect not ban.is_in(Set.of(words.stems("Plant trees")))
+}

@@ -1,7 +1,8 @@
 #!/usr/bin/env python3
-"""Starts the built server on data that an earlier release wrote, when "GPs" had the stem "gps".
+"""Starts the built server on data that earlier releases wrote.
 
-old_data.tar.gz is that release's data folder, and has:
+old_data.tar.gz is the data folder of the first, in which "GPs" had the stem "gps". In
+old_data_2.tar.gz the second, which still saved stems, has saved its synonym list again. Both have:
 - petition 1, "Recruit more family doctors", and 2, "Install chargers for EVs" by "MPs"
 - the synonym list ["GPs", "family doctors"]
 - Leeds City Council, with the topic "taxis" and the place "Leeds"
@@ -9,6 +10,7 @@ old_data.tar.gz is that release's data folder, and has:
 - her interview on "Install chargers", in which she said no to the topic "EV"
 """
 import os
+import shutil
 import sys
 import tarfile
 
@@ -49,8 +51,8 @@ def check_interviews(server, ann):
     assert match["facts"] == [{"about": "topic", "subject": "EV", "answer": "no"}]
 
 
-def main():
-    with tarfile.open(os.path.join(os.path.dirname(__file__), "old_data.tar.gz")) as archive:
+def check_release(archive_name):
+    with tarfile.open(os.path.join(os.path.dirname(__file__), archive_name)) as archive:
         archive.extractall()
 
     # The second start reads what the first one left.
@@ -59,6 +61,13 @@ def main():
             ann = server.token("/login", "ann")
             check_catalog(server, ann)
             check_interviews(server, ann)
+
+    shutil.rmtree("data")
+
+
+def main():
+    for archive_name in ("old_data.tar.gz", "old_data_2.tar.gz"):
+        check_release(archive_name)
 
 
 if __name__ == "__main__":
