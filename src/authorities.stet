@@ -65,6 +65,8 @@ fn Authority.fit(self, said: Said) -> Fit? {
   if @places.any(area => mentions(said.place, area)) { :local } else { none }
 }
 
+// A phrase has no stems if its words have become filler since it was saved.
 fn mentions(said: Set<Text>, phrase: Str) -> Bool {
-  words.stems(phrase).all(stem => said.has(stem))
+  stems = words.stems(phrase)
+  not stems.is_empty() and stems.all(stem => said.has(stem))
 }

@@ -29,3 +29,14 @@ test "one that she names comes first, whatever the topic, and there are at most 
   expect suggestions("Fill potholes", "York or Leeds", "Acomb Parish")
     == ["york-parish", "leeds", "york"]
 }
+
+// The route refuses these, but a later release may count more words as filler.
+test "a saved name, topic or place that has become filler matches nothing" {
+  var directory = Directory {}
+  entry = Authority { name: "The", contact: "By post", topics: ["it", "bin lorries"], places: [] }
+  directory.entries.insert("anywhere", entry)
+  directory.entries.insert("here", Authority { ..entry, name: "Council", places: ["here"] })
+  (place, actor) = (Thesaurus {}.meaning("Leeds"), Thesaurus {}.meaning("Parliament"))
+  expect directory.suggest(Thesaurus {}.meaning("More bins"), place, actor).is_empty()
+  expect directory.suggest(Thesaurus {}.meaning("More bin lorries"), place, actor) == ["anywhere"]
+}

@@ -22,7 +22,8 @@ pub fn meanings_of(catalog: Catalog, proposal: Proposal) -> Meanings {
 // Whether an answer about this topic, place or actor is an answer about the proposal.
 pub fn Meanings.involves(self, about: About, subject: Meaning) -> Bool {
   match about {
-    :topic => subject.is_in(@action.stems)
+    // A topic has no words if they have become filler since she answered.
+    :topic => not subject.words.is_empty() and subject.is_in(@action.stems)
     :place => @place.is_same_as(subject)
     :actor => @actor.is_same_as(subject)
     :authority => false

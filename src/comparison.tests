@@ -55,3 +55,10 @@ test "a petition that she has judged is compared however little it matches" {
   numbers = compare(catalog, interview).map(each => each.found.number)
   expect numbers == [2, 3, 4, 5, 6, 7, 8, 9, 10, 11, 12, 1]
 }
+
+// The route refuses such a topic, but a later release may count more words as filler.
+test "a saved no to a topic that has become filler sets no petition aside" {
+  var interview = interview_on(asking("Ban fireworks"))
+  interview.learn(Fact { about: :topic, subject: "the", answer: :no })
+  expect compare(catalog_of([asking("Ban fireworks")]), interview)[0].facts.is_empty()
+}
