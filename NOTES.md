@@ -35,6 +35,8 @@
   brings its petitions forward, and "unsure" only skips the question.
 - When no close match is left, she's offered up to three authorities: any that she named, and then
   those that list her topic and her place. One that lists no places acts everywhere.
+- She isn't asked a question whose answer would be over a limit (see Sizes). If that leaves a close
+  match unjudged, she's told that the interview is full, and that she can submit.
 - She can answer without being asked, and change any answer but "opposite". Rewording forgets all
   the others.
 - "Opposite" is final within its interview. Another interview starts with no marks.

@@ -4,8 +4,9 @@ import ./comparison { Comparison }
 import ./interview { Interview }
 import ./questions { Question }
 
-// `offer` asks whether she would approach the authority with this id.
-pub type Step = ask(Question) | offer(Text) | join(Int) | approach(Text) | submit | finished
+// `offer` asks whether she would approach the authority with this id. `full` is like `submit`, when
+// a close match is left but the interview can't hold her answer about it.
+pub type Step = ask(Question) | offer(Text) | join(Int) | approach(Text) | submit | full | finished
 
 // `matches` is what `comparison.compare` gave for this interview.
 pub fn next_step(catalog: Catalog, interview: Interview, matches: [Comparison]) -> Step {
@@ -27,8 +28,18 @@ pub fn next_step(catalog: Catalog, interview: Interview, matches: [Comparison]) 
   }
 
   if chosen_authority(catalog, interview) is some(id) { return :approach(id) }
-  if questions.next(catalog, interview, matches) is some(question) { return :ask(question) }
-  if authority_to_offer(catalog, interview) is some(id) { return :offer(id) }
+  if questions.next(catalog, interview, matches) is some(question) {
+    return if question is :aim(_) and not interview.has_room_for_aim() {
+      :full
+    } else {
+      :ask(question)
+    }
+  }
+
+  if interview.has_room_for_fact() and authority_to_offer(catalog, interview) is some(id) {
+    return :offer(id)
+  }
+
   :submit
 }
 

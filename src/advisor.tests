@@ -28,6 +28,7 @@ fn describe(step: Step) -> Text {
     :offer(id) => "offer {id}"
     :approach(id) => "approach {id}"
     :submit => "submit"
+    :full => "full"
     :finished => "finished"
   }
 }
@@ -141,4 +142,35 @@ test "whatever she answers, no question comes twice and the interview ends" (
   }
 
   panic("the interview didn't end")
+}
+
+// Answers that she wasn't asked for count towards the limits too.
+test "at a limit on her answers, she's asked only what she can still answer" {
+  var catalog =
+    catalog_of([asking("Fix potholes", "York")] + List.filled(100, asking("Plant trees")))
+  entry = Authority { name: "Council", contact: "By post", topics: ["potholes"], places: [] }
+  catalog.directory.entries.insert("council", entry)
+
+  (aim_count, fact_count, expected) = each(
+    (99, 98, "place York, aim 1, offer council, submit"),
+    (99, 99, "place York, aim 1, submit"),
+    (99, 100, "aim 1, submit"),
+    (100, 99, "place York, full"),
+    (100, 100, "full"),
+  )
+
+  var interview = Interview(asking("Fix potholes"), Moment.epoch()), lines = List<Text>()
+  for i in 0..aim_count { interview.judge(i + 2, Verdict { aim: :different }) }
+  for i in 0..fact_count {
+    interview.learn(Fact { about: :actor, subject: "w{i}", answer: :no })
+  }
+
+  loop {
+    step = step_for(catalog, interview)
+    lines.push(describe(step))
+    if step is not :ask(_) | :offer(_) { break }
+    reply(edit interview, step, Aim.different, Choice.unsure)
+  }
+
+  expect lines.join(", ") == expected
 }

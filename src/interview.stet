@@ -69,6 +69,10 @@ pub fn Interview.opposes(self, number: Int) -> Bool { @aim_of(number) == :opposi
 
 pub fn Interview.is_submitted(self) -> Bool { @outcome is some(:submit(_)) }
 
+pub fn Interview.has_room_for_aim(self) -> Bool { @verdicts.size < max_answers }
+
+pub fn Interview.has_room_for_fact(self) -> Bool { @facts.size < max_answers }
+
 // Returns none unless it's waiting for a clerk.
 pub fn Interview.waiting_since(self) -> Moment? {
   if @decision is none and @outcome is some(:submit(submission)) {
@@ -107,7 +111,7 @@ pub fn Interview.judge(edit self, number: Int, take verdict: Verdict) {
 
   @check_unfinished()
   if @opposes(number) and verdict.aim is not :opposite { fail Refusal.already_opposed }
-  if not @verdicts.has(number) and @verdicts.size >= max_answers { fail Refusal.too_many_answers }
+  if not @verdicts.has(number) and not @has_room_for_aim() { fail Refusal.too_many_answers }
   @verdicts[number] = verdict
 }
 

@@ -59,6 +59,9 @@ pub fn prompt_for(catalog: Catalog, draft: Proposal, step: Step) -> Prompt {
     :submit => :submit(Submitting {
       text: "No close match is left. You can submit your draft, and a clerk will see how it compares.",
     })
+    :full => :submit(Submitting {
+      text: "This interview can't hold more answers. You can submit your draft, and a clerk will see how it compares.",
+    })
     :finished => :finished
   }
 }

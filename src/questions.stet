@@ -53,6 +53,8 @@ fn open_differences(
   interview: Interview,
   remaining: [Comparison],
 ) -> List<Difference> {
+  if not interview.has_room_for_fact() { return [] }
+
   var found = List<Difference>()
   for about in [About.place, :actor, :topic] {
     answered = interview.facts
