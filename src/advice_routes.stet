@@ -8,7 +8,7 @@ import ./access
 import ./advisor
 import ./catalog { Catalog }
 import ./comparison { Comparison }
-import ./interview { Aim, Fact, Interview }
+import ./interview { About, Aim, Fact, Interview }
 import ./petition_routes { PetitionView }
 import ./prompts { Prompt }
 
@@ -62,6 +62,21 @@ fn advise(catalog: Catalog, interview: Interview) -> Advice {
     number = each.petition.number
     if interview.outcome is none and interview.aim_of(number) == :same and catalog.is_open(number) {
       result.next is :join(_)
+    }
+  }
+
+  // She's only asked about something that she hasn't answered, and only if her answer has room.
+  claim if result.next is :question(asked) {
+    interview.outcome is none and match (asked.petition, asked.subject) {
+      (some(number), none) => asked.about == "aim"
+        and interview.takes_new_aim(number)
+        and catalog.petitions.row(number) is not none
+      (none, some(subject)) => any about: About {
+        asked.about == about.name
+          and interview.takes_new_fact(about, subject)
+          and (about is not :authority or catalog.directory.entries.row(subject) is not none)
+      }
+      else => false
     }
   }
 

@@ -87,6 +87,25 @@ test "she is referred to an authority that she accepts, while it's listed" with 
   })
 }
 
+test "a subject is accepted as the question gave it, however it was written" with scenarios {
+  with_server(() => {
+    (ann, clerk) = (sign_up("ann"), head_clerk())
+    odd = "Fireworks ‘cafe\u{301}’s’ {"𝐀".repeat(280)}"
+    for place in [" here ", "\"🎆\""] { _ = publish(clerk, asking(odd, place, "é".repeat(120))) }
+    _ = publish(clerk, asking("Fireworks"))
+    path = begin(ann, asking("Fireworks"))
+
+    var asked = List<Text>()
+    while ann.get("{path}/advice").text_at("next.type") == "question" {
+      about = ann.get("{path}/advice").text_at("next.about")
+      _ = answer_next(ann, path, if about == "aim" { "different" } else { "unsure" })
+      asked.push(about)
+    }
+
+    expect asked.join(" ") == "place actor topic topic aim aim aim"
+  })
+}
+
 test "a draft about a GP is asked about a petition for GPs" with scenarios {
   with_server(() => {
     ann = sign_up("ann")

@@ -22,6 +22,19 @@ pub fn next_step(catalog: Catalog, interview: Interview, matches: [Comparison]) 
     }
   }
 
+  // A question is about something new, and her answer has room.
+  claim if result is :ask(_) | :offer(_) { interview.outcome is none }
+  claim if result is :ask(:aim(number)) {
+    interview.verdicts.size < 100
+      and any each in matches { each.found.number == number and each.verdict is none }
+  }
+
+  claim if result is :ask(:difference(asked)) {
+    interview.takes_new_fact(asked.about, asked.subject)
+  }
+
+  claim if result is :offer(id) { interview.takes_new_fact(:authority, id) }
+
   if interview.outcome is not none { return :finished }
   for each in matches {
     if can_join(catalog, interview, each.found.number) { return :join(each.found.number) }

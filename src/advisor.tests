@@ -123,20 +123,26 @@ fn Sketch.proposal(self) -> Proposal {
   asking(action, "{@place.0.name} {@place.1.name}", @actor.name)
 }
 
-// The most is three topics, and a place, an actor and an aim for each of ten matches.
+// The most is three topics, a place, an actor and an aim for each of ten matches, and three
+// authorities.
 test "whatever she answers, no question comes twice and the interview ends" (
   published: List<Sketch>,
   draft: Sketch,
-  replies: [(Aim, Choice); 34],
+  replies: [(Aim, Choice); 37],
 ) {
   var catalog = catalog_of(published.first_items(14).map(sketch => sketch.proposal()))
   catalog.thesaurus.lists.insert("ban", Synonyms(["ban", "outlaw"]))
   catalog.thesaurus.lists.insert("sewage", Synonyms(["sewage", "waste water"]))
+  for topic in Token.all {
+    entry = Authority { name: "Office", contact: "By post", topics: [topic.name], places: [] }
+    catalog.directory.entries.insert(topic.name, entry)
+  }
+
   var interview = Interview(draft.proposal(), Moment.epoch()), asked = Set<Text>()
   for (aim, choice) in replies {
     step = step_for(catalog, interview)
     if step is :join(number) { expect interview.aim_of(number) == :same }
-    if step is not :ask(_) { return }
+    if step is not :ask(_) | :offer(_) { return }
     expect asked.add(describe(step))
     reply(edit interview, step, aim, choice)
   }

@@ -44,6 +44,8 @@ pub data Comparison {
 
 // Returns the best matches, best first, along with every petition whose aim she has judged.
 pub fn compare(catalog: Catalog, interview: Interview) -> List<Comparison> {
+  claim every each in result { each.verdict == interview.verdicts.get(each.found.number) }
+
   Proposal { action, place, actor, details } = interview.proposal
   query = ranking.query_for(catalog, action, place, actor, details)
   draft = meanings_of(catalog, interview.proposal)

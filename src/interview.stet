@@ -73,6 +73,18 @@ pub fn Interview.has_room_for_aim(self) -> Bool { @verdicts.size < max_answers }
 
 pub fn Interview.has_room_for_fact(self) -> Bool { @facts.size < max_answers }
 
+// For claims: how many more answers it can hold, of both kinds.
+pub spec fn Interview.room(self) -> Int { max(100 - @verdicts.size, 0) + max(100 - @facts.size, 0) }
+
+// Whether an answer about this would be a new one, and within the limit.
+pub spec fn Interview.takes_new_aim(self, number: Int) -> Bool {
+  @verdicts.size < 100 and not @verdicts.has(number)
+}
+
+pub spec fn Interview.takes_new_fact(self, about: About, subject: Str) -> Bool {
+  @facts.size < 100 and every fact in @facts { fact.about != about or fact.subject != subject }
+}
+
 // Returns none unless it's waiting for a clerk.
 pub fn Interview.waiting_since(self) -> Moment? {
   if @decision is none and @outcome is some(:submit(submission)) {
@@ -116,6 +128,10 @@ pub fn Interview.judge(edit self, number: Int, take verdict: Verdict) {
 }
 
 pub fn Interview.learn(edit self, take fact: Fact) {
+  claim if old @outcome is none and (old self).takes_new_fact(old fact.about, old fact.subject) {
+    succeeds and @facts.size == old @facts.size + 1
+  }
+
   @check_unfinished()
   others = @facts.filter(other => other.about != fact.about or other.subject != fact.subject)
   if others.size >= max_answers { fail Refusal.too_many_answers }

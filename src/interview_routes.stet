@@ -171,6 +171,19 @@ type Answer =
 
 Answer is Json { tag = :member("about") }
 
+spec fn Answer.is_new_to(self, interview: Interview, catalog: Catalog) -> Bool {
+  match self {
+    :aim(given) =>
+      interview.takes_new_aim(given.petition) and catalog.petitions.row(given.petition) is not none
+    :topic(given) =>
+      interview.takes_new_fact(:topic, given.subject) and words.is_meaningful(given.subject)
+    :place(given) => interview.takes_new_fact(:place, given.subject)
+    :actor(given) => interview.takes_new_fact(:actor, given.subject)
+    :authority(given) => interview.takes_new_fact(:authority, given.subject)
+      and catalog.directory.entries.row(given.subject) is not none
+  }
+}
+
 // She needn't wait to be asked, and may answer about any published petition.
 fn answer(caller: SignedIn<Text>, request: Request, id: Uuid, sent: Answer) -> Response {
   claim if succeeds { is_from_its_write(result) } else { has_failed_write() }
@@ -185,6 +198,14 @@ fn answer(caller: SignedIn<Text>, request: Request, id: Uuid, sent: Answer) -> R
           state.saved_aim(id, number) == (old state).saved_aim(id, number)
         }
       }
+    }
+
+    // An answer to one of the advice's questions is accepted, and uses up room for one. So the
+    // questions run out.
+    claim if (old state).has_unfinished(tx.user_id, id)
+        and (old state).saved(id) is some(earlier)
+        and sent.is_new_to(earlier, (old state).catalog) {
+      succeeds and state.saved(id) is some(later) and later.room() == earlier.room() - 1
     }
 
     change(edit state, tx, id, (interview, catalog) => match sent {

@@ -12,6 +12,14 @@ pub type Question = aim(Int) | difference(Difference)
 
 // Returns none once she has accounted for every close match.
 pub fn next(catalog: Catalog, interview: Interview, matches: [Comparison]) -> Question? {
+  claim if result is some(:aim(number)) {
+    any each in matches { each.found.number == number and each.verdict is none }
+  }
+
+  claim if result is some(:difference(asked)) {
+    interview.takes_new_fact(asked.about, asked.subject)
+  }
+
   remaining = matches.filter(is_undecided)
   leader =
     try remaining.max_by(each => (topics_confirmed(each), each.found.score, -each.found.number))
@@ -53,6 +61,8 @@ fn open_differences(
   interview: Interview,
   remaining: [Comparison],
 ) -> List<Difference> {
+  claim every each in result { interview.takes_new_fact(each.about, each.subject) }
+
   if not interview.has_room_for_fact() { return [] }
 
   var found = List<Difference>()

@@ -48,6 +48,8 @@ fn wordings_of(phrases: Phrases) -> List<Wording> {
 }
 
 fn distinct(take wordings: List<Wording>) -> List<Wording> {
+  claim every wording in old wordings { result.has(wording) }
+
   var ordered = wordings
   ordered.sort()
   ordered.dedup()
@@ -74,18 +76,39 @@ pub Thesaurus is store.Tables
 // `own`.
 pub data Term { written: Text, own: Wording, wordings: List<Wording> }
 
+spec fn Term.is_for(self, stem: Text) -> Bool {
+  @own.has(stem) and any wording in @wordings { wording.size == 1 and wording[0] == stem }
+}
+
 pub data Meaning { words: List<Word>, stems: Set<Text>, terms: List<Term> }
 
 // A listed phrase is a term as well as its separate words, so adding a list never unmatches a word.
 pub fn Thesaurus.meaning(self, text: Str) -> Meaning {
+  // A text says its own words, so an answer about it is recognized when it comes up again.
+  claim result.is_in(result.stems)
+
   used = words.of(text)
   spelled = Map.of(used, word => (word.stem, word.written))
   var terms = List<Term>()
-  for word in used {
+  for at, word in used {
+    invariant every i in 0..at {
+      any term in terms { term.is_for(used[i].stem) }
+    }
+
     var synonyms: List<Wording> = [[word.stem]]
     for row in @lists.all_with_key(it => it.first_stem, word.stem) {
+      invariant synonyms.size > 0 and synonyms[0] == [word.stem]
+      invariant every i in 0..at {
+        any term in terms { term.is_for(used[i].stem) }
+      }
+
       list = row.value()
       for own in list.wordings {
+        invariant synonyms.size > 0 and synonyms[0] == [word.stem]
+        invariant every i in 0..at {
+          any term in terms { term.is_for(used[i].stem) }
+        }
+
         if own.first() != word.stem or not own.all(stem => spelled.has(stem)) { continue }
         if own.size == 1 {
           synonyms.extend(list.wordings)
@@ -97,9 +120,18 @@ pub fn Thesaurus.meaning(self, text: Str) -> Meaning {
     }
 
     terms.push(Term { written: word.written, own: [word.stem], wordings: distinct(synonyms) })
+    prove terms[terms.size - 1].is_for(word.stem)
   }
 
-  Meaning { stems: Set.of(spelled.keys()), words: used, terms }
+  prove every word in used { spelled.has(word.stem) }
+  meaning = Meaning { stems: Set.of(spelled.keys()), words: used, terms }
+  prove every word in meaning.words { meaning.stems.has(word.stem) }
+  prove every word in meaning.words {
+    any term in meaning.terms { term.is_for(word.stem) }
+  }
+
+  prove every word in meaning.words { meaning.is_said(word, meaning.stems) }
+  meaning
 }
 
 // Returns the terms that `text` uses, counting synonyms within it once.
@@ -115,6 +147,8 @@ pub fn Meaning.missing_from(self, stems: Set<Text>) -> List<Text> {
 }
 
 fn Meaning.is_said(self, word: Word, stems: Set<Text>) -> Bool {
+  claim if stems.has(word.stem) and any term in @terms { term.is_for(word.stem) } { result }
+
   @terms.any(term => {
     term.own.has(word.stem) and term.wordings.any(wording => wording.all(stem => stems.has(stem)))
   })
