@@ -19,11 +19,38 @@ pub data PetitionIndexes { word: store.Index<(Text, Text)>, is_open: store.Index
 
 pub PetitionIndexes is store.Indexes<Int, Petition> {
   fn add_keys(edit self, _number: Int, petition: Petition) {
+    claim every part: Part {
+      every stem: Text {
+        @word.has((part.name, stem))
+          == ((old self).word.has((part.name, stem))
+            or (petition.is_open and part.stems(petition.proposal).has(stem)))
+      }
+    }
+
     if not petition.is_open { return }
     @is_open.add(1)
-    for part in Part.all {
-      for stem in words.stems(part.of(petition.proposal)) { @word.add((part.name, stem)) }
+    @add_words(:action, petition.proposal)
+    @add_words(:subject, petition.proposal)
+    @add_words(:place, petition.proposal)
+    @add_words(:actor, petition.proposal)
+  }
+}
+
+fn PetitionIndexes.add_words(edit self, part: Part, proposal: Proposal) {
+  claim identical(@is_open, old @is_open)
+  claim every key: (Text, Text) {
+    @word.has(key)
+      == ((old self).word.has(key) or (key.0 == part.name and part.stems(proposal).has(key.1)))
+  }
+
+  stems = part.stems(proposal)
+  for done, stem in stems {
+    invariant every key: (Text, Text) {
+      @word.has(key)
+        == ((old self).word.has(key) or (key.0 == part.name and stems[..done].has(key.1)))
     }
+
+    @word.add((part.name, stem))
   }
 }
 
@@ -35,6 +62,8 @@ pub fn Part.of(self, proposal: Proposal) -> Text {
     :actor => proposal.actor
   }
 }
+
+pub fn Part.stems(self, proposal: Proposal) -> List<Text> { words.stems(@of(proposal)) }
 
 pub data Catalog {
   // By number. Petitions are numbered from 1 as they're published, and are never removed.
@@ -63,7 +92,20 @@ pub fn Catalog.is_open(self, number: Int) -> Bool {
 
 pub fn Catalog.open_count(self) -> Int { @petitions.count_by(it => it.is_open, 1) }
 
+// For claims: whether this is an open petition that has `stem` in `part`.
+pub spec fn Catalog.uses(self, number: Int, part: Part, stem: Str) -> Bool {
+  @petitions.row(number) is some(petition)
+    and petition.is_open
+    and part.stems(petition.proposal).has(stem)
+}
+
 // Returns the numbers of the open petitions that have `stem` in `part`, in ascending order.
 pub fn Catalog.petitions_with(self, stem: Str, part: Part) -> List<Int> {
+  claim every j in 0..result.size {
+    every i in 0..j { result[i] < result[j] }
+  }
+
+  claim every number: Int { result.has(number) == @uses(number, part, stem) }
+
   @petitions.all_with_key(it => it.word, (part.name, stem)).keys()
 }

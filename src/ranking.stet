@@ -2,7 +2,7 @@
 // only the catalog, so drafts can't appear in a ranking or affect how rare a word seems.
 import ./catalog { Catalog, Part, Petition }
 import ./proposal { Proposal }
-import ./thesaurus { Term }
+import ./thesaurus { Term, Wording }
 
 pub const max_matches = 10
 
@@ -30,53 +30,373 @@ pub data Match { number: Int, petition: Petition, score: Int, shared: List<Text>
 // A term of the description, and the petitions that use it in one part. Each of them gets `points`.
 data Clue { written: Text, part: Part, holders: List<Int>, points: Int }
 
+// For claims: whether an open petition says a term, in any of its wordings.
+spec fn uses_term(catalog: Catalog, number: Int, part: Part, term: Term) -> Bool {
+  opaque
+
+  any wording in term.wordings {
+    wording.size > 0 and every stem in wording { catalog.uses(number, part, stem) }
+  }
+}
+
+spec fn uses_any(catalog: Catalog, number: Int, part: Part, terms: [Term]) -> Bool {
+  any term in terms { uses_term(catalog, number, part, term) }
+}
+
+// What the clues say about a petition.
+spec fn score_of(clues: [Clue], number: Int) -> Int {
+  clues.sum(clue => clue.holders.count_of(number) * clue.points)
+}
+
+spec fn is_related_by(clues: [Clue], number: Int) -> Bool {
+  any clue in clues { clue.part is :subject and clue.holders.has(number) }
+}
+
+spec fn ranks_above(clues: [Clue], one: Int, other: Int) -> Bool {
+  score_of(clues, one) > score_of(clues, other)
+    or (score_of(clues, one) == score_of(clues, other) and one < other)
+}
+
 // Returns the best matches, best first, and the older first in a tie. Sharing only a place or an
 // actor doesn't make a match. The petitions in `also` follow, if they aren't among the best.
 pub fn rank(catalog: Catalog, query: Query, also: [Int] = []) -> List<Match> {
-  clues = find_clues(catalog, query)
-  var scores = List.filled(catalog.petitions.size() + 1, 0)
+  // A match is an open petition that uses a term of her action or her details, or else is in
+  // `also`.
+  claim every found in result {
+    also.has(found.number)
+      or uses_any(catalog, found.number, :subject, query.action)
+      or uses_any(catalog, found.number, :subject, query.details)
+  }
+
+  // Apart from those in `also`, there are at most ten, by score and then by age.
+  claim every j, found in result {
+    if not also.has(found.number) {
+      j < 10 and every i in 0..j {
+        result[i].score > found.score
+          or (result[i].score == found.score and result[i].number < found.number)
+      }
+    }
+  }
+
+  // One that uses a term of her action isn't missed while there's room for it.
+  claim every number: Int {
+    if number >= 1 and uses_any(catalog, number, :subject, query.action) {
+      is_listed(result, number) or result.size >= 10
+    }
+  }
+
+  rank_by(catalog, find_clues(catalog, query), also)
+}
+
+spec fn is_listed(matches: [Match], number: Int) -> Bool {
+  any found in matches { found.number == number }
+}
+
+fn rank_by(catalog: Catalog, clues: [Clue], also: [Int]) -> List<Match> {
+  // Each is a published petition, with its own score.
+  claim every found in result {
+    catalog.petitions.row(found.number) == found.petition
+      and found.score == score_of(clues, found.number)
+  }
+
+  // None comes twice. Up to ten related ones come first, in order, and any others are from `also`.
+  claim every j in 0..result.size {
+    every i in 0..j { result[i].number != result[j].number }
+  }
+
+  claim every j, found in result {
+    if j < 10 and found.number >= 1 and is_related_by(clues, found.number) {
+      every i in 0..j { ranks_above(clues, result[i].number, found.number) }
+    } else {
+      also.has(found.number)
+    }
+  }
+
+  // A related petition is only left out for ten that rank above it, and none of `also` is.
+  claim every number: Int {
+    if number >= 1 and is_related_by(clues, number) and not is_listed(result, number) {
+      result.size >= 10 and every i in 0..10 { ranks_above(clues, result[i].number, number) }
+    }
+  }
+
+  claim every number in also { is_listed(result, number) }
+
+  tallies = tally(clues, catalog.petitions.size())
+  var numbers = best(tallies)
+  spec top = numbers
+  prove every n in top { is_related_by(clues, n) }
+  prove every j in 0..top.size {
+    every i in 0..j { ranks_above(clues, top[i], top[j]) }
+  }
+
+  prove every n: Int {
+    if n >= 1 and is_related_by(clues, n) and not top.has(n) {
+      top.size == 10 and every i in 0..10 { ranks_above(clues, top[i], n) }
+    }
+  }
+
+  add_others(edit numbers, also.sorted_by(number => (-tallies.scores[number], number)))
+  prove every j in top.size..numbers.size { also.has(numbers[j]) and not top.has(numbers[j]) }
+  matches = describe(catalog, clues, tallies, numbers)
+  prove every n in numbers { is_listed(matches, n) }
+  matches
+}
+
+fn describe(catalog: Catalog, clues: [Clue], tallies: Tally, numbers: [Int]) -> List<Match> {
+  claim result.size == numbers.size
+  claim every i, found in result {
+    found.number == numbers[i]
+      and tallies.scores.get(found.number) == found.score
+      and catalog.petitions.row(found.number) == found.petition
+  }
+
+  var matches = List<Match>()
+  for number in numbers {
+    matches.push(Match {
+      number,
+      petition: catalog.petition(number),
+      score: tallies.scores[number],
+      shared: shared_words(clues, number),
+    })
+  }
+
+  matches
+}
+
+spec fn has_no_repeats(numbers: [Int]) -> Bool {
+  every j in 0..numbers.size {
+    every i in 0..j { numbers[i] != numbers[j] }
+  }
+}
+
+fn add_others(edit numbers: List<Int>, others: [Int]) {
+  claim numbers.size >= old numbers.size
+    and every i in 0..old numbers.size { numbers[i] == (old numbers)[i] }
+  claim every j in old numbers.size..numbers.size {
+    others.has(numbers[j]) and not (old numbers).has(numbers[j])
+  }
+
+  claim every number in others { numbers.has(number) }
+  claim if has_no_repeats(old numbers) { has_no_repeats(numbers) }
+
+  for number in others { numbers.push_unique(number) }
+}
+
+// Both lists are by petition number.
+data Tally { scores: List<Size>, is_related: List<Bool> }
+
+fn tally(clues: [Clue], petition_count: Size) -> Tally {
+  claim every number: Int {
+    if is_related_by(clues, number) { 0 <= number <= petition_count }
+  }
+
+  claim result.scores.size == petition_count + 1 and result.is_related.size == petition_count + 1
+  claim every number in 0..=petition_count {
+    result.scores[number] == score_of(clues, number)
+      and result.is_related[number] == is_related_by(clues, number)
+  }
+
+  var scores = List.filled(petition_count + 1, Size(0))
   var is_related = List.filled(scores.size, false)
-  for clue in clues {
-    for number in clue.holders {
+  for at, clue in clues {
+    invariant every i in 0..at {
+      every n in clues[i].holders { 0 <= n <= petition_count }
+    }
+
+    invariant every n in 0..=petition_count { scores[n] == score_of(clues[..at], n) }
+    invariant every n in 0..=petition_count { is_related[n] == is_related_by(clues[..at], n) }
+
+    for done, number in clue.holders {
+      invariant every i in 0..done { 0 <= clue.holders[i] <= petition_count }
+      invariant every n in 0..=petition_count {
+        scores[n] == score_of(clues[..at], n) + clue.holders[..done].count_of(n) * clue.points
+      }
+
+      invariant every n in 0..=petition_count {
+        is_related[n]
+          == (is_related_by(clues[..at], n)
+            or (clue.part is :subject and clue.holders[..done].has(n)))
+      }
+
       scores[number] += clue.points
       if clue.part is :subject { is_related[number] = true }
     }
   }
 
-  var numbers = List<Int>()
-  for number in 1..scores.size {
-    if is_related[number] { numbers.push(number) }
+  Tally { scores, is_related }
+}
+
+spec fn Tally.puts_above(self, one: Int, other: Int) -> Bool {
+  @scores.get(one) is some(a)
+    and @scores.get(other) is some(b)
+    and (a > b or (a == b and one < other))
+}
+
+fn best(tallies: Tally) -> List<Int> {
+  claim result.size <= 10
+  claim every number in result {
+    1 <= number < tallies.scores.size and tallies.is_related.get(number) == true
   }
 
-  numbers.sort_by_int(number => -scores[number])
-  numbers.truncate(max_matches)
-  for number in also.sorted_by(number => (-scores[number], number)) { numbers.push_unique(number) }
+  claim every j in 0..result.size {
+    every i in 0..j { tallies.puts_above(result[i], result[j]) }
+  }
 
-  numbers.map(number => Match {
-    number,
-    petition: catalog.petition(number),
-    score: scores[number],
-    shared: shared_words(clues, number),
-  })
+  claim every other in 1..tallies.scores.size {
+    if tallies.is_related.get(other) == true and not result.has(other) {
+      result.size == 10 and every number in result { tallies.puts_above(number, other) }
+    }
+  }
+
+  var numbers = List<Int>()
+  for number in 1..tallies.scores.size {
+    invariant every j in 0..numbers.size {
+      every i in 0..j { numbers[i] < numbers[j] }
+    }
+
+    invariant every n: Int {
+      numbers.has(n) == (1 <= n < number and tallies.is_related.get(n) == true)
+    }
+
+    if tallies.is_related[number] { numbers.push(number) }
+  }
+
+  spec by_age = numbers
+  numbers.sort_by_int(number => -tallies.scores[number])
+  prove every n in numbers { 1 <= n < tallies.scores.size }
+  prove every j in 0..numbers.size {
+    every i in 0..j { tallies.scores[numbers[i]] >= tallies.scores[numbers[j]] }
+  }
+
+  prove every j in 0..numbers.size {
+    every i in 0..j {
+      if tallies.scores[numbers[i]] == tallies.scores[numbers[j]] { numbers[i] < numbers[j] }
+    }
+  }
+
+  prove every j in 0..numbers.size {
+    every i in 0..j { tallies.puts_above(numbers[i], numbers[j]) }
+  }
+
+  prove every n in 1..tallies.scores.size {
+    if tallies.is_related.get(n) == true { numbers.has(n) }
+  }
+
+  numbers.truncate(max_matches)
+  numbers
 }
 
 // A word of her action is worth the most, and more again if it's in the petition's action too.
 fn find_clues(catalog: Catalog, query: Query) -> List<Clue> {
+  claim every number: Int {
+    if uses_any(catalog, number, :subject, query.action) { is_related_by(result, number) }
+  }
+
+  claim every number: Int {
+    if is_related_by(result, number) {
+      uses_any(catalog, number, :subject, query.action)
+        or uses_any(catalog, number, :subject, query.details)
+    }
+  }
+
   var details = clues_for(catalog, query.details, :subject, emphasis: 1)
   details.sort_by_int(clue => clue.holders.size)
   details.truncate(max_detail_terms)
+  prove every clue in details {
+    every number in clue.holders { uses_any(catalog, number, :subject, query.details) }
+  }
 
-  clues_for(catalog, query.action, :subject, emphasis: 3)
+  clues = clues_for(catalog, query.action, :subject, emphasis: 3)
     + clues_for(catalog, query.action, :action, emphasis: 3)
     + details
     + clues_for(catalog, query.place, :place, emphasis: 2)
     + clues_for(catalog, query.actor, :actor, emphasis: 1)
+  prove every clue in clues {
+    if clue.part is :subject {
+      every number in clue.holders {
+        uses_any(catalog, number, :subject, query.action)
+          or uses_any(catalog, number, :subject, query.details)
+      }
+    }
+  }
+
+  clues
 }
 
 fn clues_for(catalog: Catalog, terms: [Term], part: Part, emphasis: Int) -> List<Clue> {
-  open_count = catalog.open_count()
+  claim every clue in result {
+    clue.part == part and every number in clue.holders { uses_any(catalog, number, part, terms) }
+  }
 
-  // Many phrases share a common word, so each stem is looked up only once.
+  claim every number: Int {
+    if uses_any(catalog, number, part, terms) {
+      any clue in result { clue.holders.has(number) }
+    }
+  }
+
+  open_count = catalog.open_count()
+  holders_of = look_up(catalog, terms, part)
+  var clues = List<Clue>()
+  for at, term in terms {
+    invariant every clue in clues {
+      clue.part == part and every number in clue.holders { uses_any(catalog, number, part, terms) }
+    }
+
+    invariant every i in 0..at {
+      every number: Int {
+        if uses_term(catalog, number, part, terms[i]) {
+          any clue in clues { clue.holders.has(number) }
+        }
+      }
+    }
+
+    holders = holders_of_any(holders_of, term.wordings)
+    prove every number: Int {
+      holders.has(number) == uses_term(catalog, number, part, term)
+    } by {
+      agrees_with_catalog(holders_of, catalog, part, term)
+    }
+
+    prove every number in holders { uses_term(catalog, number, part, terms[at]) }
+    prove every number in holders { uses_any(catalog, number, part, terms) }
+    if holders.is_empty() { continue }
+    points = emphasis * rarity(holders.size, open_count)
+    clues.push(Clue { written: term.written, part, holders, points })
+  }
+
+  clues
+}
+
+proof fn agrees_with_catalog(
+  holders_of: Map<Text, List<Int>>,
+  catalog: Catalog,
+  part: Part,
+  term: Term,
+) {
+  require is_from_index(holders_of, catalog, part)
+  require every wording in term.wordings {
+    every stem in wording { holders_of.has(stem) }
+  }
+
+  claim every number: Int {
+    uses_term(catalog, number, part, term)
+      == any wording in term.wordings { holds_all(holders_of, wording, number) }
+  }
+
+  prove every wording in term.wordings {
+    every stem in wording {
+      every number: Int {
+        catalog.uses(number, part, stem)
+          == (holders_of.get(stem) is some(holders) and holders.has(number))
+      }
+    }
+  }
+}
+
+// Many phrases share a common word, so each stem is looked up only once.
+fn look_up(catalog: Catalog, terms: [Term], part: Part) -> Map<Text, List<Int>> {
+  claim is_from_index(result, catalog, part)
+
   var holders_of = Map<Text, List<Int>>()
   for term in terms {
     for wording in term.wordings {
@@ -86,28 +406,79 @@ fn clues_for(catalog: Catalog, terms: [Term], part: Part, emphasis: Int) -> List
     }
   }
 
-  terms.filter_map(term => {
-    var holders = term.wordings.flat_map(wording => holders_of_all(holders_of, wording))
-    holders.sort()
-    holders.dedup()
-    if holders.is_empty() { return none }
-    points = emphasis * rarity(holders.size, open_count)
-    Clue { written: term.written, part, holders, points }
-  })
+  holders_of
+}
+
+spec fn is_from_index(holders_of: Map<Text, List<Int>>, catalog: Catalog, part: Part) -> Bool {
+  every stem, holders in holders_of {
+    is_ascending(holders)
+      and every number: Int { holders.has(number) == catalog.uses(number, part, stem) }
+  }
+}
+
+spec fn is_ascending(numbers: [Int]) -> Bool {
+  every j in 0..numbers.size {
+    every i in 0..j { numbers[i] < numbers[j] }
+  }
+}
+
+spec fn holds_all(holders_of: Map<Text, List<Int>>, wording: [Text], number: Int) -> Bool {
+  wording.size > 0 and every stem in wording {
+    holders_of.get(stem) is some(holders) and holders.has(number)
+  }
+}
+
+fn holders_of_any(holders_of: Map<Text, List<Int>>, wordings: [Wording]) -> List<Int> {
+  proved require every _, holders in holders_of { is_ascending(holders) }
+  claim is_ascending(result)
+  claim every wording in wordings {
+    every stem in wording { holders_of.has(stem) }
+  }
+
+  claim every number: Int {
+    result.has(number) == any wording in wordings { holds_all(holders_of, wording, number) }
+  }
+
+  var holders = wordings.flat_map(wording => holders_of_all(holders_of, wording))
+  holders.sort()
+  holders.dedup()
+  holders
 }
 
 fn holders_of_all(holders_of: Map<Text, List<Int>>, wording: [Text]) -> List<Int> {
+  proved require every _, holders in holders_of { is_ascending(holders) }
+  claim every stem in wording { holders_of.has(stem) }
+  claim every number: Int { result.has(number) == holds_all(holders_of, wording, number) }
+
   var lists = List<[Int]>()
-  for stem in wording {
+  for at, stem in wording {
+    invariant lists.size == at and every i in 0..at {
+      holders_of.get(wording[i]) is some(list) and lists[i] == list
+    }
+
     lists.push(holders_of.get(stem) else panic("every stem was looked up"))
   }
 
+  spec unsorted = lists
+  prove every number: Int {
+    holds_all(holders_of, wording, number)
+      == (lists.size > 0 and every list in lists { list.has(number) })
+  }
+
   lists.sort_by_int(list => list.size)
+  prove every list in lists { is_ascending(list) }
+  prove every number: Int {
+    holds_all(holders_of, wording, number)
+      == (lists.size > 0 and every list in lists { list.has(number) })
+  }
+
   shortest = lists.first() else return []
   shortest.filter(number => lists[1..].all(list => sorted_has(list, number)))
 }
 
 fn sorted_has(numbers: [Int], number: Int) -> Bool {
+  claim if is_ascending(numbers) { result == numbers.has(number) }
+
   numbers.get(numbers.partition_point(each => each < number)) == number
 }
 
