@@ -109,6 +109,10 @@ pub spec fn shows_saved(reply: Response, state: State, id: Uuid) -> Bool {
       or identical(reply, http.json_of(201, view(id, interview))))
 }
 
+spec fn shows_own(reply: Response, state: State, citizen: Str, id: Uuid) -> Bool {
+  shows_saved(reply, state, id) and state.interviews.row(id)?.owner == citizen
+}
+
 fn start(caller: SignedIn<Text>, request: Request, proposal: Proposal) -> Response {
   claim if succeeds { is_from_its_write(result) } else { has_failed_write() }
 
@@ -130,17 +134,14 @@ fn start(caller: SignedIn<Text>, request: Request, proposal: Proposal) -> Respon
   })
 }
 
-// Edits one of the caller's interviews, and replies with it as it was saved.
+// Edits one of the caller's interviews, and replies with it as it was saved. The claims are at its
+// callers, since one here would hide its body from the proofs of `State.rules`.
 fn change(
   edit state: State,
   tx: Tx,
   id: Uuid,
   make_edit: pure fn(edit Interview, Catalog) fails Refusal | error.Error,
 ) -> Response {
-  claim if succeeds {
-    shows_saved(result, state, id) and state.interviews.row(id)?.owner == tx.user_id
-  }
-
   var interview = access.interview(state, access.writer_for(tx), id)
   make_edit(edit interview, state.catalog) catch Refusal(refusal) { fail refusal_error(refusal) }
   state.interviews.put(id, Private(tx.user_id, interview))
@@ -155,6 +156,8 @@ fn reword(caller: SignedIn<Text>, request: Request, id: Uuid, proposal: Proposal
     claim if (old state).has_unfinished(tx.user_id, id) {
       succeeds and result.status == 200 and state.saved(id)?.proposal == proposal
     }
+
+    claim if succeeds { shows_own(result, state, tx.user_id, id) }
 
     change(edit state, tx, id, (interview, _) => interview.reword(proposal))
   })
@@ -208,6 +211,8 @@ fn answer(caller: SignedIn<Text>, request: Request, id: Uuid, sent: Answer) -> R
       succeeds and state.saved(id) is some(later) and later.room() == earlier.room() - 1
     }
 
+    claim if succeeds { shows_own(result, state, tx.user_id, id) }
+
     change(edit state, tx, id, (interview, catalog) => match sent {
       :aim(given) => {
         check_published(catalog, given.petition)
@@ -245,6 +250,8 @@ fn finish(caller: SignedIn<Text>, request: Request, id: Uuid, ending: Ending) ->
     claim if ending is :submit(_) and (old state).has_unfinished(tx.user_id, id) {
       succeeds and result.status == 200 and state.is_submission(old state, tx.user_id, id)
     }
+
+    claim if succeeds { shows_own(result, state, tx.user_id, id) }
 
     change(edit state, tx, id, (interview, catalog) => match ending {
       :join(Joining { petition }) => {
