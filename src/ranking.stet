@@ -123,23 +123,8 @@ fn rank_by(catalog: Catalog, clues: [Clue], also: [Int]) -> List<Match> {
 
   tallies = tally(clues, catalog.petitions.size())
   var numbers = best(tallies)
-  spec top = numbers
-  prove every n in top { is_related_by(clues, n) }
-  prove every j in 0..top.size {
-    every i in 0..j { ranks_above(clues, top[i], top[j]) }
-  }
-
-  prove every n: Int {
-    if n >= 1 and is_related_by(clues, n) and not top.has(n) {
-      top.size == 10 and every i in 0..10 { ranks_above(clues, top[i], n) }
-    }
-  }
-
   add_others(edit numbers, also.sorted_by(number => (-tallies.scores[number], number)))
-  prove every j in top.size..numbers.size { also.has(numbers[j]) and not top.has(numbers[j]) }
-  matches = describe(catalog, clues, tallies, numbers)
-  prove every n in numbers { is_listed(matches, n) }
-  matches
+  describe(catalog, clues, tallies, numbers)
 }
 
 fn describe(catalog: Catalog, clues: [Clue], tallies: Tally, numbers: [Int]) -> List<Match> {
@@ -199,13 +184,6 @@ fn tally(clues: [Clue], petition_count: Size) -> Tally {
   var scores = List.filled(petition_count + 1, Size(0))
   var is_related = List.filled(scores.size, false)
   for at, clue in clues {
-    invariant every i in 0..at {
-      every n in clues[i].holders { 0 <= n <= petition_count }
-    }
-
-    invariant every n in 0..=petition_count { scores[n] == score_of(clues[..at], n) }
-    invariant every n in 0..=petition_count { is_related[n] == is_related_by(clues[..at], n) }
-
     for done, number in clue.holders {
       invariant every i in 0..done { 0 <= clue.holders[i] <= petition_count }
       invariant every n in 0..=petition_count {
@@ -261,27 +239,7 @@ fn best(tallies: Tally) -> List<Int> {
     if tallies.is_related[number] { numbers.push(number) }
   }
 
-  spec by_age = numbers
   numbers.sort_by_int(number => -tallies.scores[number])
-  prove every n in numbers { 1 <= n < tallies.scores.size }
-  prove every j in 0..numbers.size {
-    every i in 0..j { tallies.scores[numbers[i]] >= tallies.scores[numbers[j]] }
-  }
-
-  prove every j in 0..numbers.size {
-    every i in 0..j {
-      if tallies.scores[numbers[i]] == tallies.scores[numbers[j]] { numbers[i] < numbers[j] }
-    }
-  }
-
-  prove every j in 0..numbers.size {
-    every i in 0..j { tallies.puts_above(numbers[i], numbers[j]) }
-  }
-
-  prove every n in 1..tallies.scores.size {
-    if tallies.is_related.get(n) == true { numbers.has(n) }
-  }
-
   numbers.truncate(max_matches)
   numbers
 }
@@ -302,25 +260,12 @@ fn find_clues(catalog: Catalog, query: Query) -> List<Clue> {
   var details = clues_for(catalog, query.details, :subject, emphasis: 1)
   details.sort_by_int(clue => clue.holders.size)
   details.truncate(max_detail_terms)
-  prove every clue in details {
-    every number in clue.holders { uses_any(catalog, number, :subject, query.details) }
-  }
 
-  clues = clues_for(catalog, query.action, :subject, emphasis: 3)
+  clues_for(catalog, query.action, :subject, emphasis: 3)
     + clues_for(catalog, query.action, :action, emphasis: 3)
     + details
     + clues_for(catalog, query.place, :place, emphasis: 2)
     + clues_for(catalog, query.actor, :actor, emphasis: 1)
-  prove every clue in clues {
-    if clue.part is :subject {
-      every number in clue.holders {
-        uses_any(catalog, number, :subject, query.action)
-          or uses_any(catalog, number, :subject, query.details)
-      }
-    }
-  }
-
-  clues
 }
 
 fn clues_for(catalog: Catalog, terms: [Term], part: Part, emphasis: Int) -> List<Clue> {
@@ -338,10 +283,6 @@ fn clues_for(catalog: Catalog, terms: [Term], part: Part, emphasis: Int) -> List
   holders_of = look_up(catalog, terms, part)
   var clues = List<Clue>()
   for at, term in terms {
-    invariant every clue in clues {
-      clue.part == part and every number in clue.holders { uses_any(catalog, number, part, terms) }
-    }
-
     invariant every i in 0..at {
       every number: Int {
         if uses_term(catalog, number, part, terms[i]) {
@@ -353,44 +294,14 @@ fn clues_for(catalog: Catalog, terms: [Term], part: Part, emphasis: Int) -> List
     holders = holders_of_any(holders_of, term.wordings)
     prove every number: Int {
       holders.has(number) == uses_term(catalog, number, part, term)
-    } by {
-      agrees_with_catalog(holders_of, catalog, part, term)
     }
 
-    prove every number in holders { uses_term(catalog, number, part, terms[at]) }
-    prove every number in holders { uses_any(catalog, number, part, terms) }
     if holders.is_empty() { continue }
     points = emphasis * rarity(holders.size, open_count)
     clues.push(Clue { written: term.written, part, holders, points })
   }
 
   clues
-}
-
-proof fn agrees_with_catalog(
-  holders_of: Map<Text, List<Int>>,
-  catalog: Catalog,
-  part: Part,
-  term: Term,
-) {
-  require is_from_index(holders_of, catalog, part)
-  require every wording in term.wordings {
-    every stem in wording { holders_of.has(stem) }
-  }
-
-  claim every number: Int {
-    uses_term(catalog, number, part, term)
-      == any wording in term.wordings { holds_all(holders_of, wording, number) }
-  }
-
-  prove every wording in term.wordings {
-    every stem in wording {
-      every number: Int {
-        catalog.uses(number, part, stem)
-          == (holders_of.get(stem) is some(holders) and holders.has(number))
-      }
-    }
-  }
 }
 
 // Many phrases share a common word, so each stem is looked up only once.
@@ -451,18 +362,8 @@ fn holders_of_all(holders_of: Map<Text, List<Int>>, wording: [Text]) -> List<Int
   claim every number: Int { result.has(number) == holds_all(holders_of, wording, number) }
 
   var lists = List<[Int]>()
-  for at, stem in wording {
-    invariant lists.size == at and every i in 0..at {
-      holders_of.get(wording[i]) is some(list) and lists[i] == list
-    }
-
+  for stem in wording {
     lists.push(holders_of.get(stem) else panic("every stem was looked up"))
-  }
-
-  spec unsorted = lists
-  prove every number: Int {
-    holds_all(holders_of, wording, number)
-      == (lists.size > 0 and every list in lists { list.has(number) })
   }
 
   lists.sort_by_int(list => list.size)

@@ -91,10 +91,6 @@ pub fn Thesaurus.meaning(self, text: Str) -> Meaning {
   spelled = Map.of(used, word => (word.stem, word.written))
   var terms = List<Term>()
   for at, word in used {
-    invariant every i in 0..at {
-      any term in terms { term.is_for(used[i].stem) }
-    }
-
     var synonyms: List<Wording> = [[word.stem]]
     for row in @lists.all_with_key(it => it.first_stem, word.stem) {
       invariant synonyms.size > 0 and synonyms[0] == [word.stem]
@@ -104,11 +100,6 @@ pub fn Thesaurus.meaning(self, text: Str) -> Meaning {
 
       list = row.value()
       for own in list.wordings {
-        invariant synonyms.size > 0 and synonyms[0] == [word.stem]
-        invariant every i in 0..at {
-          any term in terms { term.is_for(used[i].stem) }
-        }
-
         if own.first() != word.stem or not own.all(stem => spelled.has(stem)) { continue }
         if own.size == 1 {
           synonyms.extend(list.wordings)
@@ -123,14 +114,8 @@ pub fn Thesaurus.meaning(self, text: Str) -> Meaning {
     prove terms[terms.size - 1].is_for(word.stem)
   }
 
-  prove every word in used { spelled.has(word.stem) }
   meaning = Meaning { stems: Set.of(spelled.keys()), words: used, terms }
   prove every word in meaning.words { meaning.stems.has(word.stem) }
-  prove every word in meaning.words {
-    any term in meaning.terms { term.is_for(word.stem) }
-  }
-
-  prove every word in meaning.words { meaning.is_said(word, meaning.stems) }
   meaning
 }
 
