@@ -96,7 +96,7 @@ test "a subject is accepted as the question gave it, however it was written" wit
     path = begin(ann, asking("Fireworks"))
 
     var asked = List<Text>()
-    while ann.get("{path}/advice").text_at("next.type") == "question" {
+    while asked.size < 10 and ann.get("{path}/advice").text_at("next.type") == "question" {
       about = ann.get("{path}/advice").text_at("next.about")
       _ = answer_next(ann, path, if about == "aim" { "different" } else { "unsure" })
       asked.push(about)

@@ -94,6 +94,14 @@ test "the question that divides the matches most evenly comes first" {
   expect transcript(catalog, draft, answers)[2..] == ["aim 3", "aim 4", "aim 1", "join 1"]
 }
 
+test "she's asked about three topics at most" {
+  actions =
+    ["loud", "garden", "night", "weekday"].flat_map(word => List.filled(2, "Ban {word} fireworks"))
+  catalog = catalog_of(actions.map(action => asking(action)))
+  expect transcript(catalog, asking("Ban fireworks"), ["unsure", "unsure", "unsure"])
+    == ["topic loud", "topic garden", "topic night", "aim 1"]
+}
+
 test "a petition that has closed since she agreed with it isn't recommended" {
   var catalog = catalog_of([asking("Ban fireworks")])
   var interview = Interview(asking("Ban fireworks"), Moment.epoch())
@@ -113,6 +121,21 @@ test "once no petition is left, other authorities are offered, and she may turn 
   expect transcript(catalog, draft, ["different", "no", "yes"])
     == ["aim 1", "offer council", "offer highways", "approach highways"]
   expect transcript(catalog, draft, ["different", "no", "unsure"]).last() == "submit"
+}
+
+test "of two authorities that she has accepted, the later stands" {
+  var catalog = Catalog {}, interview = Interview(asking("Fix potholes"), Moment.epoch())
+  for id in ["council", "highways"] {
+    catalog.directory.entries.insert(id, Authority {
+      name: id,
+      contact: "By post",
+      topics: [],
+      places: [],
+    })
+
+    interview.learn(Fact { about: :authority, subject: id, answer: :yes })
+    expect describe(step_for(catalog, interview)) == "approach {id}"
+  }
 }
 
 type Token = ban | outlaw | waste | water | sewage | night | the

@@ -13,6 +13,14 @@ test "a comparison says what each side has that the other lacks" {
   expect compared.is_close and compared.same_place and not compared.same_actor
 }
 
+test "her details find a petition too, and a word that they repeat counts once" {
+  catalog = catalog_of([asking("Ban fireworks"), asking("Protect pets")])
+  brief = compare(catalog, interview_on(asking("Ban fireworks")))
+  full = compare(catalog, interview_on(asking("Ban fireworks", details: "Fireworks scare pets")))
+  expect full.map(each => each.found.number) == [1, 2]
+  expect full[0].found == brief[0].found
+}
+
 test "a place isn't the same as one whose name contains it" {
   (theirs, hers) = each(("York", "New York"), ("New York", "York"))
   catalog = catalog_of([asking("Fix potholes", theirs)])

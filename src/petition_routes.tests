@@ -57,6 +57,8 @@ test "matches follow a description as it grows, and are the same after a restart
     found = guest.get("/matches?action=pothole&place=leeds")
     expect found.int_at("matches.0.petition.number") == 2
     expect found.json_at("matches.0.shared") == `["pothole","leeds"]`
+    expect guest.get("/matches?action=pothole&actor=parliament").json_at("matches.0.shared")
+      == `["pothole","parliament"]`
     expect guest.get("/matches?place=leeds").status() == 400
 
     kill()

@@ -165,3 +165,49 @@ test "the ranking is that of the plain version" (sketches: List<Sketch>, wanted:
   expect rank(catalog, query).map(found => (-found.score, found.number))
     == expected.sorted().first_items(10)
 }
+
+table forms_of(token: Token) -> Str {
+  :ban    => "bans banned banning"
+  :outlaw => "outlaws outlawed outlawing"
+  :bus    => "buses bussed busing"
+  :coach  => "coaches coached coaching"
+  :waste  => "wastes wasted wasting"
+  :water  => "waters watered watering"
+  :sewage => "sewages"
+  :leeds  => "Leeds's"
+}
+
+// Puts each Token in `text` into one of its forms.
+fn inflected(text: Str, form: u8) -> Text {
+  text.words()
+    .map(word => {
+      forms = forms_of(Token.from_name(word) else return copy word).words().list()
+      copy forms[form % forms.size]
+    })
+    .join(" ")
+}
+
+test "the forms of her words, or of a list's, change no match and no score" (
+  sketches: List<Sketch>,
+  wanted: Sketch,
+  her_form: u8,
+  listed_form: u8,
+) {
+  var plain = catalog_of(sketches.first_items(14).map(sketch => sketch.proposal()))
+  var other = copy plain
+  for id, phrases in [["ban", "outlaw"], ["sewage", "waste water"]] {
+    plain.thesaurus.lists.insert("{id}", Synonyms(phrases.map(phrase => copy phrase)))
+    other.thesaurus.lists.insert(
+      "{id}",
+      Synonyms(phrases.map(phrase => inflected(phrase, listed_form))),
+    )
+  }
+
+  hers = wanted.proposal()
+  [action, place, actor, details] = [hers.action, hers.place, hers.actor, hers.details].map(
+    text => inflected(text, her_form)
+  ) else panic("there are four")
+  expect matches(other, asking(action, place, actor, details))
+      .map(found => (found.number, found.score))
+    == matches(plain, hers).map(found => (found.number, found.score))
+}

@@ -38,6 +38,42 @@ test "clerks see a draft from when it's submitted until it's withdrawn" with sce
   })
 }
 
+test "a clerk reads the comparison that she saw, and she reads the clerk's reason" with scenarios {
+  with_server(() => {
+    (ann, clerk) = (sign_up("ann"), head_clerk())
+    _ = publish(clerk, asking("Ban garden fireworks", "England", "Councils"))
+    path = begin(ann, asking("Ban loud fireworks"))
+    actor = `{"about":"actor","subject":"Councils","answer":"no"}`
+    for body in [
+      `{"about":"aim","petition":1,"answer":"different","note":"Mine is about noise"}`,
+      actor,
+    ] {
+      expect ann.post("{path}/answers", body).status() == 200
+    }
+
+    advice = ann.get("{path}/advice")
+    for (field, value) in [
+      ("score", "98"),
+      ("shared", `["Ban","fireworks","England"]`),
+      ("only_in_draft", `["loud"]`),
+      ("only_in_petition", `["garden"]`),
+      ("same_place", "true"),
+      ("same_actor", "false"),
+      ("note", `"Mine is about noise"`),
+    ] {
+      expect advice.json_at("matches.0.{field}") == value
+    }
+
+    expect advice.json_at("matches.0.facts") == "[{actor}]"
+    expect submit(ann, path) == 200
+    expect clerk.get(for_clerks(path)).json_at("comparison") == advice.json_at("matches")
+
+    expect rule_on(clerk, path, `{"type":"decline","reason":"This is a matter for councils"}`)
+      == 200
+    expect ann.get(path).text_at("outcome.declined.reason") == "This is a matter for councils"
+  })
+}
+
 test "a draft is matched only once it's published, and then outlasts her account" with scenarios {
   with_server(() => {
     (ann, bo, clerk) = (sign_up("ann"), sign_up("bo"), head_clerk())
