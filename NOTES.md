@@ -1,5 +1,10 @@
 # Notes
 
+## Open questions
+- **Does rule 5 bind a clerk too?** It's taken to be about the service's advice. So a clerk who
+  declines a draft may name any open petition that she hasn't called opposite, even one that she
+  hasn't judged or has called different.
+
 ## Rules that must always hold
 1. However much my petition sounds like another, I can still submit it.
 2. Once I've said that a petition opposes my aim, I'm never told to join it, by the service or by a
@@ -24,6 +29,8 @@
   those whose aim she has judged are listed as well, even if they have closed.
 - A synonym may be a phrase, whose words can come in any order. Lists that share a word aren't
   merged. A change to a list applies at once.
+- If a release adds to the filler words, a saved synonym, topic or authority's phrase that's left with
+  no other word is kept, and matches nothing.
 
 **Questions**
 - She's asked only about close matches, where a quarter of the words of either action are in the
