@@ -29,8 +29,8 @@
   those whose aim she has judged are listed as well, even if they have closed.
 - A synonym may be a phrase, whose words can come in any order. Lists that share a word aren't
   merged. A change to a list applies at once.
-- If a release adds to the filler words, a saved synonym, topic or authority's phrase that's left with
-  no other word is kept, and matches nothing.
+- If a release adds to the filler words, a saved synonym, topic or authority's phrase that's left
+  with no other word is kept, and matches nothing.
 
 **Questions**
 - She's asked only about close matches, where a quarter of the words of either action are in the
