@@ -94,6 +94,25 @@ test "the question that divides the matches most evenly comes first" {
   expect transcript(catalog, draft, answers)[2..] == ["aim 3", "aim 4", "aim 1", "join 1"]
 }
 
+test "a no to another petition's word doesn't lose one that says what she does" {
+  actions = ["family doctors", "family court judges", "nurses"]
+  var catalog = catalog_of(actions.map(action => asking("Recruit more {action}")))
+  catalog.thesaurus.lists.insert("gp", Synonyms(["GP", "family doctor"]))
+  var interview = Interview(asking("Recruit more GPs"), Moment.epoch())
+  interview.learn(Fact { about: :topic, subject: "family", answer: :no })
+  expect describe(step_for(catalog, interview)) == "aim 1"
+  expect transcript(catalog, interview.proposal, ["same"]) == ["aim 1", "join 1"]
+}
+
+test "nor does a no to another petition's actor" {
+  var catalog = catalog_of(["Ministers", "Clergy"].map(actor => asking("Fix roofs", actor: actor)))
+  catalog.thesaurus.lists.insert("state", Synonyms(["government", "ministers"]))
+  catalog.thesaurus.lists.insert("church", Synonyms(["clergy", "ministers"]))
+  var interview = Interview(asking("Fix roofs", actor: "Government"), Moment.epoch())
+  interview.learn(Fact { about: :actor, subject: "Clergy", answer: :no })
+  expect describe(step_for(catalog, interview)) == "aim 1"
+}
+
 test "she's asked about three topics at most" {
   actions =
     ["loud", "garden", "night", "weekday"].flat_map(word => List.filled(2, "Ban {word} fireworks"))
