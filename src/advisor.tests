@@ -1,6 +1,6 @@
 import ./authorities { Authority }
 import ./helpers { asking, catalog_of }
-import ./interview { Aim, Choice, Fact, Verdict }
+import ./interview { About, Aim, Choice, Fact, Verdict }
 import ./proposal { Proposal }
 import ./thesaurus { Synonyms }
 
@@ -221,4 +221,50 @@ test "at a limit on her answers, she's asked only what she can still answer" {
   }
 
   expect lines.join(", ") == expected
+}
+
+// Few words, so that the drawn lists overlap each other and the petitions.
+type Piece = bus | coach | trainer | school
+data Phrase { first: Piece, second: Piece? }
+data Outline { action: Phrase, place: Phrase, actor: Phrase }
+
+fn Phrase.spelled(self) -> Text { "{@first.name} {@second?.name else ""}" }
+
+fn Outline.proposal(self) -> Proposal {
+  asking("Fund {@action.spelled()}", @place.spelled(), @actor.spelled())
+}
+
+fn differs_in(compared: Comparison, about: About) -> Bool {
+  match about {
+    :topic => not compared.only_in_petition.is_empty()
+    :place => not compared.same_place
+    :actor => not compared.same_actor
+    :authority => false
+  }
+}
+
+test "whatever the lists, an answer bears only on petitions that differ from hers in that way" (
+  lists: [(Phrase, Phrase); 2],
+  published: [Outline; 5],
+  draft: Outline,
+  choices: [Choice; 13],
+) {
+  var catalog = catalog_of(published.map(outline => outline.proposal()))
+  for id, (one, other) in lists {
+    catalog.thesaurus.lists.insert("{id}", Synonyms([one.spelled(), other.spelled()]))
+  }
+
+  var interview = Interview(draft.proposal(), Moment.epoch())
+  for answer in choices {
+    step = step_for(catalog, interview)
+    if step is not :ask(_) { return }
+    reply(edit interview, step, Aim.different, answer)
+    :ask(:difference(asked)) = step else continue
+
+    fact = Fact { about: asked.about, subject: asked.subject, answer }
+    affected = comparison.compare(catalog, interview).filter(each => each.facts.has(fact))
+    expect affected.all(each => differs_in(each, asked.about))
+    expect not asked.petitions.is_empty()
+    expect asked.petitions.all(number => affected.any(each => each.found.number == number))
+  }
 }
