@@ -40,6 +40,8 @@
   topics for each wording of her draft.
 - "No" sets those petitions aside, unless she says that one seeks the same result. "Yes" to a topic
   brings its petitions forward, and "unsure" only skips the question.
+- Where a petition has a synonym of what she wrote, it's taken to mean what she does. If she wrote
+  "GPs", a "no" to "family" doesn't set aside a petition for "family doctors".
 - When no close match is left, she's offered up to three authorities: any that she named, and then
   those that list her topic and her place. One that lists no places acts everywhere.
 - She isn't asked a question whose answer would be over a limit (see Sizes). If that leaves a close

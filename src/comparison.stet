@@ -19,8 +19,8 @@ pub fn meanings_of(catalog: Catalog, proposal: Proposal) -> Meanings {
   }
 }
 
-// Whether an answer about this topic, place or actor is an answer about the proposal.
-pub fn Meanings.involves(self, about: About, subject: Meaning) -> Bool {
+// Whether the proposal has this topic, place or actor.
+fn Meanings.involves(self, about: About, subject: Meaning) -> Bool {
   match about {
     // A topic has no words if they have become filler since she answered.
     :topic => not subject.words.is_empty() and subject.is_in(@action.stems)
@@ -35,11 +35,24 @@ pub data Comparison {
   meanings: Meanings,            // the petition's
   only_in_draft: List<Text>,     // words of her action that the petition doesn't use
   only_in_petition: List<Text>,  // words of its action that she doesn't use
+  topics: Set<Text>,             // the stems of those, and of her own words
   is_close: Bool,                // worth asking her about
   same_place: Bool,
   same_actor: Bool,
   verdict: Verdict?,
   facts: List<Fact>,  // her other answers that bear on it
+}
+
+// Whether an answer about this topic, place or actor is an answer about the petition. Where that
+// has a synonym of what she wrote, it means what she does. So if she wrote "GPs", a "no" to
+// "family" says nothing about a petition for family doctors.
+pub fn Comparison.is_about(self, draft: Meanings, about: About, subject: Meaning) -> Bool {
+  @meanings.involves(about, subject) and match about {
+    :topic => subject.is_in(@topics)
+    :place => not @same_place or draft.involves(about, subject)
+    :actor => not @same_actor or draft.involves(about, subject)
+    :authority => false
+  }
 }
 
 // Returns the best matches, best first, along with every petition whose aim she has judged.
@@ -56,20 +69,26 @@ pub fn compare(catalog: Catalog, interview: Interview) -> List<Comparison> {
 
   matches.map(found => {
     meanings = meanings_of(catalog, found.petition.proposal)
-    Comparison {
+    only_in_petition = meanings.action.missing_from(draft.subject)
+    var compared = Comparison {
       found,
       meanings,
       only_in_draft: draft.action.missing_from(meanings.subject),
-      only_in_petition: meanings.action.missing_from(draft.subject),
+      only_in_petition,
+      topics: draft.subject.union(Set.of(only_in_petition.flat_map(word => words.stems(word)))),
       is_close: overlaps(draft.action, meanings.subject)
         or overlaps(meanings.action, draft.subject),
       same_place: draft.place.is_same_as(meanings.place),
       same_actor: draft.actor.is_same_as(meanings.actor),
       verdict: interview.verdicts.get(found.number),
-      facts: known.filter_map(((fact, subject)) => {
-        if meanings.involves(fact.about, subject) { some(fact) } else { none }
-      }),
+      facts: [],
     }
+
+    compared.facts = known.filter_map(((fact, subject)) => {
+      if compared.is_about(draft, fact.about, subject) { some(fact) } else { none }
+    })
+
+    compared
   })
 }
 

@@ -56,6 +56,19 @@ test "one answer bears on each petition with that place or topic, and the latest
   expect compare(catalog, interview).map(each => each.facts) == [[york, night], [york], [night]]
 }
 
+test "an answer about what she wrote herself bears on a petition that has its synonym" {
+  var catalog = catalog_of([asking("Recruit rural family doctors", "Britain", "Ministers")])
+  for id, phrases in [["GP", "family doctor"], ["UK", "Britain"], ["Government", "ministers"]] {
+    catalog.thesaurus.lists.insert("{id}", Synonyms(phrases.map(phrase => copy phrase)))
+  }
+
+  (about, subject) =
+    each((About.topic, "GPs"), (:topic, "rural GPs"), (:place, "Britain"), (:actor, "Government"))
+  var interview = interview_on(asking("Recruit GPs", "UK", "Government"))
+  interview.learn(Fact { about, subject, answer: :no })
+  expect compare(catalog, interview)[0].facts == interview.facts
+}
+
 test "a petition that she has judged is compared however little it matches" {
   catalog = catalog_of([asking("Plant trees")] + List.filled(11, asking("Ban fireworks")))
   var interview = interview_on(asking("Ban fireworks"))

@@ -65,6 +65,7 @@ fn open_differences(
 
   if not interview.has_room_for_fact() { return [] }
 
+  draft = comparison.meanings_of(catalog, interview.proposal)
   var found = List<Difference>()
   for about in [About.place, :actor, :topic] {
     answered = interview.facts
@@ -76,7 +77,7 @@ fn open_differences(
       meaning = catalog.thesaurus.meaning(subject)
       if answered.any(earlier => earlier.is_same_as(meaning)) { continue }
       petitions = remaining.filter_map(each => {
-        if each.meanings.involves(about, meaning) { some(each.found.number) } else { none }
+        if each.is_about(draft, about, meaning) { some(each.found.number) } else { none }
       })
 
       // A word that they all have separates none of them.
