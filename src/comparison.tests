@@ -27,6 +27,19 @@ test "a place isn't the same as one whose name contains it" {
   expect not compare(catalog, interview_on(asking("Fix potholes", hers)))[0].same_place
 }
 
+test "two places aren't the same for having the same short name" {
+  var catalog = catalog_of([asking("Fix potholes", "Newcastle-under-Lyme")])
+  catalog.thesaurus.lists.insert("tyne", Synonyms(["Newcastle", "Newcastle upon Tyne"]))
+  catalog.thesaurus.lists.insert("lyme", Synonyms(["Newcastle", "Newcastle-under-Lyme"]))
+  draft = asking("Fix potholes", "Newcastle upon Tyne")
+  expect not compare(catalog, interview_on(draft))[0].same_place
+}
+
+test "two actors aren't the same for being spelled like filler" {
+  catalog = catalog_of([asking("Fund vaccines", actor: "WHO")])
+  expect not compare(catalog, interview_on(asking("Fund vaccines", actor: "You")))[0].same_actor
+}
+
 test "a match is close if it shares a quarter of either action" {
   catalog = catalog_of([
     asking("Ban fireworks"),
