@@ -40,3 +40,47 @@ test "a saved phrase that has become filler says nothing, and the rest of its li
   expect ban.is_in(Set.of(words.stems("Outlaw dogs")))
   expect not ban.is_in(Set.of(words.stems("Plant trees")))
 }
+
+fn are_same(thesaurus: Thesaurus, one: Str, other: Str) -> Bool {
+  thesaurus.meaning(one).is_same_as(thesaurus.meaning(other))
+}
+
+// Every name that can be made of these words.
+fn names_from(parts: [Str]) -> List<Text> {
+  var names = List<Text>()
+  for part in parts {
+    names = names + [copy part] + names.map(name => "{name} {part}")
+  }
+
+  names
+}
+
+fn has_all_words(name: Str, other: Str) -> Bool {
+  other.words().all(word => name.words().has(word))
+}
+
+test "with no list, a name is the same as itself and no other" {
+  names = names_from(["north", "east", "ham"]) + ["WHO", "you", "Over", "here", "🇬🇧", "🇫🇷"]
+  for one in names {
+    for other in names {
+      expect are_same(Thesaurus {}, one, " {other.upper_ascii()}") == (one == other)
+    }
+  }
+}
+
+// Where one name has all of the other's words, the rest could be a synonym said again.
+test "two lists that share a name, of any shape, don't join their other names" {
+  names = names_from(["north", "east", "ham", "town"])
+  beside = each("", "council")
+  for shared in names {
+    for one in names {
+      for other in names {
+        if shared == one or shared == other { continue }
+        if has_all_words(one, other) or has_all_words(other, one) { continue }
+        thesaurus = thesaurus_of(["{shared},{one}", "{shared},{other}"])
+        expect are_same(thesaurus, "{one} {beside}", "{shared} {beside}")
+        expect not are_same(thesaurus, "{one} {beside}", "{other} {beside}")
+      }
+    }
+  }
+}
