@@ -29,6 +29,9 @@
   those whose aim she has judged are listed as well, even if they have closed.
 - A synonym may be a phrase, whose words can come in any order. Lists that share a word aren't
   merged. A change to a list applies at once.
+- Two places, or two actors, are the same if each says all of the other's words, or their synonyms.
+  A synonym doesn't count inside a longer listed name, so if two towns are both listed as
+  "Newcastle", they still differ. A name that's all filler, such as "WHO", goes by its spelling.
 - If a release adds to the filler words, a saved synonym, topic or authority's phrase that's left
   with no other word is kept, and matches nothing.
 

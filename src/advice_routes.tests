@@ -102,7 +102,7 @@ test "a subject is accepted as the question gave it, however it was written" wit
       asked.push(about)
     }
 
-    expect asked.join(" ") == "place actor topic topic aim aim aim"
+    expect asked.join(" ") == "actor topic topic aim place aim place aim"
   })
 }
 

@@ -1,5 +1,7 @@
 // The clerks' synonym lists, and what a text means in their light. They're applied when a question
 // is asked, so a new list takes effect at once for every petition.
+import text_search
+import unicode
 import server/store
 import ./proposal { Name }
 import ./words { Word }
@@ -80,12 +82,14 @@ spec fn Term.is_for(self, stem: Text) -> Bool {
   @own.has(stem) and any wording in @wordings { wording.size == 1 and wording[0] == stem }
 }
 
-pub data Meaning { words: List<Word>, stems: Set<Text>, terms: List<Term> }
+// `folded` is the whole text, without case or accents.
+pub data Meaning { folded: Text, words: List<Word>, stems: Set<Text>, terms: List<Term> }
 
 // A listed phrase is a term as well as its separate words, so adding a list never unmatches a word.
 pub fn Thesaurus.meaning(self, text: Str) -> Meaning {
   // A text says its own words, so an answer about it is recognized when it comes up again.
   claim result.is_in(result.stems)
+  claim result.is_same_as(result)
 
   used = words.of(text)
   spelled = Map.of(used, word => (word.stem, word.written))
@@ -114,7 +118,8 @@ pub fn Thesaurus.meaning(self, text: Str) -> Meaning {
     prove terms[terms.size - 1].is_for(word.stem)
   }
 
-  meaning = Meaning { stems: Set.of(spelled.keys()), words: used, terms }
+  folded = text_search.fold(unicode.trim(text))
+  meaning = Meaning { folded, stems: Set.of(spelled.keys()), words: used, terms }
   prove every word in meaning.words { meaning.stems.has(word.stem) }
   meaning
 }
@@ -142,8 +147,32 @@ fn Meaning.is_said(self, word: Word, stems: Set<Text>) -> Bool {
 // Whether a text with these stems says all of its words, in some way.
 pub fn Meaning.is_in(self, stems: Set<Text>) -> Bool { @words.all(word => @is_said(word, stems)) }
 
+// Whether they name the same thing. Names that are all filler, such as "WHO", go by their spelling.
 pub fn Meaning.is_same_as(self, other: Meaning) -> Bool {
-  @is_in(other.stems) and other.is_in(@stems)
+  if @words.is_empty() { return @folded == other.folded }
+  @is_named_in(other) and other.is_named_in(self)
+}
+
+// Like `is_in`, but a synonym doesn't count where it's just part of a longer listed name. So the
+// "Newcastle" in "Newcastle-under-Lyme" isn't short for "Newcastle upon Tyne".
+fn Meaning.is_named_in(self, other: Meaning) -> Bool {
+  @words.all(word => {
+    other.stems.has(word.stem)
+      or @terms.any(term => term.own.has(word.stem) and @has_synonym_in(other, term))
+  })
+}
+
+fn Meaning.has_synonym_in(self, other: Meaning, term: Term) -> Bool {
+  term.wordings.any(synonym => {
+    synonym.all(stem => other.stems.has(stem))
+      and not other.terms.any(longer => @is_narrowed_by(longer.own, term.own, synonym))
+  })
+}
+
+// Whether `phrase` is this `synonym` of `own`, along with a word that the rest of the text lacks.
+fn Meaning.is_narrowed_by(self, phrase: Wording, own: Wording, synonym: Wording) -> Bool {
+  synonym.all(stem => phrase.has(stem))
+    and phrase.any(stem => not synonym.has(stem) and (own.has(stem) or not @stems.has(stem)))
 }
 
 // The stems of every way of saying its words.

@@ -84,3 +84,8 @@ test "two lists that share a name, of any shape, don't join their other names" {
     }
   }
 }
+
+test "a synonym counts inside a longer listed name, if she has that name's other words" {
+  thesaurus = thesaurus_of(["council,local authority", "Leeds Council,LCC"])
+  expect are_same(thesaurus, "Leeds local authority", "Leeds Council")
+}
