@@ -96,6 +96,15 @@ test "a draft is matched only once it's published, and then outlasts her account
   })
 }
 
+test "a draft whose details have no spaces can be published" with scenarios {
+  with_server(() => {
+    ann = sign_up("ann")
+    path = begin(ann, asking("Ban fireworks", details: "花火を禁止して".repeat(400)))
+    expect submit(ann, path) == 200
+    expect rule_on(head_clerk(), path, approval) == 200
+  })
+}
+
 // The matches are tied, so counting Ann's draft towards either word would reorder them.
 test "another submitted draft changes nothing in a clerk's comparison" with scenarios {
   with_server(() => {
