@@ -19,7 +19,13 @@ pub fn of(text: Str) -> List<Word> {
   found
 }
 
-pub fn stems(text: Str) -> List<Text> { of(text).map(word => word.stem) }
+pub fn stems(text: Str) -> List<Text> {
+  // The catalog's indexes are keyed by these, and the store refuses a key of over 8,192 bytes. The
+  // rest of that is for the row's id.
+  claim every stem in result { stem.size <= 8_000 }
+
+  of(text).map(word => word.stem)
+}
 
 pub fn is_meaningful(text: Str) -> Bool { not of(text).is_empty() }
 

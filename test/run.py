@@ -93,6 +93,26 @@ def begin(server, citizen, draft):
     return "/interviews/" + server.call(citizen, "POST", "/interviews", draft)["id"]
 
 
+def publish_odd_drafts(server, ann, clerk):
+    """The proof that a draft can always be published doesn't know the store's own limits."""
+    for text in [
+        lambda size: "𐐨" * size,  # Every character takes twelve bytes as it's sent.
+        lambda size: "𝐀" * size,
+        lambda size: "ﷺ" * size,  # This one grows the most as it's folded.
+        lambda size: " ".join(chr(0x4E00 + n) for n in range(size))[:size],  # the most words
+    ]:
+        draft = proposal(text)
+        path = begin(server, ann, draft)
+        server.call(ann, "POST", f"{path}/outcome", {"type": "submit"})
+        decision = path.replace("interviews", "submissions") + "/decision"
+        decided = server.call(clerk, "POST", decision, {"type": "publish"})
+
+        # It's found by its details alone.
+        similar = begin(server, ann, dict(draft, action="Unrelated"))
+        best = server.call(ann, "GET", f"{similar}/advice")["matches"][0]["petition"]
+        assert (best["number"], best["proposal"]) == (decided["outcome"]["published_as"], draft)
+
+
 def main():
     with Server() as server:
         clerk, ann = server.token("/login", "head"), server.token("/join", "ann")
@@ -119,8 +139,6 @@ def main():
         endings = begin(server, ann, proposal(lambda size: "ing" * (size // 3)))
         timed("longest words' advice", lambda: server.call(ann, "GET", f"{endings}/advice"))
 
-        # Every character of these takes twelve bytes as it's sent.
-        begin(server, ann, proposal(lambda size: "𝐀" * size))
         server.call(ann, "POST", f"{path}/outcome", {"type": "submit", "reason": "🎆" * 500})
         submission = path.replace("interviews", "submissions")
         review = timed("its review", lambda: server.call(clerk, "GET", submission))
@@ -131,6 +149,7 @@ def main():
         assert server.call(clerk, "GET", submission) == review
         decided = server.call(clerk, "POST", f"{submission}/decision", {"type": "publish"})
         assert decided["outcome"]["published_as"] == PETITIONS + 1
+        publish_odd_drafts(server, ann, clerk)
         for listing in ("petitions", "synonyms", "authorities", "interviews"):
             assert server.call(ann, "GET", f"/{listing}?limit=200")["items"]
 
