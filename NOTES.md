@@ -67,6 +67,7 @@
 **Sizes**
 - An action or a contact has at most 300 characters, details 3,000, and a note or a reason 500. A
   place, an actor, a name or a phrase has 120. A request has at most 64 KiB.
+- A word is compared by its first 4,000 bytes.
 - A citizen has at most 200 interviews, each with 100 aims and 100 other answers.
 - A synonym list has 2 to 50 phrases, and an authority up to 100 topics and 100 places. Their ids
   are 1 to 64 lower-case letters, digits and hyphens.

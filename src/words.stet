@@ -2,6 +2,9 @@
 import text_search
 import unicode
 
+// Only a long run of text with no spaces has more. It's compared by its start.
+const max_stem_bytes = 4_000
+
 // Words are compared by `stem`, and shown to people as they were `written`.
 pub data Word { stem: Text, written: Text }
 
@@ -12,7 +15,7 @@ pub fn of(text: Str) -> List<Word> {
     written = unicode.trim_where(quoted, c => c is '\'' | '’')
     plain = text_search.fold(written).replace("’", "'").trim_suffix("'s").replace("'", "")
     if plain.is_empty() or filler.has(plain) { continue }
-    stem = stem_of(plain)
+    stem = copy stem_of(plain).first_bytes(max_stem_bytes)
     if seen.add(stem) { found.push(Word { stem, written }) }
   }
 
