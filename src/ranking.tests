@@ -94,6 +94,11 @@ test "a word doesn't find another that only looks like its form" {
   expect not finds(word, other) and not finds(other, word)
 }
 
+test "a draft that says I'd doesn't find a petition about ID" {
+  expect not finds("I'd like more trees", "Scrap voter ID")
+  expect not finds("We’ll need more trees", "Cap old wells")
+}
+
 test "a closed petition is neither matched nor counted" {
   var catalog = catalog_of([asking("Ban fireworks"), asking("Ban fireworks")])
   _ = catalog.petitions.update(2, petition => { petition.is_open = false })
