@@ -181,6 +181,18 @@ test "a word of any shape has the stem of its regular forms" {
   expect misses == []
 }
 
+test "a word that's shortened onto another adds nothing to it" {
+  endings = each("'s", "'d", "'ll", "'m", "'re", "'ve", "'d've", "’d", "’LL")
+  all = filler.keys()
+    + made_up("k gl bomb", "{closed_endings} {endings_in_e}")
+    + ["O'Dell", "ma'am"]
+  expect all.filter(word => stems("{word}{endings}") != stems(word)) == []
+}
+
+test "any other apostrophe is left out of its word" {
+  expect stems("O'Dell ma'am d'Arcy o'clock") == stems("ODell maam dArcy oclock")
+}
+
 test "a word in -ing or -ed has the stem of its own plural" {
   for word in made_up("k gl bomb", "{closed_endings} {endings_in_e}") {
     for form in regular_forms(word).filter(each => ends_in(each, "ing ed")) {
