@@ -13,7 +13,7 @@ pub fn of(text: Str) -> List<Word> {
   var found = List<Word>(), seen = Set<Text>()
   for quoted in unicode.split_where(text, c => not is_in_word(c)) {
     written = unicode.trim_where(quoted, c => c is '\'' | '’')
-    plain = text_search.fold(written).replace("’", "'").trim_suffix("'s").replace("'", "")
+    plain = without_apostrophes(text_search.fold(written).replace("’", "'"))
     if plain.is_empty() or filler.has(plain) { continue }
     stem = copy stem_of(plain).first_bytes(max_stem_bytes)
     if seen.add(stem) { found.push(Word { stem, written }) }
@@ -35,6 +35,14 @@ pub fn is_meaningful(text: Str) -> Bool { not of(text).is_empty() }
 fn is_in_word(c: Char) -> Bool {
   unicode.is_letter(c) or unicode.is_digit(c) or c is '\'' | '’' | '\u{300}'..='\u{36f}'
 }
+
+// A possessive or a contraction goes with its apostrophe, or "I'd" would be "ID".
+fn without_apostrophes(word: Str) -> Text {
+  parts = word.split('\'').list()
+  parts[0] + parts[1..].filter(part => not shortened.has(part)).join("")
+}
+
+const shortened: Set<Text> = set_of("d ll m re s ve")
 
 // "Not" and its kin are here on purpose. Wording can't tell what side a petition is on, so
 // opposites should match, and the citizen is asked.
