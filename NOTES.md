@@ -1,9 +1,25 @@
 # Notes
 
 ## Open questions
+- **Should more matches be brought in as she rules them out?** Today the best ten stay the best ten.
+  If ten towns each have a "Fix potholes", and she says no to them all, she's told that no close
+  match is left, though an eleventh for all England has her very words. Nor does the clerk see it.
+  Bringing in more would find it, but on a common subject could mean dozens more questions.
 - **Does rule 5 bind a clerk too?** It's taken to be about the service's advice. So a clerk who
   declines a draft may name any open petition that she hasn't called opposite, even one that she
-  hasn't judged or has called different.
+  has called different, or one published after she submitted, which she can no longer judge.
+- **Does rule 2 cover a clerk's own words?** Only `join_instead` is checked. A reason that says
+  "Join petition 1" reaches her even if she has called that one opposite.
+- **Should filler count when it's a name?** "WHO", "IT" and the "A" of "A&E" are ignored. So "WHO"
+  finds nothing and can't be listed as a synonym or an authority, and "A&E" matches "e-scooters".
+  Counting filler that's in capitals would mend that, but case would then matter.
+- **Should an authority need the whole of a synonym?** Today one word of it will do, unlike in
+  matching. With "NHS" listed as "National Health Service", "Free NHS parking" is offered an
+  authority for "health", but also one for "national parks". Needing it whole would lose both.
+- **May the last head clerk leave?** Today one can delete their own account, and anyone can then
+  take the name as a citizen. Nobody can appoint or dismiss clerks until the operator adds another.
+- **Should there be a limit on what strangers store?** Anyone can sign up, and one account at every
+  limit holds about 70 MB. Enough of them would fill the server, and stop others from submitting.
 
 ## Rules that must always hold
 1. However much my petition sounds like another, I can still submit it.
@@ -26,7 +42,8 @@
 - A word counts for more the fewer open petitions use it. Her action counts most, and only the 20
   rarest shared words of her details count. A place or an actor orders matches, but doesn't make one.
 - There are at most ten matches, the older first in a tie. Closed petitions aren't matched, but
-  those whose aim she has judged are listed as well, even if they have closed.
+  those whose aim she has judged are listed as well, even if they have closed. One that she has
+  judged or set aside keeps its place in the ten.
 - A synonym may be a phrase, whose words can come in any order. Lists that share a word aren't
   merged. A change to a list applies at once.
 - Two places, or two actors, are the same if each says all of the other's words, or their synonyms.
@@ -61,7 +78,8 @@
   comparison has the petitions as they are when the clerk looks. A decision is final.
 - A clerk may decline a draft as a duplicate. Declining takes a reason.
 - Deleting an interview withdraws its draft, and leaving deletes them all. A petition that has been
-  published stays.
+  published stays. A write that's repeated with its idempotency key still gets its first reply,
+  which may show a draft that has since been deleted.
 - A petition can be closed and reopened, but not edited or removed. A head clerk can't be dismissed.
 
 **Sizes**
