@@ -40,7 +40,8 @@
 - Text is taken to be English. Filler words are ignored, "not" among them. The service never guesses
   which side a petition is on.
 - A word counts for more the fewer open petitions use it. Her action counts most, and only the 20
-  rarest shared words of her details count. A place or an actor orders matches, but doesn't make one.
+  rarest shared words of her details count. A place or an actor orders matches, but doesn't make
+  one.
 - There are at most ten matches, the older first in a tie. Closed petitions aren't matched, but
   those whose aim she has judged are listed as well, even if they have closed. One that she has
   judged or set aside keeps its place in the ten.
