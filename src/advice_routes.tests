@@ -1,6 +1,6 @@
 import server/scenarios { TestClient, anonymous }
 import server/two_worlds
-import ./helpers { asking, begin, head_clerk, publish, say_aim, sign_up }
+import ./helpers { asking, begin, head_clerk, potholes_in, publish, say_aim, sign_up, towns }
 import ./main { with_server }
 
 test "advice compares her draft with each match, and shows her answers" with scenarios {
@@ -140,6 +140,71 @@ test "an authority for taxis is offered for a draft about a taxi" with scenarios
     advice = ann.get("{path}/advice")
     expect advice.text_at("next.type") == "question"
     expect advice.text_at("next.about") == "authority" and advice.text_at("next.subject") == "leeds"
+  })
+}
+
+// The numbers of the petitions in a reply's list of matches.
+fn listed(client: TestClient, path: Str, field: Str = "matches") -> List<Int> {
+  reply = client.get(path)
+  List.filled_by(reply.int_at("{field}.size"), i => reply.int_at("{field}.{i}.petition.number"))
+}
+
+// The scene is given Ann, and the path of her interview about potholes in Carlisle.
+fn with_potholes(scene: fn(TestClient, Str)) {
+  with_server(() => {
+    (ann, clerk) = (sign_up("ann"), head_clerk())
+    for proposal in helpers.pothole_petitions() { _ = publish(clerk, proposal) }
+    scene(ann, begin(ann, potholes_in("Carlisle")))
+  })
+}
+
+fn rule_out_towns(citizen: TestClient, path: Str) {
+  for town in towns {
+    expect answer_next(citizen, path, "no").contains("about “{town}” cover")
+  }
+}
+
+const one_to_eleven: List<Int> = List.filled_by(11, i => i + 1)
+
+const none_left = "None of the best matches is left. You can submit your draft, and a clerk will see how it compares."
+
+test "once she has ruled out the ten, she's led to an eleventh that has her words" with scenarios {
+  with_potholes((ann, path) => {
+    expect listed(ann, "{path}/advice") == one_to_eleven
+    rule_out_towns(ann, path)
+    expect answer_next(ann, path, "yes").contains("about “England” cover")
+    expect answer_next(ann, path, "same").starts_with("Petition 11 says")
+    advice = ann.get("{path}/advice")
+    expect advice.text_at("next.type") == "join" and advice.int_at("next.petition") == 11
+  })
+}
+
+test "an eleventh that opposes her is listed once, and she's advised to submit" with scenarios {
+  with_potholes((ann, path) => {
+    rule_out_towns(ann, path)
+    for answer in ["yes", "opposite"] { _ = answer_next(ann, path, answer) }
+    expect listed(ann, "{path}/advice") == one_to_eleven
+    advice = ann.get("{path}/advice")
+    expect advice.text_at("next.type") == "submit" and advice.text_at("next.text") == none_left
+  })
+}
+
+test "an earlier no sets the eleventh aside too" with scenarios {
+  with_potholes((ann, path) => {
+    england = `{"about":"place","subject":"England","answer":"no"}`
+    expect ann.post("{path}/answers", england).status() == 200
+    rule_out_towns(ann, path)
+    expect ann.get("{path}/advice").text_at("next.text") == none_left
+  })
+}
+
+test "the clerk sees the eleventh, and the public search keeps to ten" with scenarios {
+  with_potholes((ann, path) => {
+    expect helpers.submit(ann, path) == 200
+    review = path.replace("interviews", "submissions")
+    expect listed(head_clerk(), review, "comparison") == one_to_eleven
+    search = "/matches?action=Fix+potholes&place=Carlisle&actor=Government"
+    expect listed(anonymous(), search) == one_to_eleven[..10]
   })
 }
 

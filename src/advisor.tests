@@ -113,6 +113,11 @@ test "nor does a no to another petition's actor" {
   expect describe(step_for(catalog, interview)) == "aim 1"
 }
 
+test "a further match isn't asked about while one of the ten is left" {
+  catalog = catalog_of(helpers.pothole_petitions())
+  expect transcript(catalog, helpers.potholes_in("Leeds"), ["same"]) == ["aim 1", "join 1"]
+}
+
 test "she's asked about three topics at most" {
   actions =
     ["loud", "garden", "night", "weekday"].flat_map(word => List.filled(2, "Ban {word} fireworks"))

@@ -1,4 +1,4 @@
-import ./helpers { asking, catalog_of }
+import ./helpers { asking, catalog_of, potholes_in }
 import ./thesaurus { Synonyms }
 
 fn interview_on(take proposal: Proposal) -> Interview { Interview(proposal, Moment.epoch()) }
@@ -88,6 +88,17 @@ test "a petition that she has judged is compared however little it matches" {
   for number in [1, 2, 12] { interview.judge(number, Verdict { aim: :different }) }
   numbers = compare(catalog, interview).map(each => each.found.number)
   expect numbers == [2, 3, 4, 5, 6, 7, 8, 9, 10, 11, 12, 1]
+}
+
+test "nothing below the fiftieth is brought in" {
+  places = List.filled_by(50, i => "Town{i}") + ["England"]
+  var catalog = catalog_of(places.map(place => potholes_in(place)))
+  interview = interview_on(potholes_in("Carlisle"))
+  expect compare(catalog, interview).map(each => each.found.number)
+    == List.filled_by(50, i => i + 1)
+  _ = catalog.petitions.update(1, petition => { petition.is_open = false })
+  expect compare(catalog, interview).map(each => each.found.number)
+    == List.filled_by(50, i => i + 2)
 }
 
 // The route refuses such a topic, but a later release may count more words as filler.

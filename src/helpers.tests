@@ -51,3 +51,15 @@ pub fn say_aim(citizen: TestClient, path: Str, petition: Int, aim: Str) -> Int {
 pub fn submit(citizen: TestClient, path: Str) -> Int {
   citizen.post("{path}/outcome", `{"type":"submit","reason":"Mine goes further"}`).status()
 }
+
+pub const towns: List<Text> = [
+  "Leeds", "York", "Hull", "Derby", "Bath", "Exeter", "Luton", "Slough", "Wigan", "Bolton",
+]
+
+pub fn potholes_in(place: Str) -> Proposal { asking("Fix potholes", place, "Government") }
+
+// For a draft about another town's potholes, the first eleven of these are tied.
+pub fn pothole_petitions() -> List<Proposal> {
+  towns.map(town => potholes_in(town))
+    + [potholes_in("England"), asking("Fix roofs", "England", "Government")]
+}
