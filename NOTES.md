@@ -1,10 +1,6 @@
 # Notes
 
 ## Open questions
-- **Should more matches be brought in as she rules them out?** Today the best ten stay the best ten.
-  If ten towns each have a "Fix potholes", and she says no to them all, she's told that no close
-  match is left, though an eleventh for all England has her very words. Nor does the clerk see it.
-  Bringing in more would find it, but on a common subject could mean dozens more questions.
 - **Does rule 5 bind a clerk too?** It's taken to be about the service's advice. So a clerk who
   declines a draft may name any open petition that she hasn't called opposite, even one that she
   has called different, or one published after she submitted, which she can no longer judge.
@@ -34,6 +30,8 @@
    README.md gives the limits, where spelling can't settle it.
 9. Nothing that a clerk or a citizen has saved is lost or stops working. When matching changes, it
    changes for what's already saved too.
+10. A very close petition among my best fifty is always shown to me and to the clerk, and I'm not
+    told that none is left until my answers have ruled it out.
 
 ## Other rules
 **Matching**
@@ -42,9 +40,10 @@
 - A word counts for more the fewer open petitions use it. Her action counts most, and only the 20
   rarest shared words of her details count. A place or an actor orders matches, but doesn't make
   one.
-- There are at most ten matches, the older first in a tie. Closed petitions aren't matched, but
-  those whose aim she has judged are listed as well, even if they have closed. One that she has
-  judged or set aside keeps its place in the ten.
+- The older petition comes first in a tie. Closed petitions aren't matched, but those whose aim she
+  has judged are listed as well, even if they have closed. One that she has judged or set aside
+  keeps its place in the ten or the fifty. So does her own once it's published, though it isn't
+  listed.
 - A synonym may be a phrase, whose words can come in any order. Lists that share a word aren't
   merged. A change to a list applies at once.
 - Two places, or two actors, are the same if each says all of the other's words, or their synonyms.
@@ -56,6 +55,8 @@
 **Questions**
 - She's asked only about close matches, where a quarter of the words of either action are in the
   other's action or details.
+- She's asked about the further matches only when none of the ten is left to ask about. The rules
+  below then apply to them, and her earlier answers bear on them as on any match.
 - A place, an actor or a topic that two or more of them have comes first, the most even split
   first. Otherwise she's asked about the best one's place, actor and aim. There are at most three
   topics for each wording of her draft.

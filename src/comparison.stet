@@ -7,6 +7,9 @@ import ./ranking { Match }
 import ./thesaurus { Meaning }
 import ./words
 
+// Nothing below this place in the ranking is brought in.
+const max_considered = 50
+
 // `subject` has the stems of the action and the details.
 pub data Meanings { action: Meaning, subject: Set<Text>, place: Meaning, actor: Meaning }
 
@@ -37,6 +40,7 @@ pub data Comparison {
   only_in_petition: List<Text>,  // words of its action that she doesn't use
   topics: Set<Text>,             // the stems of those, and of her own words
   is_close: Bool,                // worth asking her about
+  is_further: Bool,              // below the best ten, so it's asked about after them
   same_place: Bool,
   same_actor: Bool,
   verdict: Verdict?,
@@ -55,7 +59,8 @@ pub fn Comparison.is_about(self, draft: Meanings, about: About, subject: Meaning
   }
 }
 
-// Returns the best matches, best first, along with every petition whose aim she has judged.
+// Returns the best ten matches, best first. They're followed by any of the next forty that is very
+// close, and by every petition whose aim she has judged, by score and then by age.
 pub fn compare(catalog: Catalog, interview: Interview) -> List<Comparison> {
   claim every each in result { each.verdict == interview.verdicts.get(each.found.number) }
 
@@ -64,7 +69,13 @@ pub fn compare(catalog: Catalog, interview: Interview) -> List<Comparison> {
   draft = meanings_of(catalog, interview.proposal)
   known = current_facts(catalog, interview)
 
-  var matches = ranking.rank(catalog, query, also: interview.verdicts.keys())
+  ranked = ranking.rank(catalog, query, max_considered, also: interview.verdicts.keys())
+  best = ranked.first_items(ranking.max_matches)
+  further = ranked[best.size..].filter(found => {
+    interview.verdicts.has(found.number) or is_very_close(catalog, draft, found.petition.proposal)
+  })
+
+  var matches = best + further.sorted_by(found => (-found.score, found.number))
   matches.retain(found => found.number != interview.published_as())
 
   matches.map(found => {
@@ -78,6 +89,7 @@ pub fn compare(catalog: Catalog, interview: Interview) -> List<Comparison> {
       topics: draft.subject.union(Set.of(only_in_petition.flat_map(word => words.stems(word)))),
       is_close: overlaps(draft.action, meanings.subject)
         or overlaps(meanings.action, draft.subject),
+      is_further: not best.any(other => other.number == found.number),
       same_place: draft.place.is_same_as(meanings.place),
       same_actor: draft.actor.is_same_as(meanings.actor),
       verdict: interview.verdicts.get(found.number),
@@ -94,8 +106,23 @@ pub fn compare(catalog: Catalog, interview: Interview) -> List<Comparison> {
 
 // Whether at least a quarter of one side's action is anywhere in the other's words.
 fn overlaps(action: Meaning, other: Set<Text>) -> Bool {
-  shared_count = action.words.size - action.missing_from(other).size
-  shared_count > 0 and 4 * shared_count >= action.words.size
+  shared = count_shared(action, other)
+  shared > 0 and 4 * shared >= action.words.size
+}
+
+// Whether more than half of either action is anywhere in the other's words. Most that are tried
+// aren't, so this saves working out their places and actors.
+fn is_very_close(catalog: Catalog, draft: Meanings, theirs: Proposal) -> Bool {
+  is_mostly_in(draft.action, Set.of(Part.subject.stems(theirs)))
+    or is_mostly_in(catalog.thesaurus.meaning(theirs.action), draft.subject)
+}
+
+fn is_mostly_in(action: Meaning, other: Set<Text>) -> Bool {
+  2 * count_shared(action, other) > action.words.size
+}
+
+fn count_shared(action: Meaning, other: Set<Text>) -> Int {
+  action.words.size - action.missing_from(other).size
 }
 
 // If she has answered about one thing under two names, the later answer stands.

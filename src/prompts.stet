@@ -57,7 +57,7 @@ pub fn prompt_for(catalog: Catalog, draft: Proposal, step: Step) -> Prompt {
       })
     }
     :submit => :submit(Submitting {
-      text: "No close match is left. You can submit your draft, and a clerk will see how it compares.",
+      text: "None of the best matches is left. You can submit your draft, and a clerk will see how it compares.",
     })
     :full => :submit(Submitting {
       text: "This interview can't hold more answers. You can submit your draft, and a clerk will see how it compares.",

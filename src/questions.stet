@@ -10,7 +10,8 @@ const max_topic_questions = 3
 pub data Difference { about: About, subject: Text, petitions: List<Int> }
 pub type Question = aim(Int) | difference(Difference)
 
-// Returns none once she has accounted for every close match.
+// Returns none once she has accounted for every close match. The further ones have no part in a
+// question while one of the best ten is left.
 pub fn next(catalog: Catalog, interview: Interview, matches: [Comparison]) -> Question? {
   claim if result is some(:aim(number)) {
     any each in matches { each.found.number == number and each.verdict is none }
@@ -20,7 +21,8 @@ pub fn next(catalog: Catalog, interview: Interview, matches: [Comparison]) -> Qu
     interview.takes_new_fact(asked.about, asked.subject)
   }
 
-  remaining = matches.filter(is_undecided)
+  is_past_ten = not matches.any(each => is_undecided(each) and not each.is_further)
+  remaining = matches.filter(each => is_undecided(each) and each.is_further == is_past_ten)
   leader =
     try remaining.max_by(each => (topics_confirmed(each), each.found.score, -each.found.number))
   differences = open_differences(catalog, interview, remaining)

@@ -57,9 +57,14 @@ spec fn ranks_above(clues: [Clue], one: Int, other: Int) -> Bool {
     or (score_of(clues, one) == score_of(clues, other) and one < other)
 }
 
-// Returns the best matches, best first, and the older first in a tie. Sharing only a place or an
-// actor doesn't make a match. The petitions in `also` follow, if they aren't among the best.
-pub fn rank(catalog: Catalog, query: Query, also: [Int] = []) -> List<Match> {
+// Returns the best `count` matches, best first, and the older first in a tie. Sharing only a place
+// or an actor doesn't make a match. The petitions in `also` follow, if they aren't among the best.
+pub fn rank(
+  catalog: Catalog,
+  query: Query,
+  count: Size = max_matches,
+  also: [Int] = [],
+) -> List<Match> {
   // A match is an open petition that uses a term of her action or her details, or else is in
   // `also`.
   claim every found in result {
@@ -68,10 +73,10 @@ pub fn rank(catalog: Catalog, query: Query, also: [Int] = []) -> List<Match> {
       or uses_any(catalog, found.number, :subject, query.details)
   }
 
-  // Apart from those in `also`, there are at most ten, by score and then by age.
+  // Apart from those in `also`, there are at most `count`, by score and then by age.
   claim every j, found in result {
     if not also.has(found.number) {
-      j < 10 and every i in 0..j {
+      j < count and every i in 0..j {
         result[i].score > found.score
           or (result[i].score == found.score and result[i].number < found.number)
       }
@@ -81,48 +86,49 @@ pub fn rank(catalog: Catalog, query: Query, also: [Int] = []) -> List<Match> {
   // One that uses a term of her action isn't missed while there's room for it.
   claim every number: Int {
     if number >= 1 and uses_any(catalog, number, :subject, query.action) {
-      is_listed(result, number) or result.size >= 10
+      is_listed(result, number) or result.size >= count
     }
   }
 
-  rank_by(catalog, find_clues(catalog, query), also)
+  rank_by(catalog, find_clues(catalog, query), count, also)
 }
 
 spec fn is_listed(matches: [Match], number: Int) -> Bool {
   any found in matches { found.number == number }
 }
 
-fn rank_by(catalog: Catalog, clues: [Clue], also: [Int]) -> List<Match> {
+fn rank_by(catalog: Catalog, clues: [Clue], count: Size, also: [Int]) -> List<Match> {
   // Each is a published petition, with its own score.
   claim every found in result {
     catalog.petitions.row(found.number) == found.petition
       and found.score == score_of(clues, found.number)
   }
 
-  // None comes twice. Up to ten related ones come first, in order, and any others are from `also`.
+  // None comes twice. Up to `count` related ones come first, in order, and the rest are from
+  // `also`.
   claim every j in 0..result.size {
     every i in 0..j { result[i].number != result[j].number }
   }
 
   claim every j, found in result {
-    if j < 10 and found.number >= 1 and is_related_by(clues, found.number) {
+    if j < count and found.number >= 1 and is_related_by(clues, found.number) {
       every i in 0..j { ranks_above(clues, result[i].number, found.number) }
     } else {
       also.has(found.number)
     }
   }
 
-  // A related petition is only left out for ten that rank above it, and none of `also` is.
+  // A related petition is only left out for `count` that rank above it, and none of `also` is.
   claim every number: Int {
     if number >= 1 and is_related_by(clues, number) and not is_listed(result, number) {
-      result.size >= 10 and every i in 0..10 { ranks_above(clues, result[i].number, number) }
+      result.size >= count and every i in 0..count { ranks_above(clues, result[i].number, number) }
     }
   }
 
   claim every number in also { is_listed(result, number) }
 
   tallies = tally(clues, catalog.petitions.size())
-  var numbers = best(tallies)
+  var numbers = best(tallies, count)
   add_others(edit numbers, also.sorted_by(number => (-tallies.scores[number], number)))
   describe(catalog, clues, tallies, numbers)
 }
@@ -210,8 +216,8 @@ spec fn Tally.puts_above(self, one: Int, other: Int) -> Bool {
     and (a > b or (a == b and one < other))
 }
 
-fn best(tallies: Tally) -> List<Int> {
-  claim result.size <= 10
+fn best(tallies: Tally, count: Size) -> List<Int> {
+  claim result.size <= count
   claim every number in result {
     1 <= number < tallies.scores.size and tallies.is_related.get(number) == true
   }
@@ -222,7 +228,7 @@ fn best(tallies: Tally) -> List<Int> {
 
   claim every other in 1..tallies.scores.size {
     if tallies.is_related.get(other) == true and not result.has(other) {
-      result.size == 10 and every number in result { tallies.puts_above(number, other) }
+      result.size == count and every number in result { tallies.puts_above(number, other) }
     }
   }
 
@@ -240,7 +246,7 @@ fn best(tallies: Tally) -> List<Int> {
   }
 
   numbers.sort_by_int(number => -tallies.scores[number])
-  numbers.truncate(max_matches)
+  numbers.truncate(count)
   numbers
 }
 

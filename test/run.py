@@ -113,6 +113,29 @@ def publish_odd_drafts(server, ann, clerk):
         assert (best["number"], best["proposal"]) == (decided["outcome"]["published_as"], draft)
 
 
+def ask_about_forty(server, ann, clerk):
+    """The costliest question: forty further matches are left, each with an action of its own."""
+    draft = proposal(commonest)
+    for _ in range(50):
+        similar = dict(proposal(prose), details=draft["details"])
+        server.call(clerk, "POST", "/petitions", similar)
+
+    # Her action is in their details, and few of their words are in hers.
+    path = begin(server, ann, dict(draft, details=""))
+    matches = server.call(ann, "GET", f"{path}/advice")["matches"]
+    numbers = [each["petition"]["number"] for each in matches]
+    assert len(numbers) == 50
+    for number in numbers[:10] + list(range(1, 90)):
+        aim = {"about": "aim", "petition": number, "answer": "different"}
+        server.call(ann, "POST", f"{path}/answers", aim)
+    for _ in range(99):
+        fact = {"about": "place", "subject": prose(300), "answer": "no"}
+        server.call(ann, "POST", f"{path}/answers", fact)
+
+    advice = timed("forty further matches", lambda: server.call(ann, "GET", f"{path}/advice"))
+    assert set(advice["next"]["bears_on"]) <= set(numbers[10:])
+
+
 def main():
     with Server() as server:
         clerk, ann = server.token("/login", "head"), server.token("/join", "ann")
@@ -150,6 +173,7 @@ def main():
         decided = server.call(clerk, "POST", f"{submission}/decision", {"type": "publish"})
         assert decided["outcome"]["published_as"] == PETITIONS + 1
         publish_odd_drafts(server, ann, clerk)
+        ask_about_forty(server, ann, clerk)
         for listing in ("petitions", "synonyms", "authorities", "interviews"):
             assert server.call(ann, "GET", f"/{listing}?limit=200")["items"]
 
