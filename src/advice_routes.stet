@@ -65,6 +65,14 @@ fn advise(catalog: Catalog, interview: Interview) -> Advice {
     }
   }
 
+  // Unless her interview is full, she's only advised to submit once her answers have ruled out
+  // every close match that she's shown.
+  claim if result.next is :submit(_) and interview.verdicts.size < 100 {
+    every each in result.matches {
+      not each.is_close or each.aim is not none or any fact in each.facts { fact.answer is :no }
+    }
+  }
+
   // She's only asked about something that she hasn't answered, and only if her answer has room.
   claim if result.next is :question(asked) {
     interview.outcome is none and match (asked.petition, asked.subject) {

@@ -22,6 +22,11 @@ pub fn next_step(catalog: Catalog, interview: Interview, matches: [Comparison]) 
     }
   }
 
+  // She isn't offered an authority, or told that none is left, while a close match is.
+  claim if result is :offer(_) | :submit {
+    every each in matches { not each.is_left() }
+  }
+
   // A question is about something new, and her answer has room.
   claim if result is :ask(_) | :offer(_) { interview.outcome is none }
   claim if result is :ask(:aim(number)) {

@@ -47,6 +47,11 @@ pub data Comparison {
   facts: List<Fact>,  // her other answers that bear on it
 }
 
+// For claims: whether she has yet to say anything that rules it out.
+pub spec fn Comparison.is_left(self) -> Bool {
+  @is_close and @verdict is none and every fact in @facts { fact.answer != :no }
+}
+
 // Whether an answer about this topic, place or actor is an answer about the petition. Where that
 // has a synonym of what she wrote, it means what she does. So if she wrote "GPs", a "no" to
 // "family" says nothing about a petition for family doctors.
@@ -64,12 +69,24 @@ pub fn Comparison.is_about(self, draft: Meanings, about: About, subject: Meaning
 pub fn compare(catalog: Catalog, interview: Interview) -> List<Comparison> {
   claim every each in result { each.verdict == interview.verdicts.get(each.found.number) }
 
-  Proposal { action, place, actor, details } = interview.proposal
-  query = ranking.query_for(catalog, action, place, actor, details)
+  // The best ten are listed, and so is each very close one of the best fifty, as a close match.
+  claim {
+    hers = meanings_of(catalog, interview.proposal)
+    every at, found in ranking_for(catalog, interview, 50) {
+      if found.number == interview.published_as() {
+        true
+      } else if is_very_close(catalog, hers, found.petition.proposal) {
+        any each in result { each.found.number == found.number and each.is_close }
+      } else {
+        at >= 10 or any each in result { each.found.number == found.number }
+      }
+    }
+  }
+
   draft = meanings_of(catalog, interview.proposal)
   known = current_facts(catalog, interview)
 
-  ranked = ranking.rank(catalog, query, max_considered, also: interview.verdicts.keys())
+  ranked = ranking_for(catalog, interview, max_considered)
   best = ranked.first_items(ranking.max_matches)
   further = ranked[best.size..].filter(found => {
     interview.verdicts.has(found.number) or is_very_close(catalog, draft, found.petition.proposal)
@@ -77,6 +94,13 @@ pub fn compare(catalog: Catalog, interview: Interview) -> List<Comparison> {
 
   var matches = best + further.sorted_by(found => (-found.score, found.number))
   matches.retain(found => found.number != interview.published_as())
+
+  prove every at, found in ranked {
+    if found.number != interview.published_as()
+        and (at < 10 or is_very_close(catalog, draft, found.petition.proposal)) {
+      any kept in matches { identical(kept, found) }
+    }
+  }
 
   matches.map(found => {
     meanings = meanings_of(catalog, found.petition.proposal)
@@ -87,8 +111,7 @@ pub fn compare(catalog: Catalog, interview: Interview) -> List<Comparison> {
       only_in_draft: draft.action.missing_from(meanings.subject),
       only_in_petition,
       topics: draft.subject.union(Set.of(only_in_petition.flat_map(word => words.stems(word)))),
-      is_close: overlaps(draft.action, meanings.subject)
-        or overlaps(meanings.action, draft.subject),
+      is_close: is_close(draft, meanings),
       is_further: not best.any(other => other.number == found.number),
       same_place: draft.place.is_same_as(meanings.place),
       same_actor: draft.actor.is_same_as(meanings.actor),
@@ -104,6 +127,16 @@ pub fn compare(catalog: Catalog, interview: Interview) -> List<Comparison> {
   })
 }
 
+fn ranking_for(catalog: Catalog, interview: Interview, count: Size) -> List<Match> {
+  Proposal { action, place, actor, details } = interview.proposal
+  query = ranking.query_for(catalog, action, place, actor, details)
+  ranking.rank(catalog, query, count, also: interview.verdicts.keys())
+}
+
+fn is_close(draft: Meanings, theirs: Meanings) -> Bool {
+  overlaps(draft.action, theirs.subject) or overlaps(theirs.action, draft.subject)
+}
+
 // Whether at least a quarter of one side's action is anywhere in the other's words.
 fn overlaps(action: Meaning, other: Set<Text>) -> Bool {
   shared = count_shared(action, other)
@@ -113,7 +146,9 @@ fn overlaps(action: Meaning, other: Set<Text>) -> Bool {
 // Whether more than half of either action is anywhere in the other's words. Most that are tried
 // aren't, so this saves working out their places and actors.
 fn is_very_close(catalog: Catalog, draft: Meanings, theirs: Proposal) -> Bool {
-  is_mostly_in(draft.action, Set.of(Part.subject.stems(theirs)))
+  claim if result { is_close(draft, meanings_of(catalog, theirs)) }
+
+  is_mostly_in(draft.action, Set.of(words.stems(Part.subject.of(theirs))))
     or is_mostly_in(catalog.thesaurus.meaning(theirs.action), draft.subject)
 }
 

@@ -50,6 +50,8 @@ data MatchView is Json { petition: PetitionView, score: Int, shared: List<Text> 
 data Matches is Json { matches: List<MatchView> }
 
 fn matches_for(catalog: Catalog, wanted: Search) -> Matches {
+  claim result.matches.size <= 10
+
   (place, actor) = (wanted.place else "", wanted.actor else "")
   query = ranking.query_for(catalog, wanted.action, place, actor, details: "")
   Matches { matches: ranking.rank(catalog, query).map(match_view) }

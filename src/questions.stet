@@ -13,6 +13,8 @@ pub type Question = aim(Int) | difference(Difference)
 // Returns none once she has accounted for every close match. The further ones have no part in a
 // question while one of the best ten is left.
 pub fn next(catalog: Catalog, interview: Interview, matches: [Comparison]) -> Question? {
+  claim (result is none) == every each in matches { not each.is_left() }
+
   claim if result is some(:aim(number)) {
     any each in matches { each.found.number == number and each.verdict is none }
   }
