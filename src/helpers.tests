@@ -52,6 +52,17 @@ pub fn submit(citizen: TestClient, path: Str) -> Int {
   citizen.post("{path}/outcome", `{"type":"submit","reason":"Mine goes further"}`).status()
 }
 
+pub fn petitions_with_names() -> List<Proposal> {
+  [
+    "Leave the WHO",
+    "Fund research into ME",
+    "Teach IT skills",
+    "Cut A&E waiting times",
+    "Legalise e-scooters",
+    "Do NOT ban fireworks",
+  ].map(action => asking(action, "UK", "Government"))
+}
+
 pub const towns: List<Text> = [
   "Leeds", "York", "Hull", "Derby", "Bath", "Exeter", "Luton", "Slough", "Wigan", "Bolton",
 ]

@@ -99,6 +99,24 @@ test "a draft that says I'd doesn't find a petition about ID" {
   expect not finds("We’ll need more trees", "Cap old wells")
 }
 
+test "a name finds its own petition, and filler that's spelled like one finds none" {
+  catalog = catalog_of(helpers.petitions_with_names())
+  cases: List<(Text, List<Int>)> = [
+    ("Withdraw from the WHO", [1]),
+    ("Help people with ME", [2]),
+    ("Free IT lessons", [3]),
+    ("Tell me who owns it", []),
+    ("Do NOT close libraries", []),
+    ("Reopen our A&E", [4]),
+    ("Reopen our a & e", [4]),
+    ("Reopen rural A&Es", [4]),
+    ("Ban e-bikes", [5, 6]),
+  ]
+
+  (action, expected) = cases[each(0..cases.size)]
+  expect order(catalog, asking(action, "UK", "Government")) == expected
+}
+
 test "a closed petition is neither matched nor counted" {
   var catalog = catalog_of([asking("Ban fireworks"), asking("Ban fireworks")])
   _ = catalog.petitions.update(2, petition => { petition.is_open = false })

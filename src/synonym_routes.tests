@@ -17,3 +17,16 @@ test "clerks save, replace and delete synonym lists" with scenarios {
     expect anonymous().get("/synonyms").int_at("items.size") == 0
   })
 }
+
+test "WHO can be a synonym or an authority, but only in capitals" with scenarios {
+  with_server(() => {
+    clerk = head_clerk()
+    for proposal in helpers.petitions_with_names() { _ = helpers.publish(clerk, proposal) }
+    list = `{"phrases":["WHO","World Health Organization"]}`
+    expect clerk.put("/synonyms/who", list.replace("WHO", "who")).status() == 400
+    expect clerk.put("/synonyms/who", list).status() == 200
+    found = anonymous().get("/matches?action=Quit+the+World+Health+Organization")
+    expect found.int_at("matches.size") == 1 and found.int_at("matches.0.petition.number") == 1
+    expect clerk.put("/authorities/who", `{"name":"WHO","contact":"Geneva"}`).status() == 200
+  })
+}

@@ -8,18 +8,26 @@ old_data_2.tar.gz the second, which still saved stems, has saved its synonym lis
 - Leeds City Council, with the topic "taxis" and the place "Leeds"
 - Ann's interview on "Hire fewer GPs", in which petition 1 is marked opposite
 - her interview on "Install chargers", in which she said no to the topic "EV"
+
+old_data_3.tar.gz is from the last release in which "WHO" was filler and "A&E" was "E". It has:
+- petition 1, "Leave the WHO", 2, "Fund research into ME", 3, "Teach IT skills", 4, "Cut A&E waiting
+  times", 5, "Legalise e-scooters", and 6, "Do NOT ban fireworks"
+- the synonym list ["A&E", "casualty"]
+- Innovate UK, with the topic "R&D"
+- Ann's interview on "Help people with ME"
 """
 import os
 import shutil
 import sys
 import tarfile
+from urllib.parse import quote
 
 sys.dont_write_bytecode = True
 from run import Server, begin
 
 
 def found(server, action):
-    matches = server.call(None, "GET", f"/matches?action={action}")["matches"]
+    matches = server.call(None, "GET", f"/matches?action={quote(action)}")["matches"]
     return [each["petition"]["number"] for each in matches]
 
 
@@ -51,7 +59,32 @@ def check_interviews(server, ann):
     assert match["facts"] == [{"about": "topic", "subject": "EV", "answer": "no"}]
 
 
-def check_release(archive_name):
+def check_names(server, ann):
+    for action, numbers in [
+        ("Withdraw from the WHO", [1]),
+        ("Help people with ME", [2]),
+        ("Free IT lessons", [3]),
+        ("Tell me who owns it", []),
+        ("Do NOT close libraries", []),
+        ("Reopen our A&E", [4]),
+        ("Reopen our a & e", [4]),
+        ("Reopen rural A&Es", [4]),
+        ("Ban e-bikes", [5, 6]),
+        ("Reopen casualty", [4]),
+    ]:
+        assert found(server, action) == numbers, action
+
+    [saved] = server.call(ann, "GET", "/interviews")["items"]
+    asked = server.call(ann, "GET", f"/interviews/{saved['id']}/advice")["next"]
+    assert (asked["about"], asked["petition"]) == ("aim", 2)
+
+    for action, offered in [("Boost R&D", "innovate"), ("Prescribe vitamin D", None)]:
+        path = begin(server, ann, {"action": action, "place": "UK", "actor": "Government"})
+        assert server.call(ann, "GET", f"{path}/advice")["next"].get("subject") == offered, action
+        server.call(ann, "DELETE", path)
+
+
+def check_release(archive_name, checks):
     with tarfile.open(os.path.join(os.path.dirname(__file__), archive_name)) as archive:
         archive.extractall()
 
@@ -59,15 +92,16 @@ def check_release(archive_name):
     for _ in range(2):
         with Server() as server:
             ann = server.token("/login", "ann")
-            check_catalog(server, ann)
-            check_interviews(server, ann)
+            for check in checks:
+                check(server, ann)
 
     shutil.rmtree("data")
 
 
 def main():
     for archive_name in ("old_data.tar.gz", "old_data_2.tar.gz"):
-        check_release(archive_name)
+        check_release(archive_name, [check_catalog, check_interviews])
+    check_release("old_data_3.tar.gz", [check_names])
 
 
 if __name__ == "__main__":
