@@ -40,6 +40,27 @@ test "two actors aren't the same for being spelled like filler" {
   expect not compare(catalog, interview_on(asking("Fund vaccines", actor: "You")))[0].same_actor
 }
 
+test "a name counts in every part of a proposal, as any other word does" {
+  name = each("Ofcom", "WHO", "ME", "IT", "A&E", "m & s")
+  catalog =
+    catalog_of([asking("Audit {name}", "At {name}", "The {name}"), asking("Audit", details: name)])
+  var interview = interview_on(asking(name, name, name))
+  [first, second] = compare(catalog, interview) else panic("both should match")
+  expect first.found.shared == [name] and second.found.shared == [name]
+  expect first.same_place and first.same_actor and first.is_close and second.is_close
+
+  interview.reword(asking("Audit"))
+  interview.learn(Fact { about: :topic, subject: name, answer: :no })
+  named = compare(catalog, interview).filter(each => not each.facts.is_empty())
+  expect named.map(each => each.only_in_petition) == [[name]]
+}
+
+test "no word runs from the end of an action into the details" {
+  (action, details) = each(("Fund plan B", "& C too"), ("Fund plan B &", "C too"))
+  catalog = catalog_of([asking(action, details: details)])
+  expect compare(catalog, interview_on(asking("B or C"))).map(each => each.only_in_draft) == [[]]
+}
+
 test "a match is close if it shares a quarter of either action" {
   catalog = catalog_of([
     asking("Ban fireworks"),

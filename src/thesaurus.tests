@@ -68,6 +68,15 @@ test "with no list, a name is the same as itself and no other" {
   }
 }
 
+test "a name that's all filler is the same as its spelling in any case, either way round" {
+  names = ["WHO", "Who", "who", "IT", "it", "ME", "You"]
+  for one in names {
+    for other in names {
+      expect are_same(Thesaurus {}, one, other) == (one.lower_ascii() == other.lower_ascii())
+    }
+  }
+}
+
 // Where one name has all of the other's words, the rest could be a synonym said again.
 test "two lists that share a name, of any shape, don't join their other names" {
   names = names_from(["north", "east", "ham", "town"])

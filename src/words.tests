@@ -107,6 +107,72 @@ test "a word as it was written reads back as the same word" (text: Text) {
   for word in of(text) { expect stems(word.written) == [word.stem] }
 }
 
+// Every way of putting some of a word's letters in capitals.
+fn casings(word: Str) -> List<Text> {
+  var all: List<Text> = [""]
+  for letter in word.chars {
+    all = all.flat_map(start => ["{start}{letter}", "{start}{unicode.upper_char(letter)}"])
+  }
+
+  all
+}
+
+test "of all filler in any case, just WHO, ME and IT are words" {
+  (before, after) = each(("", ""), ("‘", "’"), ("who, me or it: ", "."), ("", "'s"), ("", "’S"))
+  spellings = filler.keys().flat_map(word => casings(word))
+  expect spellings.filter(word => is_meaningful("{before}{word}{after}")) == ["IT", "ME", "WHO"]
+  expect stems(["IT", "ME", "WHO"].map(name => "{before}{name}{after}").join(" "))
+    == stems("IT ME WHO")
+  expect stems("IT ME WHO").size == 3
+}
+
+const alphabet = "a b c d e f g h i j k l m n o p q r s t u v w x y z"
+
+test "letters joined by & are one word of their own, however they're spaced, cased or ended" {
+  var seen = Set.of(stems(alphabet))
+  pairs = made_up(alphabet, made_up("&", alphabet).join(" "))
+  for name in pairs + made_up("a&e& m&s&", alphabet) {
+    [stem] = stems(name) else panic("{name} isn't one word")
+    expect seen.add(stem) and stems(name.replace("&", "")) != [stem]
+    for join in ["&", " & ", "& ", "\u{a0} &"] {
+      for cased in [copy name, name.upper_ascii()] {
+        for ending in ["", "s", "S", "'s", "’S"] {
+          written = cased.replace("&", join) + ending
+          if [" us", " US", " MS"].any(word => written.ends_with(word)) { continue }  // See below.
+          expect of("the '{written}', please") == [Word { stem, written }]
+        }
+      }
+    }
+  }
+}
+
+test "an & joins nothing but single letters" {
+  (letter, other) =
+    (each("B", "a"), each("fish", "AT", "5", "B2", "O'Dell", "US", "us", "MS", "犬", ""))
+  expect of("{letter} & {other}") == of("{letter} and {other}")
+  expect of("{other} & {letter}") == of("{other} and {letter}")
+  expect of("{other}&{letter}") == of("{other} and {letter}")
+  expect stems(each("B && Q", "B, & Q", "Bs & Qs", "B's & Q's")) == ["b", "q"]
+}
+
+type Piece = a | e | es | me | us | and_sign | space | quote | capital
+
+// Drawn text seldom has an & between two letters.
+test "a word from among single letters and signs reads back as itself" (pieces: List<Piece>) {
+  var text = ""
+  for piece in pieces {
+    match piece {
+      :and_sign => text.add("&")
+      :space => text.add(" ")
+      :quote => text.add("'")
+      :capital => text = text.upper_ascii()
+      else => text.add(piece.name)
+    }
+  }
+
+  for word in of(text) { expect of(word.written) == [word] }
+}
+
 // The rest goes the other way from the stemmer: it spells a word's forms as a grammar says to, and
 // tries that on made-up words of every shape, which no list of exceptions can know.
 
