@@ -6,9 +6,9 @@
   has called different, or one published after she submitted, which she can no longer judge.
 - **Does rule 2 cover a clerk's own words?** Only `join_instead` is checked. A reason that says
   "Join petition 1" reaches her even if she has called that one opposite.
-- **Should filler count when it's a name?** "WHO", "IT" and the "A" of "A&E" are ignored. So "WHO"
-  finds nothing and can't be listed as a synonym or an authority, and "A&E" matches "e-scooters".
-  Counting filler that's in capitals would mend that, but case would then matter.
+- **Should an "&" join the words "a" and "I"?** Today it joins any single letters, as it has to for
+  "a & e". So "Reopen our A&E & a clinic" has the word "A&E&A", and doesn't find "A&E". Ending a
+  word where its spacing changes would mend that one, but not "vitamin D & a good diet".
 - **Should an authority need the whole of a synonym?** Today one word of it will do, unlike in
   matching. With "NHS" listed as "National Health Service", "Free NHS parking" is offered an
   authority for "health", but also one for "national parks". Needing it whole would lose both.
@@ -48,7 +48,8 @@
   merged. A change to a list applies at once.
 - Two places, or two actors, are the same if each says all of the other's words, or their synonyms.
   A synonym doesn't count inside a longer listed name, so if two towns are both listed as
-  "Newcastle", they still differ. A name that's all filler, such as "WHO", goes by its spelling.
+  "Newcastle", they still differ. A name that's all filler, such as "You", goes by its spelling, in
+  any case. So the actor "who" is the same as "WHO".
 - If a release adds to the filler words, a saved synonym, topic or authority's phrase that's left
   with no other word is kept, and matches nothing.
 

@@ -57,7 +57,7 @@ fn PetitionIndexes.add_words(edit self, part: Part, proposal: Proposal) {
 pub fn Part.of(self, proposal: Proposal) -> Text {
   match self {
     :action => proposal.action
-    :subject => "{proposal.action} {proposal.details}"
+    :subject => "{proposal.action}. {proposal.details}"  // The stop keeps an "&" from joining them.
     :place => proposal.place
     :actor => proposal.actor
   }

@@ -146,7 +146,9 @@ fn overlaps(action: Meaning, other: Set<Text>) -> Bool {
 // Whether more than half of either action is anywhere in the other's words. Most that are tried
 // aren't, so this saves working out their places and actors.
 fn is_very_close(catalog: Catalog, draft: Meanings, theirs: Proposal) -> Bool {
-  claim if result { is_close(draft, meanings_of(catalog, theirs)) }
+  claim if meanings_of(catalog, theirs) returns meanings {
+    if result { is_close(draft, meanings) }
+  }
 
   is_mostly_in(draft.action, Set.of(words.stems(Part.subject.of(theirs))))
     or is_mostly_in(catalog.thesaurus.meaning(theirs.action), draft.subject)

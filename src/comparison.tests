@@ -36,7 +36,7 @@ test "two places aren't the same for having the same short name" {
 }
 
 test "two actors aren't the same for being spelled like filler" {
-  catalog = catalog_of([asking("Fund vaccines", actor: "WHO")])
+  catalog = catalog_of([asking("Fund vaccines", actor: each("WHO", "Who"))])
   expect not compare(catalog, interview_on(asking("Fund vaccines", actor: "You")))[0].same_actor
 }
 

@@ -147,9 +147,9 @@ fn Meaning.is_said(self, word: Word, stems: Set<Text>) -> Bool {
 // Whether a text with these stems says all of its words, in some way.
 pub fn Meaning.is_in(self, stems: Set<Text>) -> Bool { @words.all(word => @is_said(word, stems)) }
 
-// Whether they name the same thing. Names that are all filler, such as "WHO", go by their spelling.
+// Whether they name the same thing. Names that are all filler, such as "You", go by their spelling.
 pub fn Meaning.is_same_as(self, other: Meaning) -> Bool {
-  if @words.is_empty() { return @folded == other.folded }
+  if @words.is_empty() or other.words.is_empty() { return @folded == other.folded }
   @is_named_in(other) and other.is_named_in(self)
 }
 

@@ -11,10 +11,9 @@ pub data Word { stem: Text, written: Text }
 // Returns each meaningful word of `text` once, in the order of its first use.
 pub fn of(text: Str) -> List<Word> {
   var found = List<Word>(), seen = Set<Text>()
-  for quoted in unicode.split_where(text, c => not is_in_word(c)) {
-    written = unicode.trim_where(quoted, c => c is '\'' | '’')
-    plain = without_apostrophes(text_search.fold(written).replace("’", "'"))
-    if plain.is_empty() or filler.has(plain) { continue }
+  for written in split(text) {
+    plain = plain_form(written)
+    if plain.is_empty() or (filler.has(plain) and not is_name(plain, written)) { continue }
     stem = copy stem_of(plain).first_bytes(max_stem_bytes)
     if seen.add(stem) { found.push(Word { stem, written }) }
   }
@@ -32,8 +31,51 @@ pub fn stems(text: Str) -> List<Text> {
 
 pub fn is_meaningful(text: Str) -> Bool { not of(text).is_empty() }
 
+// Returns the words as they're written, without quotation marks. Single letters that are joined by
+// "&" are one word.
+fn split(text: Str) -> List<Str> {
+  var all = List<Str>(), rest = text
+  loop {
+    (_, start) = unicode.split_prefix_where(rest, c => is_apostrophe(c) or not is_in_word(c))
+    if start.is_empty() { return all }
+
+    var last = start
+    while next_joined_letter(last) is some(next) { last = next }
+    rest = unicode.split_prefix_where(last, is_in_word).1
+    all.push(unicode.trim_where(start[..start.size - rest.size], is_apostrophe))
+  }
+}
+
+// If `text` starts with two single letters that are joined by "&", returns it from the second. That
+// one may have an ending, as in "A&Es" or "A&E's".
+fn next_joined_letter(text: Str) -> Str? {
+  (first, rest) = unicode.split_prefix_where(text, is_in_word)
+  (_, sign) = unicode.split_prefix_where(rest, c => c.is_space())
+  (gap, next) = unicode.split_prefix_where(try sign.strip_prefix("&"), c => c.is_space())
+  (second, _) = unicode.split_prefix_where(next, is_in_word)
+  if not gap.is_empty() and not_plural_letters.has(second) { return none }
+
+  is_single = text_search.fold(try after_letter(first)).is_empty()
+  if is_single and plain_form(try after_letter(second)) is "" | "s" { next } else { none }
+}
+
+// Returns none unless `word` starts with a letter of an alphabet.
+fn after_letter(word: Str) -> Str? {
+  first = try word.chars.first()
+  if unicode.is_upper(first) or unicode.is_lower(first) { word[first.utf8_size()..] } else { none }
+}
+
+// "Vitamin D & MS" isn't the plural of "D&M".
+const not_plural_letters: Set<Text> = set_of("MS US us")
+
 fn is_in_word(c: Char) -> Bool {
-  unicode.is_letter(c) or unicode.is_digit(c) or c is '\'' | '’' | '\u{300}'..='\u{36f}'
+  unicode.is_letter(c) or unicode.is_digit(c) or is_apostrophe(c) or c is '\u{300}'..='\u{36f}'
+}
+
+fn is_apostrophe(c: Char) -> Bool { c is '\'' | '’' }
+
+fn plain_form(written: Str) -> Text {
+  without_apostrophes(text_search.fold(written).replace("’", "'"))
 }
 
 // A possessive or a contraction goes with its apostrophe, or "I'd" would be "ID".
@@ -55,6 +97,12 @@ const filler: Set<Text> = set_of("""
   they this those through to too until upon very want was we were what when where which while who
   whom why will with within wont would you your
   """)
+
+// No other filler counts in capitals, since people write "Do NOT". An ending, as in "WHO's", may be
+// in either case.
+fn is_name(plain: Str, written: Str) -> Bool {
+  plain is "who" | "me" | "it" and written.char_list().first_items(plain.size).all(unicode.is_upper)
+}
 
 // The stems of words that the rules below would get wrong.
 table irregular(word: Str) -> Str? {
@@ -93,8 +141,14 @@ fn set_of(text: Str) -> Set<Text> { Set.of(text.words().map(word => copy word)) 
 // It leaves endings such as -er and -ion alone, since they often change the meaning.
 fn stem_of(word: Str) -> Text {
   if irregular(word) is some(stem) { return stem }
+  if word.has('&') { return joined_letters(word) }
   single = singular(word)
   if single.bytes.all(byte => byte.is_letter()) { root_of(without_tense(single)) } else { single }
+}
+
+// Drops the spaces and a plural's "s", but not the "S" of "M&S".
+fn joined_letters(word: Str) -> Text {
+  word.split('&').map(part => unicode.first_graphemes(unicode.trim(part), 1)).join("&")
 }
 
 // Leaves the "e" of -es and the "ie" of -ies, as if they were the word's own.

@@ -100,6 +100,7 @@ def publish_odd_drafts(server, ann, clerk):
         lambda size: "𝐀" * size,
         lambda size: "ﷺ" * size,  # This one grows the most as it's folded.
         lambda size: " ".join(chr(0x4E00 + n) for n in range(size))[:size],  # the most words
+        lambda size: ("𝐀&" * size)[:size],  # the most letters that are joined into one word
     ]:
         draft = proposal(text)
         path = begin(server, ann, draft)
