@@ -1,21 +1,9 @@
 # Notes
 
 ## Open questions
-- **Does rule 5 bind a clerk too?** It's taken to be about the service's advice. So a clerk who
-  declines a draft may name any open petition that she hasn't called opposite, even one that she
-  has called different, or one published after she submitted, which she can no longer judge.
-- **Does rule 2 cover a clerk's own words?** Only `join_instead` is checked. A reason that says
-  "Join petition 1" reaches her even if she has called that one opposite.
 - **Should an "&" join the words "a" and "I"?** Today it joins any single letters, as it has to for
   "a & e". So "Reopen our A&E & a clinic" has the word "A&E&A", and doesn't find "A&E". Ending a
   word where its spacing changes would mend that one, but not "vitamin D & a good diet".
-- **Should an authority need the whole of a synonym?** Today one word of it will do, unlike in
-  matching. With "NHS" listed as "National Health Service", "Free NHS parking" is offered an
-  authority for "health", but also one for "national parks". Needing it whole would lose both.
-- **May the last head clerk leave?** Today one can delete their own account, and anyone can then
-  take the name as a citizen. Nobody can appoint or dismiss clerks until the operator adds another.
-- **Should there be a limit on what strangers store?** Anyone can sign up, and one account at every
-  limit holds about 70 MB. Enough of them would fill the server, and stop others from submitting.
 
 ## Rules that must always hold
 1. However much my petition sounds like another, I can still submit it.
@@ -67,6 +55,8 @@
   "GPs", a "no" to "family" doesn't set aside a petition for "family doctors".
 - When no close match is left, she's offered up to three authorities: any that she named, and then
   those that list her topic and her place. One that lists no places acts everywhere.
+- One word of a synonym is enough to offer an authority. With "NHS" listed as "National Health
+  Service", "Free NHS parking" is offered one for "health", and also one for "national parks".
 - She isn't asked a question whose answer would be over a limit (see Sizes). If that leaves a close
   match unjudged, she's told that the interview is full, and that she can submit.
 - She can answer without being asked, and change any answer but "opposite". Rewording forgets all
@@ -80,10 +70,15 @@
 - A clerk sees a submitted draft with all of its answers and notes, but not whose it is. Its
   comparison has the petitions as they are when the clerk looks. A decision is final.
 - A clerk may decline a draft as a duplicate. Declining takes a reason.
+- Rule 5 binds only the service's advice. A clerk may name any open petition that she hasn't called
+  opposite, even one that she has called different, or one published after she submitted.
+- Rule 2 covers the petition that a clerk names to join. A clerk's written reason isn't examined.
 - Deleting an interview withdraws its draft, and leaving deletes them all. A petition that has been
   published stays. A write that's repeated with its idempotency key still gets its first reply,
   which may show a draft that has since been deleted.
 - A petition can be closed and reopened, but not edited or removed. A head clerk can't be dismissed.
+- The last head clerk may leave, and anyone can then take the name as a citizen. Nobody can appoint
+  or dismiss clerks until the operator adds another.
 
 **Sizes**
 - An action or a contact has at most 300 characters, details 3,000, and a note or a reason 500. A
