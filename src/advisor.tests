@@ -170,12 +170,12 @@ fn Sketch.proposal(self) -> Proposal {
   asking(action, "{@place.0.name} {@place.1.name}", @actor.name)
 }
 
-// The most is three topics, a place, an actor and an aim for each of ten matches, and three
-// authorities.
+// The most is three topics, a place, an actor and an aim for each of the fourteen petitions, and
+// three authorities.
 test "whatever she answers, no question comes twice and the interview ends" (
   published: List<Sketch>,
   draft: Sketch,
-  replies: [(Aim, Choice); 37],
+  replies: [(Aim, Choice); 49],
 ) {
   var catalog = catalog_of(published.first_items(14).map(sketch => sketch.proposal()))
   catalog.thesaurus.lists.insert("ban", Synonyms(["ban", "outlaw"]))

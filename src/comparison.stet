@@ -143,8 +143,8 @@ fn overlaps(action: Meaning, other: Set<Text>) -> Bool {
   shared > 0 and 4 * shared >= action.words.size
 }
 
-// Whether more than half of either action is anywhere in the other's words. Most that are tried
-// aren't, so this saves working out their places and actors.
+// Whether more than half of either action is anywhere in the other's words. It's tried on up to
+// forty petitions, so it doesn't work out their places and actors.
 fn is_very_close(catalog: Catalog, draft: Meanings, theirs: Proposal) -> Bool {
   claim if meanings_of(catalog, theirs) returns meanings {
     if result { is_close(draft, meanings) }

@@ -4,7 +4,7 @@ import json { Json }
 import server/store
 import ./proposal { Action, Proposal }
 
-// For each kind of answer. The service asks far fewer questions than this.
+// For each kind of answer. The service seldom asks nearly this many questions.
 const max_answers = 100
 
 pub type Note = Text where it.char_count() <= 500, "must be at most 500 characters"
