@@ -53,7 +53,8 @@ fn next_joined_letter(text: Str) -> Str? {
   (_, sign) = unicode.split_prefix_where(rest, c => c.is_space())
   (gap, next) = unicode.split_prefix_where(try sign.strip_prefix("&"), c => c.is_space())
   (second, _) = unicode.split_prefix_where(next, is_in_word)
-  if not gap.is_empty() and not_plural_letters.has(second) { return none }
+  (bare, _) = unicode.split_prefix_where(second, c => not is_apostrophe(c))
+  if not gap.is_empty() and not_plural_letters.has(bare) { return none }
 
   is_single = text_search.fold(try after_letter(first)).is_empty()
   if is_single and plain_form(try after_letter(second)) is "" | "s" { next } else { none }

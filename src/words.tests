@@ -155,6 +155,10 @@ test "an & joins nothing but single letters" {
   expect stems(each("B && Q", "B, & Q", "Bs & Qs", "B's & Q's")) == ["b", "q"]
 }
 
+test "nor does a quotation mark or a possessive make US a letter's plural" {
+  expect stems(each("e& us'", "‘E & US’", "E & US's")) == ["e", "us"]
+}
+
 type Piece = a | e | es | me | us | and_sign | space | quote | capital
 
 // Drawn text seldom has an & between two letters.
