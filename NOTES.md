@@ -1,9 +1,10 @@
 # Notes
 
 ## Open questions
-- **Should an "&" join the words "a" and "I"?** Today it joins any single letters, as it has to for
-  "a & e". So "Reopen our A&E & a clinic" has the word "A&E&A", and doesn't find "A&E". Ending a
-  word where its spacing changes would mend that one, but not "vitamin D & a good diet".
+- **Do the further matches count towards the `part` question while some of the ten are left?** Today
+  they do, since they're "close matches that are left", and a "no" sets them aside too. So with
+  Leeds among the ten and York after them, a UK draft is asked `part`, which bears on both. Every
+  other question keeps to the ten until none of them is left.
 
 ## Rules that must always hold
 1. However much my petition sounds like another, I can still submit it.
@@ -19,15 +20,26 @@
 9. Nothing that a clerk or a citizen has saved is lost or stops working. When matching changes, it
    changes for what's already saved too.
 10. A very close petition among my best fifty is always shown to me and to the clerk, and I'm not
-    told that none is left until my answers have ruled it out.
+    told that none is left until my answers or the map have ruled it out.
+11. A petition for elsewhere never takes a place in my ten or my fifty from one that isn't.
+12. No place ever lies within itself, or within one that's gone.
+13. The map never stops me from submitting or joining, and only clerks change it.
 
 ## Other rules
+**The map**
+- A change is refused if `within` is unknown, if a place would lie within itself, or if a chain
+  would have more than ten places. So is deleting a place that has others within it.
+- Names may repeat, and may be all filler, as "Over" is. A written place is *on the map* if it's the
+  same as the name of exactly one entry. A change applies at once, to what's already saved too.
+
 **Matching**
 - Text is taken to be English. Filler words are ignored, "not" among them. The service never guesses
   which side a petition is on.
 - A word counts for more the fewer open petitions use it. Her action counts most, and only the 20
   rarest shared words of her details count. A place or an actor orders matches, but doesn't make
   one.
+- Petitions that are elsewhere rank after all the others, whatever their scores, and come last among
+  the matches that follow the ten.
 - The older petition comes first in a tie. Closed petitions aren't matched, but those whose aim she
   has judged are listed as well, even if they have closed. One that she has judged or set aside
   keeps its place in the ten or the fifty. So does her own once it's published, though it isn't
@@ -38,6 +50,9 @@
   A synonym doesn't count inside a longer listed name, so if two towns are both listed as
   "Newcastle", they still differ. A name that's all filler, such as "You", goes by its spelling, in
   any case. So the actor "who" is the same as "WHO".
+- A match's `same_place`, and which petitions an answer about a place bears on, go by that rule
+  alone. So a "no" to England says nothing about Leeds, or about another name for England's entry.
+- An "&" joins even the words "a" and "I". So "Reopen our A&E & a clinic" doesn't find "A&E".
 - If a release adds to the filler words, a saved synonym, topic or authority's phrase that's left
   with no other word is kept, and matches nothing.
 
@@ -49,12 +64,21 @@
 - A place, an actor or a topic that two or more of them have comes first, the most even split
   first. Otherwise she's asked about the best one's place, actor and aim. There are at most three
   topics for each wording of her draft.
-- "No" sets those petitions aside, unless she says that one seeks the same result. "Yes" to a topic
-  brings its petitions forward, and "unsure" only skips the question.
+- She isn't asked about a place that's the same or wider, though a "no" to one still counts. A
+  petition that's elsewhere is set aside, unless she says "yes" to its place, and its rank stays.
+- When she would be asked about a narrower place, and the close matches that are left lie in two or
+  more narrower entries, she's asked instead whether a `part` of her place would do, once for each
+  wording. "No" sets every narrower petition aside, even one whose place she has said "yes" to.
+  The answer's subject has to be her place, letter for letter.
+- "No" sets the petitions that it bears on aside, unless she says that one seeks the same result.
+  "Yes" to a topic brings its petitions forward, and "unsure" only skips the question.
 - Where a petition has a synonym of what she wrote, it's taken to mean what she does. If she wrote
   "GPs", a "no" to "family" doesn't set aside a petition for "family doctors".
 - When no close match is left, she's offered up to three authorities: any that she named, and then
-  those that list her topic and her place. One that lists no places acts everywhere.
+  those that list her topic and her place. One that lists no places acts everywhere, and comes last.
+- If her place and one of an authority's are both on the map, that one is hers only if it's the same
+  or wider. Otherwise the words decide. The nearest comes first, by steps up the map and then by id,
+  and a match by words is no steps. Those that she named go by id alone.
 - One word of a synonym is enough to offer an authority. With "NHS" listed as "National Health
   Service", "Free NHS parking" is offered one for "health", and also one for "national parks".
 - She isn't asked a question whose answer would be over a limit (see Sizes). If that leaves a close
@@ -85,5 +109,6 @@
   place, an actor, a name or a phrase has 120. A request has at most 64 KiB.
 - A word is compared by its first 4,000 bytes.
 - A citizen has at most 200 interviews, each with 100 aims and 100 other answers.
-- A synonym list has 2 to 50 phrases, and an authority up to 100 topics and 100 places. Their ids
-  are 1 to 64 lower-case letters, digits and hyphens.
+- A synonym list has 2 to 50 phrases, and an authority up to 100 topics and 100 places. Their ids,
+  and those on the map, are 1 to 64 lower-case letters, digits and hyphens.
+- The map has no limit on its entries, and has to cope with 10,000.
