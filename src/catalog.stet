@@ -1,6 +1,7 @@
 // Everything that is public.
 import server/store
 import ./authorities { Directory }
+import ./places { PlaceMap }
 import ./proposal { Proposal }
 import ./thesaurus { Thesaurus }
 import ./words
@@ -70,6 +71,7 @@ pub data Catalog {
   petitions: store.Table<Int, Petition, store.InMemory, PetitionIndexes> = store.Table(),
   thesaurus: Thesaurus = Thesaurus {},
   directory: Directory = Directory {},
+  map: PlaceMap = PlaceMap {},
 }
 
 pub Catalog is store.Tables

@@ -74,3 +74,25 @@ pub fn pothole_petitions() -> List<Proposal> {
   towns.map(town => potholes_in(town))
     + [potholes_in("England"), asking("Fix roofs", "England", "Government")]
 }
+
+// Each place, with the id of the one that it lies within. Its own id is its name in lower case.
+const uk_places: List<(Text, Text?)> = [
+  ("UK", none),
+  ("England", "uk"),
+  ("Wales", "uk"),
+  ("Leeds", "england"),
+  ("York", "england"),
+  ("Carlisle", "england"),
+  ("Cardiff", "wales"),
+  ("Headingley", "leeds"),
+]
+
+pub fn put_place(client: TestClient, name: Str, within: Str?) -> Int {
+  var body = json.object().put("name", name)
+  if within is some(id) { body = body.put("within", id) }
+  client.put("/places/{name.lower_ascii()}", body.finish()).status()
+}
+
+pub fn enter_map(clerk: TestClient) {
+  for (name, within) in uk_places { expect put_place(clerk, name, within) == 200 }
+}

@@ -17,6 +17,7 @@ import ./authority_routes
 import ./clerk_routes
 import ./interview_routes
 import ./petition_routes
+import ./place_routes
 import ./privacy
 import ./review_routes
 import ./state { database }
@@ -53,6 +54,7 @@ fn add_routes(edit router: http.Router<Text>) {
   clerk_routes.add_routes(edit router)
   interview_routes.add_routes(edit router)
   petition_routes.add_routes(edit router)
+  place_routes.add_routes(edit router)
   review_routes.add_routes(edit router)
   synonym_routes.add_routes(edit router)
   router.health("/healthz", () => true)

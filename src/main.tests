@@ -21,6 +21,7 @@ fn with_catalog(scene: fn()) {
     for action in ["Never ban fireworks", "Tax fireworks"] { _ = publish(clerk, asking(action)) }
     expect clerk.put("/synonyms/ban", `{"phrases":["ban","prohibit"]}`).status() == 200
     expect clerk.put("/authorities/leeds", helpers.leeds_council).status() == 200
+    helpers.enter_map(clerk)
     scene()
   })
 }
@@ -57,6 +58,7 @@ fn set_up_customer(name: Str) -> Customer {
       "POST PATCH /petitions/*",
       "PUT DELETE /synonyms/*",
       "PUT DELETE /authorities/*",
+      "PUT DELETE /places/*",
       "/submissions/*",
       "/clerks/*",
     ],

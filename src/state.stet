@@ -89,14 +89,20 @@ pub State is saved_state.Stored {
 
   fn rules(before: State, after: State, edit tx: Tx) {
     // A new table won't compile until it's listed here.
-    State { catalog: Catalog { petitions, thesaurus, directory }, interviews } = after
+    State { catalog: Catalog { petitions, thesaurus, directory, map }, interviews } = after
     is_clerk = tx.role >= access.clerk_role
 
     only_clerks = petitions.all_changes(before.catalog.petitions, (_, _, _) => is_clerk)
       and thesaurus.lists.all_changes(before.catalog.thesaurus.lists, (_, _, _) => is_clerk)
       and directory.entries.all_changes(before.catalog.directory.entries, (_, _, _) => is_clerk)
+      and map.entries.all_changes(before.catalog.map.entries, (_, _, _) => is_clerk)
     kept_only_clerks = tx.keeps_rule("only clerks change the catalog", only_clerks)
     proved require kept_only_clerks
+
+    has_no_flaw =
+      map.entries.all_changes(before.catalog.map.entries, (id, _, _) => map.flaw_at(id) is none)
+    kept_has_no_flaw = tx.keeps_rule("every place leads to a top within ten", has_no_flaw)
+    proved require kept_has_no_flaw
 
     // What a citizen has said about a petition would be wrong if its words could change.
     words_are_fixed = petitions.all_changes(before.catalog.petitions, (_, was, now) => {

@@ -3,6 +3,7 @@
 import ./authorities { Authority }
 import ./helpers { asking }
 import ./interview { Decision, Declined, Refusal, Verdict }
+import ./places { Place }
 import ./thesaurus { Synonyms }
 
 // Returns whether the rules let this member make this edit.
@@ -42,6 +43,28 @@ test "only clerks keep the directory" {
   entry = Authority { name: "Ofcom", contact: "By post", topics: [], places: [] }
   expect is_allowed(State {}, "cy", role, state => state.catalog.directory.entries.put("a", entry))
     == (role == 1)
+}
+
+test "only clerks keep the map" {
+  role = each(0, 1)
+  hull = Place { name: "Hull" }
+  expect is_allowed(State {}, "cy", role, state => state.catalog.map.entries.put("hull", hull))
+    == (role == 1)
+}
+
+test "no place lies within itself or one that's gone, or ends a chain of eleven" {
+  var before = State {}
+  for n in 1..=10 {
+    place = Place { name: "Ham", within: if n == 1 { none } else { "{n - 1}" } }
+    before.catalog.map.entries.put("{n}", place)
+  }
+
+  (id, within, is_sound) =
+    each(("11", "9", true), ("11", "10", false), ("11", "12", false), ("1", "2", false))
+  place = Place { name: "Ham", within }
+  expect is_allowed(before, "cy", 1, state => state.catalog.map.entries.put(id, place)) == is_sound
+  expect is_allowed(before, "cy", 1, state => state.catalog.map.entries.remove("10"))
+  expect not is_allowed(before, "cy", 1, state => state.catalog.map.entries.remove("9"))
 }
 
 fn id_of(number: Int) -> Uuid { Uuid { high: 0, low: u64(number) } }
