@@ -2,6 +2,7 @@
 import json
 import server/scenarios { TestClient, anonymous, as_user }
 import ./catalog { Catalog }
+import ./places { Place }
 import ./proposal { Proposal }
 
 pub const leeds_council =
@@ -95,4 +96,14 @@ pub fn put_place(client: TestClient, name: Str, within: Str?) -> Int {
 
 pub fn enter_map(clerk: TestClient) {
   for (name, within) in uk_places { expect put_place(clerk, name, within) == 200 }
+}
+
+// A catalog with that map, and a petition about potholes in each of these places.
+pub fn on_map(places: [Text]) -> Catalog {
+  var catalog = catalog_of(places.map(place => potholes_in(place)))
+  for (name, within) in uk_places {
+    catalog.map.entries.insert(name.lower_ascii(), Place { name, within: within.map(id => id) })
+  }
+
+  catalog
 }

@@ -2,25 +2,75 @@
 import server/store
 import ./catalog { Label }
 import ./proposal { Name }
+import ./thesaurus { Meaning }
+import ./words
 
 // The most places in a chain, from one up to the widest that it lies within.
 const max_chain = 10
 
 pub data Place { name: Name, within: Label? = none }
 
-pub data PlaceIndexes { within: store.Index<Text> }
+// All but `within` are from its name.
+pub data PlaceIndexes {
+  within: store.Index<Text>,
+  spelling: store.Index<Text>,
+  stem: store.Index<Text>,
+  all_stems: store.Index<Text>,
+}
 
 pub PlaceIndexes is store.Indexes<Text, Place> {
   fn add_keys(edit self, _id: Text, place: Place) {
     if place.within is some(wider) { @within.add(wider) }
+    @spelling.add(thesaurus.folded(place.name))
+    stems = words.stems(place.name)
+    for stem in stems { @stem.add(stem) }
+    if not stems.is_empty() { @all_stems.add(key_of(stems)) }
   }
 }
+
+fn key_of(stems: [Text]) -> Text { stems.sorted().join(" ") }
 
 pub data PlaceMap {
   entries: store.Table<Text, Place, store.InMemory, PlaceIndexes> = store.Table(),
 }
 
 pub PlaceMap is store.Tables
+
+// For an id that came from the map.
+pub fn PlaceMap.entry(self, id: Str) -> Place {
+  @entries.get(id) else panic("no place lies within one that's gone")
+}
+
+// Returns `id`, and then each entry that it lies within, the nearest first.
+pub fn PlaceMap.chain_from(self, id: Str) -> List<Text> {
+  var chain: List<Text> = [id]
+  while @entry(chain[chain.size - 1]).within is some(wider) { chain.push(wider) }
+  chain
+}
+
+// Returns the id of every entry whose name is the same as `name`, and of few others.
+pub fn PlaceMap.candidates_for(self, name: Meaning) -> Set<Text> {
+  var ids = Set.of(@entries.all_with_key(it => it.spelling, name.folded).keys())
+  if name.terms.all(term => term.wordings.size == 1) {
+    // It has no synonyms, so the entry has just its words.
+    ids.extend(@entries.all_with_key(it => it.all_stems, key_of(name.stems.keys())).keys())
+    return ids
+  }
+
+  // The entry says each of its words in some way, so one word's ways are enough to find it by.
+  ways = name.words.map(word => {
+    terms = name.terms.filter(term => term.own.has(word.stem))
+    terms.flat_map(term => term.wordings.filter_map(it => it.min_by(stem => @count_with(stem))))
+  })
+
+  for stem in ways.min_by(stems => stems.sum(stem => @count_with(stem))) else [] {
+    ids.extend(@entries.all_with_key(it => it.stem, stem).keys())
+  }
+
+  ids
+}
+
+fn PlaceMap.count_with(self, stem: Str) -> Int { @entries.count_by(it => it.stem, stem) }
 
 pub type Flaw = within_unknown | within_itself | too_deep | still_has_places
 

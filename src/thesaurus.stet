@@ -118,11 +118,12 @@ pub fn Thesaurus.meaning(self, text: Str) -> Meaning {
     prove terms[terms.size - 1].is_for(word.stem)
   }
 
-  folded = text_search.fold(unicode.trim(text))
-  meaning = Meaning { folded, stems: Set.of(spelled.keys()), words: used, terms }
+  meaning = Meaning { folded: folded(text), stems: Set.of(spelled.keys()), words: used, terms }
   prove every word in meaning.words { meaning.stems.has(word.stem) }
   meaning
 }
+
+pub fn folded(text: Str) -> Text { text_search.fold(unicode.trim(text)) }
 
 // Returns the terms that `text` uses, counting synonyms within it once.
 pub fn Thesaurus.terms(self, text: Str) -> List<Term> {

@@ -1,0 +1,40 @@
+// Finds a written place on the clerks' map, and says how another place stands to it. It's worked
+// out at each request, so a change to the map or the synonyms applies at once.
+import ./catalog { Catalog }
+import ./thesaurus { Meaning }
+
+// How a petition's or an authority's place stands to hers.
+pub type PlaceIs = same | unknown | wider | narrower | elsewhere
+
+// `chain` has the id of its entry, and then of each that it lies within, the nearest first. It's
+// empty if the place isn't on the map.
+pub data Location { meaning: Meaning, chain: List<Text> }
+
+pub fn locate(catalog: Catalog, written: Str) -> Location {
+  meaning = catalog.thesaurus.meaning(written)
+  chain = if only_entry(catalog, meaning) is some(id) { catalog.map.chain_from(id) } else { [] }
+  Location { meaning, chain }
+}
+
+// Returns none if no entry has this name, or if several do.
+fn only_entry(catalog: Catalog, meaning: Meaning) -> Text? {
+  var found: Text? = none
+  for id in catalog.map.candidates_for(meaning) {
+    if not meaning.is_same_as(catalog.thesaurus.meaning(catalog.map.entry(id).name)) { continue }
+    if found is not none { return none }
+    found = id
+  }
+
+  found
+}
+
+pub fn Location.is_on_map(self) -> Bool { not @chain.is_empty() }
+
+// `self` is her place.
+pub fn Location.place_is(self, theirs: Location) -> PlaceIs {
+  if @meaning.is_same_as(theirs.meaning) { return :same }
+  (some(her_id), some(their_id)) = (@chain.first(), theirs.chain.first()) else return :unknown
+  if her_id == their_id { return :same }
+  if @chain.has(their_id) { return :wider }
+  if theirs.chain.has(her_id) { :narrower } else { :elsewhere }
+}
