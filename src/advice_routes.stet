@@ -9,6 +9,7 @@ import ./advisor
 import ./catalog { Catalog }
 import ./comparison { Comparison }
 import ./interview { About, Aim, Fact, Interview }
+import ./location { PlaceIs }
 import ./petition_routes { PetitionView }
 import ./prompts { Prompt }
 
@@ -24,6 +25,7 @@ pub data ComparisonView {
   only_in_petition: List<Text>,
   is_close: Bool,
   same_place: Bool,
+  place_is: PlaceIs,
   same_actor: Bool,
   aim: Aim?,
   note: Text?,
@@ -41,6 +43,7 @@ pub fn comparison_view(compared: Comparison) -> ComparisonView {
     only_in_petition: compared.only_in_petition,
     is_close: compared.is_close,
     same_place: compared.same_place,
+    place_is: compared.found.place_is,
     same_actor: compared.same_actor,
     aim: compared.verdict?.aim,
     note: compared.verdict?.note,

@@ -1,6 +1,8 @@
 import server/scenarios { TestClient, anonymous }
 import server/two_worlds
-import ./helpers { asking, begin, head_clerk, potholes_in, publish, say_aim, sign_up, towns }
+import ./helpers {
+  asking, begin, head_clerk, potholes_in, publish, say_aim, sign_up, six_places, towns,
+}
 import ./main { with_server }
 
 test "advice compares her draft with each match, and shows her answers" with scenarios {
@@ -205,6 +207,48 @@ test "the clerk sees the eleventh, and the public search keeps to ten" with scen
     expect listed(head_clerk(), review, "comparison") == one_to_eleven
     search = "/matches?action=Fix+potholes&place=Carlisle&actor=Government"
     expect listed(anonymous(), search) == one_to_eleven[..10]
+  })
+}
+
+// The scene is given Ann and a clerk. The map is entered, with a petition for each of `places`.
+fn with_map(places: [Text], scene: fn(TestClient, TestClient)) {
+  with_server(() => {
+    clerk = head_clerk()
+    helpers.enter_map(clerk)
+    for place in places { _ = publish(clerk, potholes_in(place)) }
+    scene(sign_up("ann"), clerk)
+  })
+}
+
+// Each match's number and its `place_is`.
+fn placed(client: TestClient, path: Str, field: Str = "matches") -> Text {
+  reply = client.get(path)
+  List
+    .filled_by(reply.int_at("{field}.size"), i => {
+      "{reply.int_at("{field}.{i}.petition.number")} {reply.text_at("{field}.{i}.place_is")}"
+    })
+    .join(", ")
+}
+
+fn search_in(place: Str) -> Text {
+  "/matches?action=Fix+potholes&place={place}&actor=Government"
+}
+
+test "she, the search and the clerk are all told where each match is" with scenarios {
+  with_map(six_places, (ann, clerk) => {
+    expected = "1 same, 2 elsewhere, 3 elsewhere, 4 wider, 5 narrower, 6 unknown"
+    path = begin(ann, potholes_in("Leeds"))
+    expect placed(ann, "{path}/advice") == expected
+    expect placed(anonymous(), search_in("Leeds")) == expected
+    expect helpers.submit(ann, path) == 200
+    expect placed(clerk, path.replace("interviews", "submissions"), "comparison") == expected
+  })
+}
+
+// The second place is an accent alone, which is spelled like no place at all once it's folded.
+test "to a search with no place, every place is unknown" with scenarios {
+  with_map(["Leeds", "\u{301}"], (_, _) => {
+    expect placed(anonymous(), search_in("")) == "1 unknown, 2 unknown"
   })
 }
 

@@ -107,3 +107,5 @@ pub fn on_map(places: [Text]) -> Catalog {
 
   catalog
 }
+
+pub const six_places: List<Text> = ["Leeds", "York", "Cardiff", "England", "Headingley", "Narnia"]

@@ -30,6 +30,11 @@ fn only_entry(catalog: Catalog, meaning: Meaning) -> Text? {
 
 pub fn Location.is_on_map(self) -> Bool { not @chain.is_empty() }
 
+// `hers` is none for a search that has no place.
+pub fn place_is(catalog: Catalog, hers: Location?, written: Str) -> PlaceIs {
+  if hers is some(location) { location.place_is(locate(catalog, written)) } else { :unknown }
+}
+
 // `self` is her place.
 pub fn Location.place_is(self, theirs: Location) -> PlaceIs {
   if @meaning.is_same_as(theirs.meaning) { return :same }

@@ -5,6 +5,7 @@ import server/http { Anyone, Created, Reply, Request, Response, Staff }
 import server/verbs { Verbs }
 import ./access
 import ./catalog { Catalog, Petition }
+import ./location { PlaceIs }
 import ./paging { Page }
 import ./proposal { Action, Name, Proposal }
 import ./ranking { Match }
@@ -46,7 +47,7 @@ fn show(_: Anyone, request: Request, number: Int) -> PetitionView {
 }
 
 data Search is http.Query { action: Action, place: Name?, actor: Name? }
-data MatchView is Json { petition: PetitionView, score: Int, shared: List<Text> }
+data MatchView is Json { petition: PetitionView, score: Int, shared: List<Text>, place_is: PlaceIs }
 data Matches is Json { matches: List<MatchView> }
 
 fn matches_for(catalog: Catalog, wanted: Search) -> Matches {
@@ -58,8 +59,8 @@ fn matches_for(catalog: Catalog, wanted: Search) -> Matches {
 }
 
 fn match_view(found: Match) -> MatchView {
-  Match { number, petition, score, shared } = found
-  MatchView { petition: view(number, petition), score, shared }
+  Match { number, petition, score, shared, place_is } = found
+  MatchView { petition: view(number, petition), score, shared, place_is }
 }
 
 // For a description that's still being typed, so it saves nothing and needs only an action.

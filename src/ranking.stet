@@ -1,6 +1,7 @@
 // Ranks the open petitions by the uncommon words that they share with a description. It's given
 // only the catalog, so drafts can't appear in a ranking or affect how rare a word seems.
 import ./catalog { Catalog, Part, Petition }
+import ./location { Location, PlaceIs }
 import ./proposal { Proposal }
 import ./thesaurus { Term, Wording }
 
@@ -9,8 +10,15 @@ pub const max_matches = 10
 // A long background shares many words with any other by chance, so only its rarest count.
 const max_detail_terms = 20
 
-// The terms of each part of a description, any of which may still be empty.
-pub data Query { action: List<Term>, details: List<Term>, place: List<Term>, actor: List<Term> }
+// The terms of each part of a description, any of which may still be empty. `location` is none if
+// it has no place yet.
+pub data Query {
+  action: List<Term>,
+  details: List<Term>,
+  place: List<Term>,
+  actor: List<Term>,
+  location: Location?,
+}
 
 pub fn query_for(catalog: Catalog, action: Str, place: Str, actor: Str, details: Str) -> Query {
   action_terms = catalog.thesaurus.terms(action)
@@ -21,11 +29,18 @@ pub fn query_for(catalog: Catalog, action: Str, place: Str, actor: Str, details:
     }),
     place: catalog.thesaurus.terms(place),
     actor: catalog.thesaurus.terms(actor),
+    location: if place.is_empty() { none } else { location.locate(catalog, place) },
   }
 }
 
 // `shared` has the description's words that counted, as they were written there.
-pub data Match { number: Int, petition: Petition, score: Int, shared: List<Text> }
+pub data Match {
+  number: Int,
+  petition: Petition,
+  score: Int,
+  shared: List<Text>,
+  place_is: PlaceIs,
+}
 
 // A term of the description, and the petitions that use it in one part. Each of them gets `points`.
 data Clue { written: Text, part: Part, holders: List<Int>, points: Int }
@@ -90,14 +105,20 @@ pub fn rank(
     }
   }
 
-  rank_by(catalog, find_clues(catalog, query), count, also)
+  rank_by(catalog, find_clues(catalog, query), query.location, count, also)
 }
 
 spec fn is_listed(matches: [Match], number: Int) -> Bool {
   any found in matches { found.number == number }
 }
 
-fn rank_by(catalog: Catalog, clues: [Clue], count: Size, also: [Int]) -> List<Match> {
+fn rank_by(
+  catalog: Catalog,
+  clues: [Clue],
+  hers: Location?,
+  count: Size,
+  also: [Int],
+) -> List<Match> {
   // Each is a published petition, with its own score.
   claim every found in result {
     catalog.petitions.row(found.number) == found.petition
@@ -130,10 +151,16 @@ fn rank_by(catalog: Catalog, clues: [Clue], count: Size, also: [Int]) -> List<Ma
   tallies = tally(clues, catalog.petitions.size())
   var numbers = best(tallies, count)
   add_others(edit numbers, also.sorted_by(number => (-tallies.scores[number], number)))
-  describe(catalog, clues, tallies, numbers)
+  describe(catalog, clues, hers, tallies, numbers)
 }
 
-fn describe(catalog: Catalog, clues: [Clue], tallies: Tally, numbers: [Int]) -> List<Match> {
+fn describe(
+  catalog: Catalog,
+  clues: [Clue],
+  hers: Location?,
+  tallies: Tally,
+  numbers: [Int],
+) -> List<Match> {
   claim result.size == numbers.size
   claim every i, found in result {
     found.number == numbers[i]
@@ -143,11 +170,13 @@ fn describe(catalog: Catalog, clues: [Clue], tallies: Tally, numbers: [Int]) -> 
 
   var matches = List<Match>()
   for number in numbers {
+    petition = catalog.petition(number)
     matches.push(Match {
       number,
-      petition: catalog.petition(number),
+      petition,
       score: tallies.scores[number],
       shared: shared_words(clues, number),
+      place_is: location.place_is(catalog, hers, petition.proposal.place),
     })
   }
 
