@@ -236,12 +236,44 @@ fn search_in(place: Str) -> Text {
 
 test "she, the search and the clerk are all told where each match is" with scenarios {
   with_map(six_places, (ann, clerk) => {
-    expected = "1 same, 2 elsewhere, 3 elsewhere, 4 wider, 5 narrower, 6 unknown"
+    expected = "1 same, 4 wider, 5 narrower, 6 unknown, 2 elsewhere, 3 elsewhere"
     path = begin(ann, potholes_in("Leeds"))
     expect placed(ann, "{path}/advice") == expected
     expect placed(anonymous(), search_in("Leeds")) == expected
     expect helpers.submit(ann, path) == 200
     expect placed(clerk, path.replace("interviews", "submissions"), "comparison") == expected
+  })
+}
+
+test "a change to the map or the synonyms applies to an interview that has begun" with scenarios {
+  with_map(six_places, (ann, clerk) => {
+    britain = begin(ann, potholes_in("Britain"))
+    expect placed(ann, "{britain}/advice").contains("4 unknown")
+    expect clerk.put("/synonyms/uk", `{"phrases":["UK","Britain"]}`).status() == 200
+    expect placed(ann, "{britain}/advice").contains("4 narrower")
+
+    leeds = begin(ann, potholes_in("Leeds"))
+    expect clerk.put("/places/york-2", `{"name":"York","within":"wales"}`).status() == 200
+    expect placed(ann, "{leeds}/advice")
+      == "1 same, 2 unknown, 4 wider, 5 narrower, 6 unknown, 3 elsewhere"
+    expect placed(ann, "{begin(ann, potholes_in("York"))}/advice").starts_with("2 same,")
+  })
+}
+
+// The scene is given Ann and her interview about Carlisle. England's petition follows fifty towns'.
+fn with_fifty_towns(scene: fn(TestClient, Str)) {
+  fifty = List.filled_by(50, i => "Town{i}")
+  with_map(fifty + ["England"], (ann, clerk) => {
+    for town in fifty { expect helpers.put_place(clerk, town, "england") == 200 }
+    scene(ann, begin(ann, potholes_in("Carlisle")))
+  })
+}
+
+test "fifty other towns don't keep England's petition from her" with scenarios {
+  with_fifty_towns((ann, path) => {
+    expected = List.filled_by(50, i => if i == 0 { 51 } else { i })
+    expect listed(ann, "{path}/advice") == expected
+    expect listed(anonymous(), search_in("Carlisle")) == expected[..10]
   })
 }
 

@@ -65,7 +65,7 @@ pub fn Comparison.is_about(self, draft: Meanings, about: About, subject: Meaning
 }
 
 // Returns the best ten matches, best first. They're followed by any of the next forty that is very
-// close, and by every petition whose aim she has judged, by score and then by age.
+// close, and by every petition whose aim she has judged, in the ranking's order.
 pub fn compare(catalog: Catalog, interview: Interview) -> List<Comparison> {
   claim every each in result { each.verdict == interview.verdicts.get(each.found.number) }
 
@@ -92,7 +92,7 @@ pub fn compare(catalog: Catalog, interview: Interview) -> List<Comparison> {
     interview.verdicts.has(found.number) or is_very_close(catalog, draft, found.petition.proposal)
   })
 
-  var matches = best + further.sorted_by(found => (-found.score, found.number))
+  var matches = best + further.sorted_by(found => found.rank_key())
   matches.retain(found => found.number != interview.published_as())
 
   prove every at, found in ranked {

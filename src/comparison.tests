@@ -122,6 +122,17 @@ test "nothing below the fiftieth is brought in" {
     == List.filled_by(50, i => i + 2)
 }
 
+test "of the judged petitions that no longer match, those that are elsewhere come last" {
+  var catalog = helpers.on_map(["York", "Cardiff", "Narnia"])
+  for number in [2, 3] {
+    _ = catalog.petitions.update(number, petition => { petition.is_open = false })
+  }
+
+  var interview = interview_on(potholes_in("Leeds"))
+  for number in [2, 3] { interview.judge(number, Verdict { aim: :different }) }
+  expect compare(catalog, interview).map(each => each.found.number) == [1, 3, 2]
+}
+
 // The route refuses such a topic, but a later release may count more words as filler.
 test "a saved no to a topic that has become filler sets no petition aside" {
   var interview = interview_on(asking("Ban fireworks"))

@@ -7,6 +7,7 @@ import ./catalog { Catalog }
 import ./comparison { Comparison }
 import ./helpers { asking, catalog_of }
 import ./interview { Aim, Choice, Fact, Interview, Verdict }
+import ./places
 import ./proposal { Proposal }
 import ./ranking
 import ./thesaurus { Synonyms }
@@ -36,6 +37,18 @@ fn catalog_from(published: [Sketch]) -> Catalog {
   catalog
 }
 
+// Leeds and York lie within Hull, and Bath isn't on the map.
+fn add_map(edit catalog: Catalog) {
+  catalog.map.entries.insert("hull", places.Place { name: "Hull" })
+  for name in ["leeds", "york"] {
+    catalog.map.entries.insert(name, places.Place { name, within: "hull" })
+  }
+}
+
+fn is_elsewhere(catalog: Catalog, hers: Place, theirs: Place) -> Bool {
+  catalog.map.entries.size() > 0 and (hers, theirs) is (:leeds, :york) | (:york, :leeds)
+}
+
 fn count_shared(words: [Text], other: Sketch) -> Int {
   theirs = other.subject().map(word => word.replace("outlaw", "ban"))
   words.count(word => theirs.has(word.replace("outlaw", "ban")))
@@ -55,7 +68,13 @@ fn plain_matches(
   Proposal { action, place, actor, details } = draft.proposal()
   query = ranking.query_for(catalog, action, place, actor, details)
   by_score = ranking.rank(catalog, query, also: List.filled_by(published.size, i => i + 1))
-    .sorted_by(found => (-found.score, found.number))
+    .sorted_by(found => {
+      (
+        is_elsewhere(catalog, draft.place, published[found.number - 1].place),
+        -found.score,
+        found.number,
+      )
+    })
     .map(found => found.number)
   ranked = by_score.filter(number => count_shared(draft.subject(), published[number - 1]) > 0)
 
@@ -74,8 +93,14 @@ test "the ten are followed by the very close of the next forty, and by those tha
   draft: Sketch,
   chosen: [Number; 4],
 ) {
-  for count in [size, petition_count] {
-    catalog = catalog_from(published[..count])
+  for (count, has_map) in [
+    (size, false),
+    (petition_count, false),
+    (size, true),
+    (petition_count, true),
+  ] {
+    var catalog = catalog_from(published[..count])
+    if has_map { add_map(edit catalog) }
     judged = chosen.filter(number => number <= count).map(number => Int(number))
     var interview = Interview(draft.proposal(), Moment.epoch())
     for number in judged { interview.judge(number, Verdict { aim: :different }) }

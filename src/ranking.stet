@@ -42,6 +42,9 @@ pub data Match {
   place_is: PlaceIs,
 }
 
+// The better of two matches has the lower key.
+pub fn Match.rank_key(self) -> (Bool, Int, Int) { (@place_is is :elsewhere, -@score, @number) }
+
 // A term of the description, and the petitions that use it in one part. Each of them gets `points`.
 data Clue { written: Text, part: Part, holders: List<Int>, points: Int }
 
@@ -67,13 +70,29 @@ spec fn is_related_by(clues: [Clue], number: Int) -> Bool {
   any clue in clues { clue.part is :subject and clue.holders.has(number) }
 }
 
-spec fn ranks_above(clues: [Clue], one: Int, other: Int) -> Bool {
-  score_of(clues, one) > score_of(clues, other)
-    or (score_of(clues, one) == score_of(clues, other) and one < other)
+spec fn is_elsewhere(catalog: Catalog, hers: Location?, number: Int) -> Bool {
+  catalog.petitions.row(number) is some(petition)
+    and location.place_is(catalog, hers, petition.proposal.place) == :elsewhere
 }
 
-// Returns the best `count` matches, best first, and the older first in a tie. Sharing only a place
-// or an actor doesn't make a match. The petitions in `also` follow, if they aren't among the best.
+spec fn ranks_above(
+  catalog: Catalog,
+  hers: Location?,
+  clues: [Clue],
+  one: Int,
+  other: Int,
+) -> Bool {
+  if is_elsewhere(catalog, hers, one) != is_elsewhere(catalog, hers, other) {
+    is_elsewhere(catalog, hers, other)
+  } else {
+    score_of(clues, one) > score_of(clues, other)
+      or (score_of(clues, one) == score_of(clues, other) and one < other)
+  }
+}
+
+// Returns the best `count` matches, best first, and the older first in a tie. Those that are
+// elsewhere rank after all the others. Sharing only a place or an actor doesn't make a match. The
+// petitions in `also` follow, if they aren't among the best.
 pub fn rank(
   catalog: Catalog,
   query: Query,
@@ -88,12 +107,17 @@ pub fn rank(
       or uses_any(catalog, found.number, :subject, query.details)
   }
 
-  // Apart from those in `also`, there are at most `count`, by score and then by age.
+  // Apart from those in `also`, there are at most `count`. Those that are elsewhere come last, and
+  // each group goes by score and then by age.
   claim every j, found in result {
     if not also.has(found.number) {
       j < count and every i in 0..j {
-        result[i].score > found.score
-          or (result[i].score == found.score and result[i].number < found.number)
+        if (result[i].place_is == :elsewhere) != (found.place_is == :elsewhere) {
+          found.place_is == :elsewhere
+        } else {
+          result[i].score > found.score
+            or (result[i].score == found.score and result[i].number < found.number)
+        }
       }
     }
   }
@@ -133,7 +157,9 @@ fn rank_by(
 
   claim every j, found in result {
     if j < count and found.number >= 1 and is_related_by(clues, found.number) {
-      every i in 0..j { ranks_above(clues, result[i].number, found.number) }
+      every i in 0..j {
+        ranks_above(catalog, hers, clues, result[i].number, found.number)
+      }
     } else {
       also.has(found.number)
     }
@@ -142,15 +168,17 @@ fn rank_by(
   // A related petition is only left out for `count` that rank above it, and none of `also` is.
   claim every number: Int {
     if number >= 1 and is_related_by(clues, number) and not is_listed(result, number) {
-      result.size >= count and every i in 0..count { ranks_above(clues, result[i].number, number) }
+      result.size >= count
+        and every i in 0..count { ranks_above(catalog, hers, clues, result[i].number, number) }
     }
   }
 
   claim every number in also { is_listed(result, number) }
 
   tallies = tally(clues, catalog.petitions.size())
-  var numbers = best(tallies, count)
-  add_others(edit numbers, also.sorted_by(number => (-tallies.scores[number], number)))
+  var numbers = elsewhere_last(catalog, hers, related_by_score(tallies), count)
+  others = also.sorted_by(number => (-tallies.scores[number], number))
+  add_others(edit numbers, elsewhere_last(catalog, hers, others, others.size))
   describe(catalog, clues, hers, tallies, numbers)
 }
 
@@ -245,8 +273,7 @@ spec fn Tally.puts_above(self, one: Int, other: Int) -> Bool {
     and (a > b or (a == b and one < other))
 }
 
-fn best(tallies: Tally, count: Size) -> List<Int> {
-  claim result.size <= count
+fn related_by_score(tallies: Tally) -> List<Int> {
   claim every number in result {
     1 <= number < tallies.scores.size and tallies.is_related.get(number) == true
   }
@@ -256,9 +283,7 @@ fn best(tallies: Tally, count: Size) -> List<Int> {
   }
 
   claim every other in 1..tallies.scores.size {
-    if tallies.is_related.get(other) == true and not result.has(other) {
-      result.size == count and every number in result { tallies.puts_above(number, other) }
-    }
+    if tallies.is_related.get(other) == true { result.has(other) }
   }
 
   var numbers = List<Int>()
@@ -275,8 +300,23 @@ fn best(tallies: Tally, count: Size) -> List<Int> {
   }
 
   numbers.sort_by_int(number => -tallies.scores[number])
-  numbers.truncate(count)
   numbers
+}
+
+// Moves the petitions that are elsewhere to the end, and returns the first `count`. Finding a place
+// on the map is slow, so it finds each one once, and no more of them than it has to.
+fn elsewhere_last(catalog: Catalog, hers: Location?, numbers: [Int], count: Size) -> List<Int> {
+  if hers?.is_on_map() != true { return numbers.first_items(count) }
+
+  var near = List<Int>(), far = List<Int>(), known = Map<Text, PlaceIs>()
+  for number in numbers {
+    if near.size == count { break }
+    place = catalog.petition(number).proposal.place
+    if not known.has(place) { known[place] = location.place_is(catalog, hers, place) }
+    if known.get(place) == :elsewhere { far.push(number) } else { near.push(number) }
+  }
+
+  near + far.first_items(count - near.size)
 }
 
 // A word of her action is worth the most, and more again if it's in the petition's action too.

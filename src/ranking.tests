@@ -129,6 +129,16 @@ test "only the ten best are listed" {
   expect order(catalog, asking("Ban fireworks")) == [12, 1, 2, 3, 4, 5, 6, 7, 8, 9]
 }
 
+test "a petition for elsewhere keeps its score, and ranks after one with a lower score" {
+  var catalog = helpers.on_map(["York"])
+  _ = catalog.publish(asking("Fix roofs", "Narnia"), Moment.epoch())
+  unmapped = Catalog { petitions: copy catalog.petitions }
+  draft = helpers.potholes_in("Leeds")
+  expect order(unmapped, draft) == [1, 2] and order(catalog, draft) == [2, 1]
+  expect matches(catalog, draft).map(found => found.score)
+    == matches(unmapped, draft).map(found => found.score).reversed()
+}
+
 test "only the rarest words of long details count" {
   rare = List.filled_by(20, i => "w{i}").join(" ")
   catalog = catalog_of([asking("Roads", details: rare), asking("Roads"), asking("Trees")])
