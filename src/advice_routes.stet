@@ -68,11 +68,15 @@ fn advise(catalog: Catalog, interview: Interview) -> Advice {
     }
   }
 
-  // Unless her interview is full, she's only advised to submit once her answers have ruled out
-  // every close match that she's shown.
+  // Unless her interview is full, she's only advised to submit once her answers or the map have
+  // ruled out every close match that she's shown. Her "yes" to a place beats the map.
   claim if result.next is :submit(_) and interview.verdicts.size < 100 {
     every each in result.matches {
-      not each.is_close or each.aim is not none or any fact in each.facts { fact.answer is :no }
+      not each.is_close
+        or each.aim is not none
+        or any fact in each.facts { fact.answer is :no }
+        or (each.place_is == :elsewhere
+          and every fact in each.facts { fact.about != :place or fact.answer != :yes })
     }
   }
 

@@ -277,6 +277,39 @@ test "fifty other towns don't keep England's petition from her" with scenarios {
   })
 }
 
+test "she's asked at once about England's petition, and never about the fifty towns"
+    with scenarios {
+  (aim, ending) = each(("same", "join"), ("opposite", "submit"))
+  with_fifty_towns((ann, path) => {
+    expect answer_next(ann, path, aim).starts_with("Petition 51 says")
+    advice = ann.get("{path}/advice")
+    expect advice.text_at("next.type") == ending
+    if ending == "join" { expect advice.int_at("next.petition") == 51 }
+  })
+}
+
+fn say(citizen: TestClient, path: Str, about: Str, subject: Str, answer: Str) -> Int {
+  body = json.object().put("about", about).put("subject", subject).put("answer", answer).finish()
+  citizen.post("{path}/answers", body).status()
+}
+
+test "her own answers beat the map, and leave the order as it was" with scenarios {
+  with_map(six_places, (ann, _) => {
+    path = begin(ann, potholes_in("Carlisle"))
+    expect listed(ann, "{path}/advice") == [4, 6, 1, 2, 3, 5]
+    for (place, answer) in [("England", "no"), ("Narnia", "no"), ("York", "yes")] {
+      expect say(ann, path, "place", place, answer) == 200
+    }
+
+    expect listed(ann, "{path}/advice") == [4, 6, 1, 2, 3, 5]
+    expect ann.get("{path}/advice").text_at("next.text").starts_with("Petition 2 says")
+    expect say_aim(ann, path, 3, "same") == 200
+    advice = ann.get("{path}/advice")
+    expect advice.text_at("next.type") == "join" and advice.int_at("next.petition") == 3
+    expect ann.post("{path}/outcome", `{"type":"join","petition":3}`).status() == 200
+  })
+}
+
 // The second place is an accent alone, which is spelled like no place at all once it's folded.
 test "to a search with no place, every place is unknown" with scenarios {
   with_map(["Leeds", "\u{301}"], (_, _) => {

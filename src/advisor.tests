@@ -1,5 +1,5 @@
 import ./authorities { Authority }
-import ./helpers { asking, catalog_of }
+import ./helpers { asking, catalog_of, on_map, potholes_in, six_places }
 import ./interview { About, Aim, Choice, Fact, Verdict }
 import ./proposal { Proposal }
 import ./thesaurus { Synonyms }
@@ -116,6 +116,44 @@ test "nor does a no to another petition's actor" {
 test "a further match isn't asked about while one of the ten is left" {
   catalog = catalog_of(helpers.pothole_petitions())
   expect transcript(catalog, helpers.potholes_in("Leeds"), ["same"]) == ["aim 1", "join 1"]
+}
+
+test "she's only asked about a place that's narrower or unknown" {
+  expect transcript(on_map(six_places), potholes_in("Leeds"), [
+    "different", "different", "no", "no",
+  ]) == ["aim 1", "aim 4", "place Headingley", "place Narnia", "submit"]
+}
+
+test "nor is she asked about another name for her own entry" {
+  var catalog = on_map(["Albion"])
+  for name in ["Albion", "Blighty"] {
+    catalog.thesaurus.lists.insert(name, Synonyms(["England", name]))
+  }
+
+  expect transcript(catalog, potholes_in("Blighty"), []) == ["aim 1"]
+}
+
+test "a petition for a wider place is still asked about in every other way" {
+  var catalog = on_map([])
+  _ = catalog.publish(asking("Fix potholes", "UK", "Councils"), Moment.epoch())
+  expect transcript(catalog, potholes_in("Leeds"), ["yes", "same"])
+    == ["actor Councils", "aim 1", "join 1"]
+}
+
+test "only a yes to its place brings back a petition that's elsewhere, and then it comes last" {
+  (about, subject, answer, expected) = each(
+    (About.place, "York", Choice.yes, "aim 1"),
+    (:place, "York", :unsure, "submit"),
+    (:place, "England", :yes, "submit"),
+    (:actor, "Government", :yes, "submit"),
+  )
+
+  catalog = on_map(["York", "England"])
+  var interview = Interview(potholes_in("Leeds"), Moment.epoch())
+  interview.learn(Fact { about, subject, answer })
+  expect describe(step_for(catalog, interview)) == "aim 2"
+  interview.judge(2, Verdict { aim: :different })
+  expect describe(step_for(catalog, interview)) == expected
 }
 
 test "she's asked about three topics at most" {

@@ -47,9 +47,13 @@ pub data Comparison {
   facts: List<Fact>,  // her other answers that bear on it
 }
 
-// For claims: whether she has yet to say anything that rules it out.
+// For claims: whether neither her answers nor the map have ruled it out.
 pub spec fn Comparison.is_left(self) -> Bool {
-  @is_close and @verdict is none and every fact in @facts { fact.answer != :no }
+  @is_close
+    and @verdict is none
+    and every fact in @facts { fact.answer != :no }
+    and (@found.place_is != :elsewhere
+      or any fact in @facts { fact.about == :place and fact.answer == :yes })
 }
 
 // Whether an answer about this topic, place or actor is an answer about the petition. Where that

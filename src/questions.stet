@@ -25,8 +25,7 @@ pub fn next(catalog: Catalog, interview: Interview, matches: [Comparison]) -> Qu
 
   is_past_ten = not matches.any(each => is_undecided(each) and not each.is_further)
   remaining = matches.filter(each => is_undecided(each) and each.is_further == is_past_ten)
-  leader =
-    try remaining.max_by(each => (topics_confirmed(each), each.found.score, -each.found.number))
+  leader = try remaining.min_by(each => (-topics_confirmed(each), each.found.rank_key()))
   differences = open_differences(catalog, interview, remaining)
 
   // A question that bears on only one petition is no quicker than asking about that petition.
@@ -42,11 +41,13 @@ pub fn next(catalog: Catalog, interview: Interview, matches: [Comparison]) -> Qu
 }
 
 // A "no" sets a petition aside. A "yes" to a topic doesn't set the others aside, since they may
-// say it in other words.
+// say it in other words. One that's elsewhere is set aside until she says "yes" to its place.
 fn is_undecided(compared: Comparison) -> Bool {
   compared.is_close
     and compared.verdict is none
     and not compared.facts.any(fact => fact.answer is :no)
+    and (compared.found.place_is is not :elsewhere
+      or compared.facts.any(fact => fact.about is :place and fact.answer is :yes))
 }
 
 fn topics_confirmed(compared: Comparison) -> Int {
@@ -96,7 +97,7 @@ fn open_differences(
 fn unshared(compared: Comparison, about: About) -> List<Text> {
   theirs = compared.found.petition.proposal
   match about {
-    :place => if compared.same_place { [] } else { [theirs.place] }
+    :place => if compared.found.place_is is :narrower | :unknown { [theirs.place] } else { [] }
     :actor => if compared.same_actor { [] } else { [theirs.actor] }
     :topic => compared.only_in_petition
     :authority => []
