@@ -90,6 +90,7 @@ fn advise(catalog: Catalog, interview: Interview) -> Advice {
         asked.about == about.name
           and interview.takes_new_fact(about, subject)
           and (about is not :authority or catalog.directory.entries.row(subject) is not none)
+          and (about is not :part or subject == interview.proposal.place)
       }
       else => false
     }

@@ -310,6 +310,30 @@ test "her own answers beat the map, and leave the order as it was" with scenario
   })
 }
 
+test "her answer about a part of her place is kept, shown, changed and forgotten like any other"
+    with scenarios {
+  with_map(six_places, (ann, _) => {
+    path = begin(ann, potholes_in("UK"))
+    asked = ann.get("{path}/advice")
+    expect asked.text_at("next.about") == "part" and asked.text_at("next.subject") == "UK"
+    expect asked.json_at("next.bears_on") == "[1,2,3,4,5]"
+    for other in ["Wales", "uk"] { expect say(ann, path, "part", other, "no") == 400 }
+    expect answer_next(ann, path, "no")
+      == "Some similar petitions cover only part of “UK”. Would one of those do?"
+
+    (advice, no) = (ann.get("{path}/advice"), `[{"about":"part","subject":"UK","answer":"no"}]`)
+    expect advice.text_at("next.subject") == "Narnia" and ann.get(path).json_at("facts") == no
+    expect advice.json_at("matches.4.facts") == no and advice.json_at("matches.5.facts") == "[]"
+
+    expect say(ann, path, "part", "UK", "yes") == 200 and ann.get(path).int_at("facts.size") == 1
+    expect ann.get("{path}/advice").text_at("next.subject") == "Leeds"
+
+    reworded = json.encode(asking("Fix all potholes", "UK", "Government"))
+    expect ann.put("{path}/proposal", reworded).status() == 200
+    expect ann.get("{path}/advice").text_at("next.about") == "part"
+  })
+}
+
 // The second place is an accent alone, which is spelled like no place at all once it's folded.
 test "to a search with no place, every place is unknown" with scenarios {
   with_map(["Leeds", "\u{301}"], (_, _) => {

@@ -36,6 +36,7 @@ pub fn next_step(catalog: Catalog, interview: Interview, matches: [Comparison]) 
 
   claim if result is :ask(:difference(asked)) {
     interview.takes_new_fact(asked.about, asked.subject)
+      and (asked.about != :part or asked.subject == interview.proposal.place)
   }
 
   claim if result is :offer(id) { interview.takes_new_fact(:authority, id) }

@@ -156,6 +156,42 @@ test "only a yes to its place brings back a petition that's elsewhere, and then 
   expect describe(step_for(catalog, interview)) == expected
 }
 
+test "one question stands for the places within hers, and comes only once" {
+  (catalog, draft) = (on_map(six_places), potholes_in("UK"))
+  expect transcript(catalog, draft, ["no", "no"]) == ["part UK", "place Narnia", "submit"]
+  expect transcript(catalog, draft, [each("yes", "unsure"), "no", "no", "no", "no", "no", "no"])
+    == ["part UK"] + six_places.map(place => "place {place}") + ["submit"]
+}
+
+test "it's only asked in place of a narrower place, while two narrower entries are left" {
+  var catalog = on_map(["Narnia", "Leeds", "Loiners"])
+  catalog.thesaurus.lists.insert("leeds", Synonyms(["Leeds", "Loiners"]))
+  draft = potholes_in("England")
+  expect transcript(catalog, draft, ["no"]) == ["place Leeds", "place Narnia"]
+
+  catalog = on_map(["Narnia", "Leeds", "Headingley"])
+  expect transcript(catalog, draft, ["no"]) == ["place Narnia", "part England"]
+  var interview = Interview(draft, Moment.epoch())
+  for number in [1, 3] { interview.judge(number, Verdict { aim: :different }) }
+  expect describe(step_for(catalog, interview)) == "place Leeds"
+}
+
+test "it bears on the further matches too" {
+  catalog = on_map(["Leeds"] + List.filled_by(9, i => "Town{i}") + ["York"])
+  step = step_for(catalog, Interview(potholes_in("England"), Moment.epoch()))
+  expect step is :ask(:difference(asked)) and asked.about is :part and asked.petitions == [1, 11]
+}
+
+test "it's only asked if her answer has room" {
+  (fact_count, expected) = each((99, "part UK"), (100, "aim 1"))
+  var interview = Interview(potholes_in("UK"), Moment.epoch())
+  for i in 0..fact_count {
+    interview.learn(Fact { about: :actor, subject: "w{i}", answer: :no })
+  }
+
+  expect describe(step_for(on_map(six_places), interview)) == expected
+}
+
 test "she's asked about three topics at most" {
   actions =
     ["loud", "garden", "night", "weekday"].flat_map(word => List.filled(2, "Ban {word} fireworks"))
@@ -283,6 +319,7 @@ fn differs_in(compared: Comparison, about: About) -> Bool {
     :place => not compared.same_place
     :actor => not compared.same_actor
     :authority => false
+    :part => compared.found.place_is is :narrower
   }
 }
 

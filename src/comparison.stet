@@ -29,7 +29,7 @@ fn Meanings.involves(self, about: About, subject: Meaning) -> Bool {
     :topic => not subject.words.is_empty() and subject.is_in(@action.stems)
     :place => @place.is_same_as(subject)
     :actor => @actor.is_same_as(subject)
-    :authority => false
+    :authority | :part => false
   }
 }
 
@@ -60,11 +60,12 @@ pub spec fn Comparison.is_left(self) -> Bool {
 // has a synonym of what she wrote, it means what she does. So if she wrote "GPs", a "no" to
 // "family" says nothing about a petition for family doctors.
 pub fn Comparison.is_about(self, draft: Meanings, about: About, subject: Meaning) -> Bool {
+  if about is :part { return @found.place_is is :narrower }
   @meanings.involves(about, subject) and match about {
     :topic => subject.is_in(@topics)
     :place => not @same_place or draft.involves(about, subject)
     :actor => not @same_actor or draft.involves(about, subject)
-    :authority => false
+    :authority | :part => false
   }
 }
 

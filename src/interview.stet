@@ -14,8 +14,9 @@ pub type Aim = same | opposite | different
 pub data Verdict { aim: Aim, note: Note = "" }
 
 // Whether a topic, a place or an actor suits her, which can bear on many petitions, or whether she
-// would approach an authority, whose id is then the subject.
-pub type About = topic | place | actor | authority
+// would approach an authority, whose id is then the subject. `part` is whether a petition for only
+// part of her place would do, and its subject is her place.
+pub type About = topic | place | actor | authority | part
 pub type Choice = yes | no | unsure
 pub data Fact { about: About, subject: Action, answer: Choice }
 pub Fact is Json

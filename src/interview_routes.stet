@@ -171,6 +171,7 @@ type Answer =
   | place(FactAnswer)
   | actor(FactAnswer)
   | authority(FactAnswer)
+  | part(FactAnswer)
 
 Answer is Json { tag = :member("about") }
 
@@ -184,6 +185,8 @@ spec fn Answer.is_new_to(self, interview: Interview, catalog: Catalog) -> Bool {
     :actor(given) => interview.takes_new_fact(:actor, given.subject)
     :authority(given) => interview.takes_new_fact(:authority, given.subject)
       and catalog.directory.entries.row(given.subject) is not none
+    :part(given) =>
+      interview.takes_new_fact(:part, given.subject) and given.subject == interview.proposal.place
   }
 }
 
@@ -227,6 +230,11 @@ fn answer(caller: SignedIn<Text>, request: Request, id: Uuid, sent: Answer) -> R
       :authority(given) => {
         _ = listed_authority(catalog, given.subject)
         interview.learn(given.as_fact(:authority))
+      }
+      :part(given) => {
+        is_hers = given.subject == interview.proposal.place
+        error.check(is_hers, "the subject has to be the draft's place, as it was written")
+        interview.learn(given.as_fact(:part))
       }
     })
   })

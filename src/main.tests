@@ -39,8 +39,9 @@ fn set_up_customer(name: Str) -> Customer {
   expect say_aim(citizen, path, 1, "opposite") == 200
   note = `{"about":"aim","petition":2,"answer":"different","note":"Mine is about noise"}`
   expect citizen.post("{path}/answers", note).status() == 200
-  for about in ["topic", "place", "actor"] {
-    fact = json.object().put("about", about).put("subject", "York").put("answer", "yes").finish()
+  for about in ["topic", "place", "actor", "part"] {
+    subject = if about == "part" { "England" } else { "York" }
+    fact = json.object().put("about", about).put("subject", subject).put("answer", "yes").finish()
     expect citizen.post("{path}/answers", fact).status() == 200
   }
 

@@ -84,6 +84,7 @@ fn yes_or_no(
   text = match about {
     :place =>
       "You named “{draft.place}”. Would a petition about “{subject}” cover the place you mean?"
+    :part => "Some similar petitions cover only part of “{subject}”. Would one of those do?"
     :actor => "You want “{draft.actor}” to act. Would action by “{subject}” do as well?"
     // This mustn't ask what she wants. If she's against a ban, "no" would lose "Do not ban it".
     :topic =>

@@ -2,16 +2,18 @@
 import ./catalog { Catalog }
 import ./comparison { Comparison }
 import ./interview { About, Choice, Interview }
+import ./location
 
 // Topics are picked by counting words, so they're the likeliest questions to be beside the point.
 const max_topic_questions = 3
 
-// `petitions` are the remaining matches that have this topic, place or actor.
+// `petitions` are the remaining matches that have this topic, place or actor, or are for a part of
+// this place.
 pub data Difference { about: About, subject: Text, petitions: List<Int> }
 pub type Question = aim(Int) | difference(Difference)
 
-// Returns none once she has accounted for every close match. The further ones have no part in a
-// question while one of the best ten is left.
+// Returns none once she has accounted for every close match. While one of the best ten is left,
+// the further ones only count towards the question about a part of her place.
 pub fn next(catalog: Catalog, interview: Interview, matches: [Comparison]) -> Question? {
   claim (result is none) == every each in matches { not each.is_left() }
 
@@ -21,6 +23,7 @@ pub fn next(catalog: Catalog, interview: Interview, matches: [Comparison]) -> Qu
 
   claim if result is some(:difference(asked)) {
     interview.takes_new_fact(asked.about, asked.subject)
+      and (asked.about != :part or asked.subject == interview.proposal.place)
   }
 
   is_past_ten = not matches.any(each => is_undecided(each) and not each.is_further)
@@ -31,13 +34,34 @@ pub fn next(catalog: Catalog, interview: Interview, matches: [Comparison]) -> Qu
   // A question that bears on only one petition is no quicker than asking about that petition.
   wide = differences.filter(each => each.petitions.size >= 2)
   widest = wide.min_by(each => (-evenness(each, remaining.size), -each.petitions.size))
-  if widest is some(difference) { return :difference(difference) }
-
   own = differences.first_where(each => {
     each.about is not :topic and each.petitions.has(leader.found.number)
   })
 
-  if own is some(difference) { :difference(difference) } else { :aim(leader.found.number) }
+  chosen = widest else own else return :aim(leader.found.number)
+  :difference(part_instead_of(chosen, catalog, interview, matches) else chosen)
+}
+
+// One question can stand for those about several places within hers.
+fn part_instead_of(
+  chosen: Difference,
+  catalog: Catalog,
+  interview: Interview,
+  matches: [Comparison],
+) -> Difference? {
+  if chosen.about is not :place or interview.facts.any(fact => fact.about is :part) { return none }
+
+  narrower = matches.filter(each => is_undecided(each) and each.found.place_is is :narrower)
+  places = narrower.map(each => each.found.petition.proposal.place)
+  if not places.has(chosen.subject) { return none }
+
+  // Two places have the same chain only if they're the same entry.
+  if Set.of(places.map(place => location.locate(catalog, place).chain)).size < 2 { return none }
+  Difference {
+    about: :part,
+    subject: interview.proposal.place,
+    petitions: narrower.map(each => each.found.number),
+  }
 }
 
 // A "no" sets a petition aside. A "yes" to a topic doesn't set the others aside, since they may
@@ -66,7 +90,9 @@ fn open_differences(
   interview: Interview,
   remaining: [Comparison],
 ) -> List<Difference> {
-  claim every each in result { interview.takes_new_fact(each.about, each.subject) }
+  claim every each in result {
+    each.about != :part and interview.takes_new_fact(each.about, each.subject)
+  }
 
   if not interview.has_room_for_fact() { return [] }
 
@@ -100,6 +126,6 @@ fn unshared(compared: Comparison, about: About) -> List<Text> {
     :place => if compared.found.place_is is :narrower | :unknown { [theirs.place] } else { [] }
     :actor => if compared.same_actor { [] } else { [theirs.actor] }
     :topic => compared.only_in_petition
-    :authority => []
+    :authority | :part => []
   }
 }
