@@ -1,7 +1,9 @@
 // Decides what comes next in an interview: a question, or one of its endings.
+import ./authorities
 import ./catalog { Catalog }
 import ./comparison { Comparison }
 import ./interview { Interview }
+import ./location
 import ./questions { Question }
 
 // `offer` asks whether she would approach the authority with this id. `full` is like `submit`, when
@@ -81,7 +83,8 @@ fn chosen_authority(catalog: Catalog, interview: Interview) -> Text? {
 
 fn authority_to_offer(catalog: Catalog, interview: Interview) -> Text? {
   draft = comparison.meanings_of(catalog, interview.proposal)
-  suggested = catalog.directory.suggest(draft.action, draft.place, draft.actor)
+  place = location.locate(catalog, interview.proposal.place)
+  suggested = authorities.suggest(catalog, draft.action, place, draft.actor)
   suggested.first_where(id => {
     not interview.facts.any(fact => fact.about is :authority and fact.subject == id)
   })

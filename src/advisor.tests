@@ -1,4 +1,4 @@
-import ./authorities { Authority }
+import ./authorities { Authority, Names }
 import ./helpers { asking, catalog_of, on_map, potholes_in, six_places }
 import ./interview { About, Aim, Choice, Fact, Verdict }
 import ./proposal { Proposal }
@@ -219,6 +219,28 @@ test "once no petition is left, other authorities are offered, and she may turn 
   expect transcript(catalog, draft, ["different", "no", "yes"])
     == ["aim 1", "offer council", "offer highways", "approach highways"]
   expect transcript(catalog, draft, ["different", "no", "unsure"]).last() == "submit"
+}
+
+test "she's offered the authorities for her place or a wider one, the nearest first" {
+  var catalog = on_map([])
+  rows: List<(Text, Text, Names)> = [
+    ("a", "Roads Agency", []),
+    ("b", "National Highways", ["England"]),
+    ("c", "Leeds City Council", ["Leeds"]),
+    ("d", "York Council", ["York"]),
+  ]
+
+  for (id, name, places) in rows {
+    entry = Authority { name, contact: "By post", topics: ["potholes"], places }
+    catalog.directory.entries.insert(id, entry)
+  }
+
+  expect transcript(catalog, potholes_in("Headingley"), ["no", "no", "no"])
+    == ["offer c", "offer b", "offer a", "submit"]
+  expect transcript(catalog, potholes_in("England"), ["no", "no"])
+    == ["offer b", "offer a", "submit"]
+  expect transcript(catalog, potholes_in("North Leeds"), ["no", "no"])
+    == ["offer c", "offer a", "submit"]
 }
 
 test "of two authorities that she has accepted, the later stands" {

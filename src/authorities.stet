@@ -1,5 +1,7 @@
 // The clerks' directory of other bodies that a citizen could approach.
 import server/store
+import ./catalog { Catalog }
+import ./location { Location }
 import ./proposal { Action, Name }
 import ./thesaurus { Meaning }
 import ./words
@@ -34,35 +36,47 @@ pub Directory is store.Tables
 // In the order that they're suggested.
 type Fit = named | local | general
 
-data Said { action: Set<Text>, place: Set<Text>, actor: Set<Text> }
+data Said { action: Set<Text>, place: Set<Text>, actor: Set<Text>, location: Location }
 
 // Returns the ids of the authorities that she has named, or that deal with her action in her place.
-pub fn Directory.suggest(self, action: Meaning, place: Meaning, actor: Meaning) -> List<Text> {
+pub fn suggest(catalog: Catalog, action: Meaning, place: Location, actor: Meaning) -> List<Text> {
   said = Said {
     action: action.implied_stems(),
-    place: place.implied_stems(),
+    place: place.meaning.implied_stems(),
     actor: actor.implied_stems(),
+    location: place,
   }
 
   var ids = Set<Text>()
   for stem in said.action.union(said.actor) {
-    ids.extend(@entries.all_with_key(it => it.first_stem, stem).keys())
+    ids.extend(catalog.directory.entries.all_with_key(it => it.first_stem, stem).keys())
   }
 
-  var fitting = List<(Int, Text)>()
-  for (id, authority) in @entries.get_all(ids.keys()) {
-    if authority.fit(said) is some(fit) { fitting.push((Int(fit), id)) }
+  var fitting = List<(Int, Int, Text)>()
+  for (id, authority) in catalog.directory.entries.get_all(ids.keys()) {
+    if authority.fit(catalog, said) is some((fit, steps)) { fitting.push((Int(fit), steps, id)) }
   }
 
   fitting.sort()
-  fitting.first_items(max_suggestions).map(((_, id)) => id)
+  fitting.first_items(max_suggestions).map(((_, _, id)) => id)
 }
 
-fn Authority.fit(self, said: Said) -> Fit? {
-  if mentions(said.actor, @name) { return :named }
+// Also returns the steps up the map from her place to the nearest of a local one's.
+fn Authority.fit(self, catalog: Catalog, said: Said) -> (Fit, Int)? {
+  if mentions(said.actor, @name) { return (:named, 0) }
   if not @topics.any(topic => mentions(said.action, topic)) { return none }
-  if @places.is_empty() { return :general }
-  if @places.any(area => mentions(said.place, area)) { :local } else { none }
+  if @places.is_empty() { return (:general, 0) }
+  (:local, try @places.filter_map(area => steps_to(area, catalog, said)).min())
+}
+
+// Returns none unless `area` counts as her place. The map decides if both are on it.
+fn steps_to(area: Str, catalog: Catalog, said: Said) -> Int? {
+  if said.location.is_on_map() {
+    theirs = location.locate(catalog, area)
+    if theirs.is_on_map() { return said.location.steps_up_to(theirs) }
+  }
+
+  if mentions(said.place, area) { 0 } else { none }
 }
 
 // A phrase has no stems if its words have become filler since it was saved.

@@ -1,8 +1,15 @@
-import ./thesaurus { Synonyms, Thesaurus }
+import ./helpers { on_map }
+import ./places { Place }
+import ./thesaurus { Synonyms }
+
+fn suggested(catalog: Catalog, action: Str, place: Str, actor: Str = "Parliament") -> List<Text> {
+  (wanted, named) = (catalog.thesaurus.meaning(action), catalog.thesaurus.meaning(actor))
+  suggest(catalog, wanted, location.locate(catalog, place), named)
+}
 
 fn suggestions(action: Str, place: Str, actor: Str) -> List<Text> {
-  var thesaurus = Thesaurus {}, directory = Directory {}
-  thesaurus.lists.insert("bins", Synonyms(["bin collection", "rubbish"]))
+  var catalog = Catalog {}
+  catalog.thesaurus.lists.insert("bins", Synonyms(["bin collection", "rubbish"]))
   rows: List<(Text, Text, List<Name>, List<Name>)> = [
     ("highways", "National Highways", ["potholes"], []),
     ("leeds", "Leeds Council", ["potholes", "bin collections"], ["Leeds", "Otley"]),
@@ -11,10 +18,10 @@ fn suggestions(action: Str, place: Str, actor: Str) -> List<Text> {
   ]
 
   for (id, name, topics, places) in rows {
-    directory.entries.insert(id, Authority { name, contact: "By post", topics, places })
+    catalog.directory.entries.insert(id, Authority { name, contact: "By post", topics, places })
   }
 
-  directory.suggest(thesaurus.meaning(action), thesaurus.meaning(place), thesaurus.meaning(actor))
+  suggested(catalog, action, place, actor)
 }
 
 test "an authority is suggested for its topics in its places, the local one first" {
@@ -32,11 +39,41 @@ test "one that she names comes first, whatever the topic, and there are at most 
 
 // The route refuses these, but a later release may count more words as filler.
 test "a saved name, topic or place that has become filler matches nothing" {
-  var directory = Directory {}
+  var catalog = Catalog {}
   entry = Authority { name: "The", contact: "By post", topics: ["it", "bin lorries"], places: [] }
-  directory.entries.insert("anywhere", entry)
-  directory.entries.insert("here", Authority { ..entry, name: "Council", places: ["here"] })
-  (place, actor) = (Thesaurus {}.meaning("Leeds"), Thesaurus {}.meaning("Parliament"))
-  expect directory.suggest(Thesaurus {}.meaning("More bins"), place, actor).is_empty()
-  expect directory.suggest(Thesaurus {}.meaning("More bin lorries"), place, actor) == ["anywhere"]
+  catalog.directory.entries.insert("anywhere", entry)
+  catalog.directory.entries.insert("here", Authority { ..entry, name: "Council", places: ["here"] })
+  expect suggested(catalog, "More bins", "Leeds").is_empty()
+  expect suggested(catalog, "More bin lorries", "Leeds") == ["anywhere"]
+}
+
+// The map, and an authority for potholes in each list of places. Their ids are "0", "1" and so on.
+fn with_authorities(areas: [List<Name>]) -> Catalog {
+  var catalog = on_map([])
+  for id, places in areas {
+    entry = Authority { name: "Office {id}", contact: "By post", topics: ["potholes"], places }
+    catalog.directory.entries.insert("{id}", entry)
+  }
+
+  catalog
+}
+
+test "an authority is as near as the nearest of its places, and a match by words is no steps" {
+  var catalog = with_authorities([["UK"], ["Wales", "UK", "England"], ["Leeds"], ["North"]])
+  catalog.map.entries.insert("north", Place { name: "North Leeds", within: "leeds" })
+  expect suggested(catalog, "Fix potholes", "North Leeds") == ["3", "2", "1"]
+  expect suggested(catalog, "Fix potholes", "Cardiff") == ["1", "0"]
+}
+
+test "those that she named come first, by id, and the equally near go by id too" {
+  catalog = with_authorities([["York"], ["England"], ["Leeds"], ["Leeds"]])
+  expect suggested(catalog, "Fix potholes", "Leeds") == ["2", "3", "1"]
+  expect suggested(catalog, "Fix potholes", "Leeds", "Office 0 or 3") == ["0", "3", "2"]
+}
+
+test "the words don't make a place hers once the map has them both" {
+  var catalog = with_authorities([["York"]])
+  expect suggested(catalog, "Fix potholes", "New York") == ["0"]
+  catalog.map.entries.insert("new-york", Place { name: "New York" })
+  expect suggested(catalog, "Fix potholes", "New York").is_empty()
 }

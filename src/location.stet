@@ -43,3 +43,8 @@ pub fn Location.place_is(self, theirs: Location) -> PlaceIs {
   if @chain.has(their_id) { return :wider }
   if theirs.chain.has(her_id) { :narrower } else { :elsewhere }
 }
+
+// Returns none unless their place is the same as hers, or wider.
+pub fn Location.steps_up_to(self, theirs: Location) -> Int? {
+  if @place_is(theirs) is :same { 0 } else { @chain.find(try theirs.chain.first()) }
+}
