@@ -15,6 +15,10 @@ old_data_3.tar.gz is from the last release in which "WHO" was filler and "A&E" w
 - the synonym list ["A&E", "casualty"]
 - Innovate UK, with the topic "R&D"
 - Ann's interview on "Help people with ME"
+
+old_data_4.tar.gz is from the last release without a map. It has:
+- petitions 1 to 6, "Fix potholes" in Leeds, York, Cardiff, England, Headingley and Narnia
+- Ann's interview on "Fix potholes" in Leeds, with no answers
 """
 import os
 import shutil
@@ -84,6 +88,43 @@ def check_names(server, ann):
         server.call(ann, "DELETE", path)
 
 
+def questions_in(server, ann, path):
+    """Says "different" or "no" to each question, and returns what they were about."""
+    asked = []
+    while (step := server.call(ann, "GET", f"{path}/advice")["next"])["type"] == "question":
+        field, answer = ("petition", "different") if step["about"] == "aim" else ("subject", "no")
+        sent = {"about": step["about"], field: step[field], "answer": answer}
+        server.call(ann, "POST", f"{path}/answers", sent)
+        asked.append(step[field])
+    return asked
+
+
+def check_map(server, ann):
+    [saved] = server.call(ann, "GET", "/interviews")["items"]
+
+    def placed():
+        matches = server.call(ann, "GET", f"/interviews/{saved['id']}/advice")["matches"]
+        return ", ".join(f"{each['petition']['number']} {each['place_is']}" for each in matches)
+
+    assert server.call(None, "GET", "/places")["items"] == []
+    assert placed() == "1 same, 2 unknown, 3 unknown, 4 unknown, 5 unknown, 6 unknown"
+    path = begin(server, ann, saved["proposal"])
+    asked = questions_in(server, ann, path)
+    assert asked == [1, "York", "Cardiff", "England", "Headingley", "Narnia"]
+    server.call(ann, "DELETE", path)
+
+    clerk = server.token("/login", "head")
+    places = {
+        "UK": None, "England": "uk", "Wales": "uk", "Leeds": "england", "York": "england",
+        "Carlisle": "england", "Cardiff": "wales", "Headingley": "leeds",
+    }
+    for name, within in places.items():
+        server.call(clerk, "PUT", f"/places/{name.lower()}", {"name": name, "within": within})
+    assert placed() == "1 same, 4 wider, 5 narrower, 6 unknown, 2 elsewhere, 3 elsewhere"
+    for name in reversed(places):
+        server.call(clerk, "DELETE", f"/places/{name.lower()}")
+
+
 def check_release(archive_name, checks):
     with tarfile.open(os.path.join(os.path.dirname(__file__), archive_name)) as archive:
         archive.extractall()
@@ -102,6 +143,7 @@ def main():
     for archive_name in ("old_data.tar.gz", "old_data_2.tar.gz"):
         check_release(archive_name, [check_catalog, check_interviews])
     check_release("old_data_3.tar.gz", [check_names])
+    check_release("old_data_4.tar.gz", [check_map])
 
 
 if __name__ == "__main__":
