@@ -1,7 +1,7 @@
 // The clerks' directory of other bodies that a citizen could approach.
 import server/store
 import ./catalog { Catalog }
-import ./location { Location }
+import ./location { Location, Surroundings }
 import ./proposal { Action, Name }
 import ./thesaurus { Meaning }
 import ./words
@@ -36,7 +36,13 @@ pub Directory is store.Tables
 // In the order that they're suggested.
 type Fit = named | local | general
 
-data Said { action: Set<Text>, place: Set<Text>, actor: Set<Text>, location: Location }
+data Said {
+  action: Set<Text>,
+  place: Set<Text>,
+  actor: Set<Text>,
+  location: Location,
+  surroundings: Surroundings,
+}
 
 // Returns the ids of the authorities that she has named, or that deal with her action in her place.
 pub fn suggest(catalog: Catalog, action: Meaning, place: Location, actor: Meaning) -> List<Text> {
@@ -45,6 +51,7 @@ pub fn suggest(catalog: Catalog, action: Meaning, place: Location, actor: Meanin
     place: place.meaning.implied_stems(),
     actor: actor.implied_stems(),
     location: place,
+    surroundings: place.surroundings(catalog),
   }
 
   var ids = Set<Text>()
@@ -72,6 +79,8 @@ fn Authority.fit(self, catalog: Catalog, said: Said) -> (Fit, Int)? {
 // Returns none unless `area` counts as her place. The map decides if both are on it.
 fn steps_to(area: Str, catalog: Catalog, said: Said) -> Int? {
   if said.location.is_on_map() {
+    // This spares most of a large directory. The stems of her own words are among those it tests.
+    if not said.surroundings.may_have(area) { return none }
     theirs = location.locate(catalog, area)
     if theirs.is_on_map() { return said.location.steps_up_to(theirs) }
   }

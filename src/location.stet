@@ -2,6 +2,7 @@
 // out at each request, so a change to the map or the synonyms applies at once.
 import ./catalog { Catalog }
 import ./thesaurus { Meaning }
+import ./words
 
 // How a petition's or an authority's place stands to hers.
 pub type PlaceIs = same | unknown | wider | narrower | elsewhere
@@ -12,15 +13,21 @@ pub data Location { meaning: Meaning, chain: List<Text> }
 
 pub fn locate(catalog: Catalog, written: Str) -> Location {
   meaning = catalog.thesaurus.meaning(written)
-  chain = if only_entry(catalog, meaning) is some(id) { catalog.map.chain_from(id) } else { [] }
+  chain = if only_entry(catalog, written, meaning) is some(id) {
+    catalog.map.chain_from(id)
+  } else {
+    []
+  }
+
   Location { meaning, chain }
 }
 
 // Returns none if no entry has this name, or if several do.
-fn only_entry(catalog: Catalog, meaning: Meaning) -> Text? {
+fn only_entry(catalog: Catalog, written: Str, meaning: Meaning) -> Text? {
   var found: Text? = none
   for id in catalog.map.candidates_for(meaning) {
-    if not meaning.is_same_as(catalog.thesaurus.meaning(catalog.map.entry(id).name)) { continue }
+    name = catalog.map.entry(id).name
+    if name != written and not catalog.thesaurus.is_same(meaning, name) { continue }
     if found is not none { return none }
     found = id
   }
@@ -32,7 +39,9 @@ pub fn Location.is_on_map(self) -> Bool { not @chain.is_empty() }
 
 // `hers` is none for a search that has no place.
 pub fn place_is(catalog: Catalog, hers: Location?, written: Str) -> PlaceIs {
-  if hers is some(location) { location.place_is(locate(catalog, written)) } else { :unknown }
+  location = hers else return :unknown
+  if location.is_on_map() { return location.place_is(locate(catalog, written)) }
+  if catalog.thesaurus.is_same(location.meaning, written) { :same } else { :unknown }
 }
 
 // `self` is her place.
@@ -47,4 +56,21 @@ pub fn Location.place_is(self, theirs: Location) -> PlaceIs {
 // Returns none unless their place is the same as hers, or wider.
 pub fn Location.steps_up_to(self, theirs: Location) -> Int? {
   if @place_is(theirs) is :same { 0 } else { @chain.find(try theirs.chain.first()) }
+}
+
+// Every way of writing her place, or one that it lies within, has only these stems or else one of
+// these spellings. Testing that is much quicker than finding a place on the map.
+pub type Surroundings { stems: Set<Text>, spellings: Set<Text> }
+
+pub fn Location.surroundings(self, catalog: Catalog) -> Surroundings {
+  names = [@meaning] + @chain.map(id => catalog.thesaurus.meaning(catalog.map.entry(id).name))
+  Surroundings {
+    stems: Set.of(names.flat_map(name => name.implied_stems().keys())),
+    spellings: Set.of(names.map(name => name.folded)),
+  }
+}
+
+// If this is false, the place is neither the same as hers nor wider.
+pub fn Surroundings.may_have(self, written: Str) -> Bool {
+  words.stems(written).all(stem => @stems.has(stem)) or @spellings.has(thesaurus.folded(written))
 }

@@ -3,7 +3,7 @@ import ./places { Place }
 import ./thesaurus { Synonyms }
 
 fn standing(catalog: Catalog, hers: Str, theirs: Str) -> PlaceIs {
-  locate(catalog, hers).place_is(locate(catalog, theirs))
+  place_is(catalog, locate(catalog, hers), theirs)
 }
 
 test "a place is the same, wider, narrower or elsewhere, at any depth, unless it's off the map" {
@@ -45,6 +45,9 @@ test "a name that's all filler is found by its spelling" {
   catalog.map.entries.insert("odd", Place { name })
   catalog.map.entries.insert("other", Place { name: "Here" })
   expect locate(catalog, written).chain == ["odd"]
+
+  catalog.map.entries.insert("hull", Place { name: "Hull", within: "odd" })
+  expect locate(catalog, "Hull").surroundings(catalog).may_have(written)
 }
 
 // Few words, so that names repeat and the drawn lists overlap.
@@ -64,27 +67,60 @@ fn Phrase.spelled(self) -> Text {
   "{@first.word} {@more[0]?.word else ""} {@more[1]?.word else ""}"
 }
 
-test "the entry that's found is that of a plain version, which reads every name" (
-  names: [Phrase; 8],
-  lists: List<(Phrase, Phrase)>,
-  others: [Phrase; 8],
-) {
+// Each entry lies within the one before it.
+fn catalog_from(names: [Phrase], lists: [(Phrase, Phrase)]) -> Catalog {
   var catalog = Catalog {}
   for id, name in names {
-    catalog.map.entries.insert("{id}", Place { name: name.spelled() })
+    within = if id == 0 { none } else { some("{id - 1}") }
+    catalog.map.entries.insert("{id}", Place { name: name.spelled(), within })
   }
 
   for id, (one, other) in lists.first_items(3) {
     catalog.thesaurus.lists.insert("{id}", Synonyms([one.spelled(), other.spelled()]))
   }
 
-  listed = lists.first_items(3).flat_map(((one, other)) => [one, other].map(it => it.spelled()))
-  for written in names.map(it => it.spelled()) + others.map(it => it.spelled()) + listed {
+  catalog
+}
+
+fn all_spelled(phrases: [Phrase], lists: [(Phrase, Phrase)]) -> List<Text> {
+  (phrases + lists.first_items(3).flat_map(((one, other)) => [one, other])).map(it => it.spelled())
+}
+
+test "the entry that's found is that of a plain version, which reads every name" (
+  names: [Phrase; 8],
+  lists: List<(Phrase, Phrase)>,
+  others: [Phrase; 8],
+) {
+  catalog = catalog_from(names, lists)
+  for written in all_spelled(names[..] + others, lists) {
     meaning = catalog.thesaurus.meaning(written)
     same = catalog.map.entries.all().keys().filter(id => {
       catalog.thesaurus.meaning(catalog.map.entry(id).name).is_same_as(meaning)
     })
 
-    expect locate(catalog, written).chain == if same.size == 1 { same } else { [] }
+    for id, name in names {
+      expect catalog.thesaurus.is_same(meaning, name.spelled()) == same.has("{id}")
+    }
+
+    expect locate(catalog, written).chain.first()
+      == if same.size == 1 { some(same[0]) } else { none }
+  }
+}
+
+test "the quick test never rules out a place that's the same or wider" (
+  names: [Phrase; 5],
+  lists: List<(Phrase, Phrase)>,
+  others: [Phrase; 4],
+) {
+  catalog = catalog_from(names, lists)
+  places = all_spelled(names[..] + others, lists)
+  for written in places {
+    hers = locate(catalog, written)
+    surroundings = hers.surroundings(catalog)
+    for theirs in places {
+      if standing(catalog, written, theirs) is :same | :wider {
+        expect surroundings.may_have(theirs)
+      }
+    }
   }
 }

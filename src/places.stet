@@ -8,6 +8,9 @@ import ./words
 // The most places in a chain, from one up to the widest that it lies within.
 const max_chain = 10
 
+// About this many ids can be read from an index in the time that it takes to compare one name.
+const ids_per_name = 30
+
 pub data Place { name: Name, within: Label? = none }
 
 // All but `within` are from its name.
@@ -57,20 +60,29 @@ pub fn PlaceMap.candidates_for(self, name: Meaning) -> Set<Text> {
     return ids
   }
 
-  // The entry says each of its words in some way, so one word's ways are enough to find it by.
-  ways = name.words.map(word => {
+  // The entry says each of its words in some way, so it has one of these stems for each.
+  var ways = name.words.map(word => {
     terms = name.terms.filter(term => term.own.has(word.stem))
-    terms.flat_map(term => term.wordings.filter_map(it => it.min_by(stem => @count_with(stem))))
+    terms.flat_map(term => term.wordings.filter_map(it => it.min_by(stem => @count_with([stem]))))
   })
 
-  for stem in ways.min_by(stems => stems.sum(stem => @count_with(stem))) else [] {
-    ids.extend(@entries.all_with_key(it => it.stem, stem).keys())
+  ways.sort_by_int(stems => @count_with(stems))
+  var sharing = @ids_with(ways[0])
+  for stems in ways[1..] {
+    if @count_with(stems) > ids_per_name * sharing.size { break }
+    sharing = sharing.intersection(@ids_with(stems))
   }
 
-  ids
+  ids.union(sharing)
 }
 
-fn PlaceMap.count_with(self, stem: Str) -> Int { @entries.count_by(it => it.stem, stem) }
+fn PlaceMap.count_with(self, stems: [Text]) -> Int {
+  stems.sum(stem => @entries.count_by(it => it.stem, stem))
+}
+
+fn PlaceMap.ids_with(self, stems: [Text]) -> Set<Text> {
+  Set.of(stems.flat_map(stem => @entries.all_with_key(it => it.stem, stem).keys()))
+}
 
 pub type Flaw = within_unknown | within_itself | too_deep | still_has_places
 

@@ -154,6 +154,12 @@ pub fn Meaning.is_same_as(self, other: Meaning) -> Bool {
   @is_named_in(other) and other.is_named_in(self)
 }
 
+// Like `Meaning.is_same_as`. It's quicker, since it seldom has to work out what `text` means.
+pub fn Thesaurus.is_same(self, name: Meaning, text: Str) -> Bool {
+  may_be = name.is_in(Set.of(words.stems(text))) or name.folded == folded(text)
+  may_be and name.is_same_as(@meaning(text))
+}
+
 // Like `is_in`, but a synonym doesn't count where it's just part of a longer listed name. So the
 // "Newcastle" in "Newcastle-under-Lyme" isn't short for "Newcastle upon Tyne".
 fn Meaning.is_named_in(self, other: Meaning) -> Bool {

@@ -137,6 +137,26 @@ def ask_about_forty(server, ann, clerk):
     assert set(advice["next"]["bears_on"]) <= set(numbers[10:])
 
 
+def put_on_map(server, ann, clerk):
+    """The costliest map: her place and nearly all of the petitions' are on it, far apart."""
+    places = {"Hull": "Hull"}
+    for n in range(PETITIONS):
+        place = server.call(None, "GET", f"/petitions/{n + 1}")["proposal"]["place"]
+        places[frozenset(place.split())] = place
+    for n, name in enumerate(list(places.values())[:10_000]):
+        server.call(clerk, "PUT", f"/places/p{n}", {"name": name})
+
+    query = "/matches?place=Hull&action=" + commonest(300).replace(" ", "+")
+    timed("search on the map", lambda: server.call(None, "GET", query))
+    path = begin(server, ann, dict(proposal(commonest), place="Hull"))
+    advice = timed("advice on the map", lambda: server.call(ann, "GET", f"{path}/advice"))
+    for each in advice["matches"]:
+        aim = {"about": "aim", "petition": each["petition"]["number"], "answer": "different"}
+        server.call(ann, "POST", f"{path}/answers", aim)
+    advice = timed("authorities on the map", lambda: server.call(ann, "GET", f"{path}/advice"))
+    assert advice["next"].get("about") in (None, "authority")
+
+
 def main():
     with Server() as server:
         clerk, ann = server.token("/login", "head"), server.token("/join", "ann")
@@ -174,6 +194,7 @@ def main():
         decided = server.call(clerk, "POST", f"{submission}/decision", {"type": "publish"})
         assert decided["outcome"]["published_as"] == PETITIONS + 1
         publish_odd_drafts(server, ann, clerk)
+        put_on_map(server, ann, clerk)
         ask_about_forty(server, ann, clerk)
         for listing in ("petitions", "synonyms", "authorities", "interviews"):
             assert server.call(ann, "GET", f"/{listing}?limit=200")["items"]
