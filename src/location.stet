@@ -39,6 +39,8 @@ pub fn Location.is_on_map(self) -> Bool { not @chain.is_empty() }
 
 // `hers` is none for a search that has no place.
 pub fn place_is(catalog: Catalog, hers: Location?, written: Str) -> PlaceIs {
+  claim if result is :elsewhere { hers?.is_on_map() == true }
+
   location = hers else return :unknown
   if location.is_on_map() { return location.place_is(locate(catalog, written)) }
   if catalog.thesaurus.is_same(location.meaning, written) { :same } else { :unknown }

@@ -104,6 +104,7 @@ pub fn PlaceMap.flaw_at(self, id: Str) -> Flaw? {
 
 // Whether no chain from this entry downwards has more than `room` places.
 fn PlaceMap.fits_in(self, id: Str, room: Int) -> Bool {
+  // allow(may-not-terminate): `room` starts at ten or less, and each level has one less.
   room >= 1 and @directly_within(id).all(inner => @fits_in(inner, room - 1))
 }
 

@@ -53,7 +53,7 @@ fn part_instead_of(
 
   narrower = matches.filter(each => is_undecided(each) and each.found.place_is is :narrower)
   places = narrower.map(each => each.found.petition.proposal.place)
-  if not places.has(chosen.subject) { return none }
+  if not places.any(place => place[..] == chosen.subject) { return none }
 
   // Two places have the same chain only if they're the same entry.
   if Set.of(places.map(place => location.locate(catalog, place).chain)).size < 2 { return none }

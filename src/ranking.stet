@@ -122,6 +122,18 @@ pub fn rank(
     }
   }
 
+  // A petition for elsewhere never takes the place of one that isn't, and that uses a term of her
+  // action.
+  claim every found in result {
+    if found.place_is == :elsewhere and not also.has(found.number) {
+      every number: Int {
+        if number >= 1 and uses_any(catalog, number, :subject, query.action) {
+          is_listed(result, number) or is_elsewhere(catalog, query.location, number)
+        }
+      }
+    }
+  }
+
   // One that uses a term of her action isn't missed while there's room for it.
   claim every number: Int {
     if number >= 1 and uses_any(catalog, number, :subject, query.action) {
@@ -147,6 +159,7 @@ fn rank_by(
   claim every found in result {
     catalog.petitions.row(found.number) == found.petition
       and found.score == score_of(clues, found.number)
+      and found.place_is == location.place_is(catalog, hers, found.petition.proposal.place)
   }
 
   // None comes twice. Up to `count` related ones come first, in order, and the rest are from
@@ -194,6 +207,7 @@ fn describe(
     found.number == numbers[i]
       and tallies.scores.get(found.number) == found.score
       and catalog.petitions.row(found.number) == found.petition
+      and found.place_is == location.place_is(catalog, hers, found.petition.proposal.place)
   }
 
   var matches = List<Match>()
@@ -303,13 +317,59 @@ fn related_by_score(tallies: Tally) -> List<Int> {
   numbers
 }
 
+spec fn is_earlier_in(numbers: [Int], one: Int, other: Int) -> Bool {
+  any j in 0..numbers.size { numbers[j] == other and numbers[..j].has(one) }
+}
+
+spec fn keeps_order(some_of: [Int], numbers: [Int]) -> Bool {
+  every j in 0..some_of.size {
+    every i in 0..j { is_earlier_in(numbers, some_of[i], some_of[j]) }
+  }
+}
+
+spec fn goes_before(
+  catalog: Catalog,
+  hers: Location?,
+  numbers: [Int],
+  one: Int,
+  other: Int,
+) -> Bool {
+  if is_elsewhere(catalog, hers, one) != is_elsewhere(catalog, hers, other) {
+    is_elsewhere(catalog, hers, other)
+  } else {
+    is_earlier_in(numbers, one, other)
+  }
+}
+
 // Moves the petitions that are elsewhere to the end, and returns the first `count`. Finding a place
 // on the map is slow, so it finds each one once, and no more of them than it has to.
 fn elsewhere_last(catalog: Catalog, hers: Location?, numbers: [Int], count: Size) -> List<Int> {
+  claim result.size <= count and every number in result { numbers.has(number) }
+  claim every j in 0..result.size {
+    every i in 0..j { goes_before(catalog, hers, numbers, result[i], result[j]) }
+  }
+
+  claim every other in numbers {
+    if not result.has(other) {
+      count < numbers.size
+        and result.size == count
+        and every number in result { goes_before(catalog, hers, numbers, number, other) }
+    }
+  }
+
   if hers?.is_on_map() != true { return numbers.first_items(count) }
 
   var near = List<Int>(), far = List<Int>(), known = Map<Text, PlaceIs>()
-  for number in numbers {
+  for at, number in numbers {
+    invariant near.size <= count and near.size + far.size == at
+    invariant every place, found in known { found == location.place_is(catalog, hers, place) }
+    invariant every n: Int {
+      near.has(n) == (numbers[..at].has(n) and not is_elsewhere(catalog, hers, n))
+        and far.has(n) == (numbers[..at].has(n) and is_elsewhere(catalog, hers, n))
+    }
+
+    invariant keeps_order(near, numbers) and keeps_order(far, numbers)
+
     if near.size == count { break }
     place = catalog.petition(number).proposal.place
     if not known.has(place) { known[place] = location.place_is(catalog, hers, place) }
