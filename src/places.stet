@@ -1,6 +1,7 @@
 // The clerks' map of places within places.
 import server/store
 import ./catalog { Label }
+import ./map_proofs { is_sound_at, lies_directly_within, reaches_foot, reaches_top }
 import ./proposal { Name }
 import ./thesaurus { Meaning }
 import ./words
@@ -23,6 +24,10 @@ pub data PlaceIndexes {
 
 pub PlaceIndexes is store.Indexes<Text, Place> {
   fn add_keys(edit self, _id: Text, place: Place) {
+    claim every id: Text {
+      @within.has(id) == ((old self).within.has(id) or place.within == id)
+    }
+
     if place.within is some(wider) { @within.add(wider) }
     @spelling.add(thesaurus.folded(place.name))
     stems = words.stems(place.name)
@@ -88,12 +93,19 @@ pub type Flaw = within_unknown | within_itself | too_deep | still_has_places
 
 // Returns what's wrong with a map that was sound, now that this entry has been saved or removed.
 pub fn PlaceMap.flaw_at(self, id: Str) -> Flaw? {
+  claim if result is none { is_sound_at(self, id) }
+
   if not @entries.has(id) {
     return if @directly_within(id).is_empty() { none } else { :still_has_places }
   }
 
   var at: Text = id
   for steps in 0..max_chain {
+    invariant every size: Int {
+      if reaches_top(self, at, size) { reaches_top(self, id, size + steps) }
+    }
+
+    prove if @entries.row(at) is some(top) and top.within is none { reaches_top(self, at, 1) }
     place = @entries.get(at) else return :within_unknown
     at = place.within else return if @fits_in(id, max_chain - steps) { none } else { :too_deep }
     if at == id { return :within_itself }
@@ -104,10 +116,14 @@ pub fn PlaceMap.flaw_at(self, id: Str) -> Flaw? {
 
 // Whether no chain from this entry downwards has more than `room` places.
 fn PlaceMap.fits_in(self, id: Str, room: Int) -> Bool {
+  claim if result { reaches_foot(self, id, room) }
+
   // allow(may-not-terminate): `room` starts at ten or less, and each level has one less.
   room >= 1 and @directly_within(id).all(inner => @fits_in(inner, room - 1))
 }
 
 fn PlaceMap.directly_within(self, id: Str) -> List<Text> {
+  claim every inner: Text { result.has(inner) == lies_directly_within(self, inner, id) }
+
   @entries.all_with_key(it => it.within, id).keys()
 }

@@ -8,6 +8,7 @@ import server/store
 import ./access
 import ./catalog { Catalog }
 import ./interview { Aim, Interview }
+import ./map_proofs { is_sound }
 
 pub data InterviewIndexes { owner: store.Index<Text>, waiting_since: store.Index<Moment> }
 
@@ -103,6 +104,12 @@ pub State is saved_state.Stored {
       map.entries.all_changes(before.catalog.map.entries, (id, _, _) => map.flaw_at(id) is none)
     kept_has_no_flaw = tx.keeps_rule("every place leads to a top within ten", has_no_flaw)
     proved require kept_has_no_flaw
+
+    // So no place ever lies within itself, or within one that's gone.
+    proof map_proofs.stays_sound(before.catalog.map, map)
+    if not tx.skips_proof {
+      proved require if is_sound(before.catalog.map) { is_sound(map) }
+    }
 
     // What a citizen has said about a petition would be wrong if its words could change.
     words_are_fixed = petitions.all_changes(before.catalog.petitions, (_, was, now) => {
