@@ -259,6 +259,14 @@ fn finish(caller: SignedIn<Text>, request: Request, id: Uuid, ending: Ending) ->
       succeeds and result.status == 200 and state.is_submission(old state, tx.user_id, id)
     }
 
+    // She can join any open petition that she doesn't oppose, wherever the map puts it.
+    claim if ending is :join(joining)
+        and (old state).has_unfinished(tx.user_id, id)
+        and (old state).catalog.petitions.row(joining.petition)?.is_open == true
+        and (old state).saved_aim(id, joining.petition) != :opposite {
+      succeeds and state.saved(id)?.outcome == :join(joining.petition)
+    }
+
     claim if succeeds { shows_own(result, state, tx.user_id, id) }
 
     change(edit state, tx, id, (interview, catalog) => match ending {
