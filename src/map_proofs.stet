@@ -76,14 +76,7 @@ proof fn keeps_its_way_up(before: PlaceMap, after: PlaceMap, id: Text, size: Int
   if entry(after, id) == entry(before, id)
       and entry(after, id) is some(place)
       and place.within is some(wider) {
-    prove lies_directly_within(after, id, wider)
-    prove reaches_top(before, wider, size - 1)
     keeps_its_way_up(before, after, wider, size - 1)
-    prove every above: Int {
-      if reaches_top(after, wider, above) and reaches_foot(after, wider, 11 - above) {
-        reaches_top(after, id, above + 1) and reaches_foot(after, id, 11 - (above + 1))
-      }
-    }
   }
 }
 

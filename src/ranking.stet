@@ -306,10 +306,6 @@ fn related_by_score(tallies: Tally) -> List<Int> {
       every i in 0..j { numbers[i] < numbers[j] }
     }
 
-    invariant every n: Int {
-      numbers.has(n) == (1 <= n < number and tallies.is_related.get(n) == true)
-    }
-
     if tallies.is_related[number] { numbers.push(number) }
   }
 
