@@ -51,7 +51,7 @@
   "Newcastle", they still differ. A name that's all filler, such as "You", goes by its spelling, in
   any case. So the actor "who" is the same as "WHO".
 - A match's `same_place`, and which petitions an answer about a place bears on, go by that rule
-  alone. So a "no" to England says nothing about Leeds, or about another name for England's entry.
+  alone. So a "no" to England says nothing about Leeds, or about a name that only shares its entry.
 - An "&" joins even the words "a" and "I". So "Reopen our A&E & a clinic" doesn't find "A&E".
 - If a release adds to the filler words, a saved synonym, topic or authority's phrase that's left
   with no other word is kept, and matches nothing.
