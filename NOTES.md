@@ -1,10 +1,10 @@
 # Notes
 
 ## Open questions
-- **Do the further matches count towards the `part` question while some of the ten are left?** Today
-  they do, since they're "close matches that are left", and a "no" sets them aside too. So with
-  Leeds among the ten and York after them, a UK draft is asked `part`, which bears on both. Every
-  other question keeps to the ten until none of them is left.
+- **What should `join_now` be when the marks lead to a petition that she has called opposite?** The
+  ticket would send her there, but rule 2 forbids it, so it's null, and nothing tells her why. If
+  that petition is later closed as a duplicate too, she's sent on to the next, unless she has called
+  that one opposite. A clerk thinks that it makes the same request, so should that be null as well?
 
 ## Rules that must always hold
 1. However much my petition sounds like another, I can still submit it.
@@ -24,6 +24,8 @@
 11. A petition for elsewhere never takes a place in my ten or my fifty from one that isn't.
 12. No place ever lies within itself, or within one that's gone.
 13. The map never stops me from submitting or joining, and only clerks change it.
+14. A petition that `join_now` sends me to is open.
+15. Marking a duplicate never changes my answers, or how my interview ended.
 
 ## Other rules
 **The map**
@@ -69,7 +71,8 @@
 - When she would be asked about a narrower place, and the close matches that are left lie in two or
   more narrower entries, she's asked instead whether a `part` of her place would do, once for each
   wording. "No" sets every narrower petition aside, even one whose place she has said "yes" to.
-  The answer's subject has to be her place, letter for letter.
+  The answer's subject has to be her place, letter for letter. The further matches count towards
+  this question, and it bears on them, even while some of the ten are left.
 - "No" sets the petitions that it bears on aside, unless she says that one seeks the same result.
   "Yes" to a topic brings its petitions forward, and "unsure" only skips the question.
 - Where a petition has a synonym of what she wrote, it's taken to mean what she does. If she wrote
@@ -95,14 +98,25 @@
   comparison has the petitions as they are when the clerk looks. A decision is final.
 - A clerk may decline a draft as a duplicate. Declining takes a reason.
 - Rule 5 binds only the service's advice. A clerk may name any open petition that she hasn't called
-  opposite, even one that she has called different, or one published after she submitted.
-- Rule 2 covers the petition that a clerk names to join. A clerk's written reason isn't examined.
+  opposite, even one that she has called different, or one published after she submitted. So may
+  `join_now`, which only follows the clerks' marks.
+- Rule 2 covers the petition that a clerk names to join, and `join_now`. A clerk's written reason
+  isn't examined, and a petition's `duplicate_of` is the same for everyone.
 - Deleting an interview withdraws its draft, and leaving deletes them all. A petition that has been
   published stays. A write that's repeated with its idempotency key still gets its first reply,
   which may show a draft that has since been deleted.
 - A petition can be closed and reopened, but not edited or removed. A head clerk can't be dismissed.
 - The last head clerk may leave, and anyone can then take the name as a citizen. Nobody can appoint
   or dismiss clerks until the operator adds another.
+
+**Duplicates**
+- A clerk may mark a petition, open or closed, as a duplicate of another that's open. That closes
+  it. Every PATCH replaces the mark or clears it, and nothing else changes one.
+- `join_now` starts from the petition that she joined, that her draft was published as, or that a
+  clerk named in `join_instead`. If that's marked, it's the first open petition that the marks lead
+  to. Otherwise it's null, as it is if they end at a closed one. It follows the marks as they are
+  now, however many there are.
+- A PATCH of a petition that doesn't exist gets 404, whatever `duplicate_of` names.
 
 **Sizes**
 - An action or a contact has at most 300 characters, details 3,000, and a note or a reason 500. A
