@@ -10,7 +10,12 @@ import ./words
 pub type Label = Text
   where 1 <= it.size <= 64 and it.bytes.all(byte => byte is 'a'..='z' | '0'..='9' | '-')
 
-pub data Petition { proposal: Proposal, published_at: Moment, is_open: Bool = true }
+pub data Petition {
+  proposal: Proposal,
+  published_at: Moment,
+  is_open: Bool = true,
+  duplicate_of: Int? = none,  // a clerk's mark on a closed petition, which names another
+}
 
 // Where in a petition a word is looked for. Its subject is its action and its details together.
 pub type Part = action | subject | place | actor

@@ -39,6 +39,12 @@ pub fn publish(clerk: TestClient, proposal: Proposal) -> Int {
   clerk.post("/petitions", json.encode(proposal)).int_at("number")
 }
 
+// Closes a petition as a duplicate of `other`.
+pub fn mark(clerk: TestClient, number: Int, other: Int) -> Int {
+  body = json.object().put("is_open", false).put("duplicate_of", other).finish()
+  clerk.patch("/petitions/{number}", body).status()
+}
+
 // Starts an interview, and returns its path.
 pub fn begin(citizen: TestClient, proposal: Proposal) -> Text {
   "/interviews/{citizen.post("/interviews", json.encode(proposal)).text_at("id")}"

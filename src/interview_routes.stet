@@ -13,6 +13,7 @@ import ./interview {
   About, Aim, Choice, Declined, Fact, Interview, Note, Outcome, Referral, Refusal, Verdict,
 }
 import ./paging { Page }
+import ./petition_routes { check_open, check_published }
 import ./proposal { Action, Proposal }
 import ./state { database, has_failed_write, is_from_its_write, State }
 import ./words
@@ -281,17 +282,6 @@ fn finish(caller: SignedIn<Text>, request: Request, id: Uuid, ending: Ending) ->
       :submit(Submitting { reason }) => interview.submit(reason, tx.now)
     })
   })
-}
-
-pub fn check_open(catalog: Catalog, number: Int) {
-  check_published(catalog, number)
-  if not catalog.is_open(number) {
-    fail error.conflict("that petition has closed", code: "closed")
-  }
-}
-
-fn check_published(catalog: Catalog, number: Int) {
-  error.check(catalog.petitions.has(number), "there is no such petition", code: "no_such_petition")
 }
 
 fn listed_authority(catalog: Catalog, id: Str) -> Authority {

@@ -19,6 +19,8 @@ fn with_catalog(scene: fn()) {
   with_server(() => {
     clerk = head_clerk()
     for action in ["Never ban fireworks", "Tax fireworks"] { _ = publish(clerk, asking(action)) }
+    duplicate = publish(clerk, asking("Put a tax on fireworks"))
+    expect helpers.mark(clerk, duplicate, 2) == 200
     expect clerk.put("/synonyms/ban", `{"phrases":["ban","prohibit"]}`).status() == 200
     expect clerk.put("/authorities/leeds", helpers.leeds_council).status() == 200
     helpers.enter_map(clerk)

@@ -19,16 +19,19 @@ pub fn add_routes(edit router: http.Router<Text>) {
   router.write("PATCH /petitions/:number", set_open)
 }
 
-pub data PetitionView is Json {
+pub data PetitionView {
   number: Int,
   proposal: Proposal,
   published_at: Moment,
   is_open: Bool,
+  duplicate_of: Int?,
 }
 
+pub PetitionView is Json { writes_null = true }
+
 pub fn view(number: Int, petition: Petition) -> PetitionView {
-  Petition { proposal, published_at, is_open } = petition
-  PetitionView { number, proposal, published_at, is_open }
+  Petition { proposal, published_at, is_open, duplicate_of } = petition
+  PetitionView { number, proposal, published_at, is_open, duplicate_of }
 }
 
 fn find(catalog: Catalog, number: Int) -> PetitionView {
@@ -76,11 +79,33 @@ fn publish(clerk: Staff<Text>, request: Request, proposal: Proposal) -> Response
   })
 }
 
-data Opening is Json { is_open: Bool }
+pub fn check_open(catalog: Catalog, number: Int) {
+  check_published(catalog, number)
+  if not catalog.is_open(number) {
+    fail error.conflict("that petition has closed", code: "closed")
+  }
+}
+
+pub fn check_published(catalog: Catalog, number: Int) {
+  error.check(catalog.petitions.has(number), "there is no such petition", code: "no_such_petition")
+}
+
+data Opening is Json { is_open: Bool, duplicate_of: Int? }
 
 fn set_open(clerk: Staff<Text>, request: Request, number: Int, opening: Opening) -> Response {
   database.write(request, clerk, (state, _) => {
-    _ = state.catalog.petitions.update(number, petition => { petition.is_open = opening.is_open })
+    if not state.catalog.petitions.has(number) { fail error.not_found() }
+    if opening.duplicate_of is some(other) {
+      error.check(not opening.is_open, "a duplicate has to be closed")
+      error.check(other != number, "a petition can't be a duplicate of itself")
+      check_open(state.catalog, other)
+    }
+
+    _ = state.catalog.petitions.update(number, petition => {
+      petition.is_open = opening.is_open
+      petition.duplicate_of = opening.duplicate_of
+    })
+
     http.json_of(200, find(state.catalog, number))
   })
 }

@@ -12,6 +12,7 @@ import ./comparison
 import ./interview { Decision, Declined, Reason }
 import ./interview_routes { InterviewView }
 import ./paging { Page }
+import ./petition_routes
 import ./state { database, has_failed_write, is_from_its_write }
 
 pub fn add_routes(edit router: http.Router<Text>) {
@@ -87,7 +88,7 @@ fn decide(clerk: Staff<Text>, request: Request, id: Uuid, ruling: Ruling) -> Res
     decision: Decision = match ruling {
       :publish => :published(state.catalog.publish(interview.proposal, tx.now))
       :decline(Declining { reason, join_instead }) => {
-        if join_instead is some(number) { interview_routes.check_open(state.catalog, number) }
+        if join_instead is some(number) { petition_routes.check_open(state.catalog, number) }
         :declined(Declined { reason, join_instead })
       }
     }

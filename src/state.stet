@@ -119,6 +119,17 @@ pub State is saved_state.Stored {
     kept_words_are_fixed = tx.keeps_rule("a published petition keeps its words", words_are_fixed)
     proved require kept_words_are_fixed
 
+    // An open petition has no mark, so a new mark can't close a circle.
+    marks_lead_on = petitions.all_changes(before.catalog.petitions, (_, was, now) => {
+      petition = now else return true
+      other = petition.duplicate_of else return true
+      not petition.is_open and (was?.duplicate_of == other or after.catalog.is_open(other))
+    })
+
+    kept_marks_lead_on =
+      tx.keeps_rule("a duplicate is closed, and a new mark names an open petition", marks_lead_on)
+    proved require kept_marks_lead_on
+
     only_own = interviews.all_changes(before.interviews, (_, was, now) => match (was, now) {
       (some(old_row), some(new_row)) => {
         reader = private_rows.read_as(old_row.owner)

@@ -31,6 +31,27 @@ test "a published petition is never reworded or removed" {
   expect not is_allowed(before, "clerk", 1, state => state.catalog = Catalog {})
 }
 
+fn mark(edit state: State, number: Int, other: Int, is_open: Bool = false) {
+  _ = state.catalog.petitions.update(number, petition => {
+    petition.is_open = is_open
+    petition.duplicate_of = other
+  })
+}
+
+test "a duplicate is closed, and a new mark names an open petition" {
+  var before = State {}
+  for _ in 0..3 { publish(edit before, "Ban fireworks") }
+  mark(edit before, 1, 2)
+  (other, is_open) = (each(1..=4), each(false, true))
+  expect is_allowed(before, "cy", 1, state => mark(edit state, 2, other, is_open))
+    == (other == 3 and not is_open)
+  expect not is_allowed(before, "cy", 1, state => mark(edit state, 1, 2, is_open: true))
+  expect not is_allowed(before, "cy", 1, state => {
+    mark(edit state, 2, 3)
+    mark(edit state, 3, 2)
+  })
+}
+
 test "only clerks keep the synonym lists" {
   role = each(0, 1)
   list = Synonyms(["ban", "prohibit"])
