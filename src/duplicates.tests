@@ -1,7 +1,10 @@
-// Scenes in which clerks close petitions as duplicates.
+import json
 import tasks
 import server/scenarios { TestClient, anonymous, kill, start }
-import ./helpers { asking, head_clerk, mark, publish, sign_up }
+import ./helpers {
+  approval, asking, begin, for_clerks, head_clerk, join, mark, publish, rule_on, say_aim, sign_up,
+  submit,
+}
 import ./main { with_server }
 import ./proposal { Proposal }
 
@@ -90,5 +93,147 @@ test "clerks who act at once can't mark petitions in a circle" with scenarios {
     expect statuses.sorted() == [200, 409]
     expect status_of(1) == if statuses[0] == 200 { "false 2" } else { "true null" }
     expect status_of(2) == if statuses[1] == 200 { "false 1" } else { "true null" }
+  })
+}
+
+fn set_open(clerk: TestClient, number: Int, is_open: Bool) {
+  expect clerk.patch("/petitions/{number}", json.object().put("is_open", is_open).finish()).status()
+    == 200
+}
+
+fn drafted(citizen: TestClient) -> Text { begin(citizen, for_uk("Ban fireworks")) }
+
+fn joined(citizen: TestClient) -> Text {
+  path = drafted(citizen)
+  expect join(citizen, path, 1) == 200
+  path
+}
+
+fn submitted(citizen: TestClient) -> Text {
+  path = drafted(citizen)
+  expect submit(citizen, path) == 200
+  path
+}
+
+const use_the_first = `{"type":"decline","reason":"We have this one","join_instead":1}`
+
+// For a citizen who has one interview, whose page and list have to agree.
+fn sent_to(citizen: TestClient, path: Str) -> Text {
+  page = citizen.get(path)
+  expect citizen.get("/interviews").json_at("items.0") == page.body
+  page.json_at("join_now")
+}
+
+test "she's sent on from a duplicate, and her interview stays as it ended" with scenarios {
+  with_fireworks(clerk => {
+    ann = sign_up("ann")
+    path = drafted(ann)
+    expect say_aim(ann, path, 1, "same") == 200
+    ended = ann.post("{path}/outcome", `{"type":"join","petition":1}`)
+    expect ended.json_at("join_now") == "null" and sent_to(ann, path) == "null"
+
+    expect mark(clerk, 1, 2) == 200
+    expect sent_to(ann, path) == "2"
+    expect ann.get(path).json_at("outcome") == `{"type":"join","petition":1}`
+    expect ann.get("{path}/advice").text_at("next.type") == "finished"
+    expect say_aim(ann, path, 2, "same") == 409
+    expect join(ann, path, 2) == 409 and submit(ann, path) == 409
+    expect ann.get(path).body == ended.body.replace(`"join_now":null`, `"join_now":2`)
+  })
+}
+
+test "the marks are followed to the first petition that's open now" with scenarios {
+  with_fireworks(clerk => {
+    ann = sign_up("ann")
+    path = joined(ann)
+    expect mark(clerk, 1, 2) == 200 and mark(clerk, 2, 3) == 200
+    expect sent_to(ann, path) == "3" and status_of(1) == "false 2"
+
+    for (number, is_open, expected) in [
+      (3, false, "null"),
+      (3, true, "3"),
+      (2, true, "2"),
+      (1, true, "null"),
+    ] {
+      set_open(clerk, number, is_open)
+      expect sent_to(ann, path) == expected
+    }
+  })
+}
+
+test "she's sent on from the petition that a clerk named, or from her own" with scenarios {
+  with_fireworks(clerk => {
+    (bob, cat) = (sign_up("bob"), sign_up("cat"))
+    (his, hers) = (submitted(bob), submitted(cat))
+    expect rule_on(clerk, his, use_the_first) == 200 and rule_on(clerk, hers, approval) == 200
+    expect sent_to(bob, his) == "null" and sent_to(cat, hers) == "null"
+
+    expect mark(clerk, 1, 2) == 200 and mark(clerk, 4, 3) == 200
+    expect sent_to(bob, his) == "2" and bob.get(his).int_at("outcome.declined.join_instead") == 1
+    expect sent_to(cat, hers) == "3" and cat.get(hers).int_at("outcome.published_as") == 4
+    expect clerk.get(for_clerks(his)).json_at("draft") == bob.get(his).body
+    expect clerk.get(for_clerks(hers)).json_at("draft") == cat.get(hers).body
+  })
+}
+
+test "she follows the latest mark, until it's cleared" with scenarios {
+  with_fireworks(clerk => {
+    ann = sign_up("ann")
+    path = joined(ann)
+    expect mark(clerk, 1, 2) == 200 and mark(clerk, 1, 3) == 200
+    expect sent_to(ann, path) == "3"
+    set_open(clerk, 1, false)
+    expect status_of(1) == "false null" and sent_to(ann, path) == "null"
+  })
+}
+
+test "an interview that hasn't ended with a petition isn't sent anywhere" with scenarios {
+  with_fireworks(clerk => {
+    (ann, bob) = (sign_up("ann"), sign_up("bob"))
+    (hers, his) = (drafted(ann), submitted(bob))
+    expect say_aim(ann, hers, 1, "same") == 200 and mark(clerk, 1, 2) == 200
+    expect sent_to(ann, hers) == "null"
+
+    advice = ann.get("{hers}/advice")
+    expect [0, 1, 2].any(at => {
+      advice.int_at("matches.{at}.petition.number") == 1
+        and status_in(advice, "matches.{at}.petition.") == "false 2"
+    })
+
+    expect advice.text_at("next.about") == "aim" and advice.int_at("next.petition") == 2
+    expect join(ann, hers, 1) == 409
+
+    expect sent_to(bob, his) == "null"
+    expect clerk.get("/submissions").json_at("items.0.join_now") == "null"
+    expect clerk.get(for_clerks(his)).json_at("draft.join_now") == "null"
+
+    expect rule_on(clerk, his, `{"type":"decline","reason":"Not for us"}`) == 200
+    expect clerk.put("/authorities/leeds", helpers.leeds_council).status() == 200
+    expect ann.post("{hers}/outcome", `{"type":"approach","authority":"leeds"}`).status() == 200
+    expect sent_to(ann, hers) == "null" and sent_to(bob, his) == "null"
+  })
+}
+
+test "she's never sent to a petition that she has called opposite" with scenarios {
+  (aim, ending) = (each("same", "different", "opposite"), each("joined", "declined", "published"))
+  with_fireworks(clerk => {
+    ann = sign_up("ann")
+    path = drafted(ann)
+    expect say_aim(ann, path, 2, aim) == 200
+    if ending == "joined" {
+      expect join(ann, path, 1) == 200
+    } else {
+      expect submit(ann, path) == 200
+      expect rule_on(clerk, path, if ending == "declined" { use_the_first } else { approval })
+        == 200
+    }
+
+    // The clerk isn't refused, which would give her answer away.
+    expect mark(clerk, if ending == "published" { 4 } else { 1 }, 2) == 200
+    expect sent_to(ann, path) == if aim == "opposite" { "null" } else { "2" }
+
+    // She has said nothing against 3.
+    expect mark(clerk, 2, 3) == 200
+    expect sent_to(ann, path) == "3"
   })
 }

@@ -55,8 +55,21 @@ pub fn say_aim(citizen: TestClient, path: Str, petition: Int, aim: Str) -> Int {
   citizen.post("{path}/answers", body).status()
 }
 
+pub fn join(citizen: TestClient, path: Str, petition: Int) -> Int {
+  body = json.object().put("type", "join").put("petition", petition).finish()
+  citizen.post("{path}/outcome", body).status()
+}
+
 pub fn submit(citizen: TestClient, path: Str) -> Int {
   citizen.post("{path}/outcome", `{"type":"submit","reason":"Mine goes further"}`).status()
+}
+
+pub const approval = `{"type":"publish"}`
+
+pub fn for_clerks(path: Str) -> Text { path.replace("interviews", "submissions") }
+
+pub fn rule_on(clerk: TestClient, path: Str, ruling: Str) -> Int {
+  clerk.post("{for_clerks(path)}/decision", ruling).status()
 }
 
 pub fn petitions_with_names() -> List<Proposal> {

@@ -99,6 +99,15 @@ pub fn Interview.published_as(self) -> Int? {
   if @decision is some(:published(number)) { number } else { none }
 }
 
+// The petition that she joined, that her draft became, or that a clerk named in its place.
+pub fn Interview.ended_with(self) -> Int? {
+  if @outcome is some(:join(number)) { return number }
+  match try @decision {
+    :published(number) => number
+    :declined(declined) => declined.join_instead
+  }
+}
+
 // Whether this is `earlier` with a clerk's decision added, and nothing else changed.
 pub fn Interview.is_decision_on(self, earlier: Interview) -> Bool {
   @decision is not none and Interview { ..self, decision: none } == earlier

@@ -9,6 +9,7 @@ import server/verbs { Verbs }
 import ./access
 import ./authorities { Authority }
 import ./catalog { Catalog }
+import ./duplicates
 import ./interview {
   About, Aim, Choice, Declined, Fact, Interview, Note, Outcome, Referral, Refusal, Verdict,
 }
@@ -55,11 +56,12 @@ pub data InterviewView {
   aims: List<AimAnswer>,
   facts: List<Fact>,
   outcome: OutcomeView?,
+  join_now: Int?,
 }
 
 pub InterviewView is Json { writes_null = true }
 
-pub fn view(id: Uuid, interview: Interview) -> InterviewView {
+pub fn view(catalog: Catalog, id: Uuid, interview: Interview) -> InterviewView {
   InterviewView {
     id,
     proposal: interview.proposal,
@@ -69,6 +71,7 @@ pub fn view(id: Uuid, interview: Interview) -> InterviewView {
     }),
     facts: interview.facts,
     outcome: outcome_view(interview),
+    join_now: duplicates.join_now(catalog, interview),
   }
 }
 
@@ -88,26 +91,26 @@ fn list(caller: SignedIn<Text>, request: Request, wanted: paging.Wanted) -> Page
     claim every item in result.items {
       state.interviews.row(item.id)?.owner == caller.id
         and state.saved(item.id) is some(interview)
-        and identical(item, view(item.id, interview))
+        and identical(item, view(state.catalog, item.id, interview))
     }
 
     viewer = access.viewer_for(caller)
     newest_first = state.interviews.all_with_key(it => it.owner, caller.id).reversed()
     paging.reply(newest_first.page(wanted.from, wanted.limit, (id, stored) => {
-      view(id, try access.read_interview(viewer, stored))
+      view(state.catalog, id, try access.read_interview(viewer, stored))
     }))
   })
 }
 
 fn show(caller: SignedIn<Text>, request: Request, id: Uuid) -> InterviewView {
-  access.with_interview(caller, request, id, (_, interview) => view(id, interview))
+  access.with_interview(caller, request, id, (catalog, interview) => view(catalog, id, interview))
 }
 
 // Whether a write's reply has this interview as it's saved, and nothing else.
 pub spec fn shows_saved(reply: Response, state: State, id: Uuid) -> Bool {
   state.saved(id) is some(interview)
-    and (identical(reply, http.json_of(200, view(id, interview)))
-      or identical(reply, http.json_of(201, view(id, interview))))
+    and (identical(reply, http.json_of(200, view(state.catalog, id, interview)))
+      or identical(reply, http.json_of(201, view(state.catalog, id, interview))))
 }
 
 spec fn shows_own(reply: Response, state: State, citizen: Str, id: Uuid) -> Bool {
@@ -131,7 +134,7 @@ fn start(caller: SignedIn<Text>, request: Request, proposal: Proposal) -> Respon
     id = uuid.v7(tx.now, Random.bytes(16))
     interview = Interview(proposal, tx.now)
     state.interviews.insert(id, Private(tx.user_id, interview))
-    http.json_of(201, view(id, interview))
+    http.json_of(201, view(state.catalog, id, interview))
   })
 }
 
@@ -146,7 +149,7 @@ fn change(
   var interview = access.interview(state, access.writer_for(tx), id)
   make_edit(edit interview, state.catalog) catch Refusal(refusal) { fail refusal_error(refusal) }
   state.interviews.put(id, Private(tx.user_id, interview))
-  http.json_of(200, view(id, interview))
+  http.json_of(200, view(state.catalog, id, interview))
 }
 
 fn reword(caller: SignedIn<Text>, request: Request, id: Uuid, proposal: Proposal) -> Response {

@@ -1,7 +1,7 @@
 import json
 import tasks
 import server/scenarios { TestClient, wait }
-import ./helpers { asking, begin, head_clerk, publish, say_aim, sign_up, submit }
+import ./helpers { asking, begin, head_clerk, join, publish, say_aim, sign_up, submit }
 import ./main { with_server }
 
 test "a citizen starts, rewords, lists and deletes her interviews" with scenarios {
@@ -77,11 +77,6 @@ test "opposition wins over answers that are sent at the same time" with scenario
     _ = simulate(only: [], () => tasks.map_index(3, i => say_aim(ann, path, 1, aims[i])))
     expect ann.get(path).text_at("aims.0.answer") == "opposite"
   })
-}
-
-fn join(citizen: TestClient, path: Str, petition: Int) -> Int {
-  body = json.object().put("type", "join").put("petition", petition).finish()
-  citizen.post("{path}/outcome", body).status()
 }
 
 test "she can join an open petition, unless she has said that it opposes her" with scenarios {

@@ -28,12 +28,12 @@ fn list(clerk: Staff<Text>, request: Request, wanted: paging.Wanted) -> Page<Int
     claim every item in result.items {
       state.saved(item.id) is some(interview)
         and interview.outcome is some(:submit(_))
-        and identical(item, interview_routes.view(item.id, interview))
+        and identical(item, interview_routes.view(state.catalog, item.id, interview))
     }
 
     waiting = state.interviews.all_by(it => it.waiting_since)
     paging.reply(waiting.page(wanted.from, wanted.limit, (id, stored) => {
-      interview_routes.view(id, try access.read_submission(clerk, stored))
+      interview_routes.view(state.catalog, id, try access.read_submission(clerk, stored))
     }))
   })
 }
@@ -43,7 +43,7 @@ data Review is Json { draft: InterviewView, comparison: List<ComparisonView> }
 // The comparison is made now, so it has the petitions that were published while this one waited.
 fn show(clerk: Staff<Text>, request: Request, id: Uuid) -> Review {
   access.with_submission(clerk, request, id, (catalog, interview) => Review {
-    draft: interview_routes.view(id, interview),
+    draft: interview_routes.view(catalog, id, interview),
     comparison: comparison.compare(catalog, interview).map(advice_routes.comparison_view),
   })
 }
@@ -96,6 +96,6 @@ fn decide(clerk: Staff<Text>, request: Request, id: Uuid, ruling: Ruling) -> Res
     // A refusal undoes the publication too, since they're one change.
     interview.decide(decision) catch refusal { fail interview_routes.refusal_error(refusal) }
     state.interviews.put(id, Private(stored.owner, interview))
-    http.json_of(200, interview_routes.view(id, interview))
+    http.json_of(200, interview_routes.view(state.catalog, id, interview))
   })
 }

@@ -1,15 +1,9 @@
 import tasks
 import server/scenarios { TestClient, anonymous, wait }
-import ./helpers { asking, begin, head_clerk, publish, say_aim, sign_up, submit }
-import ./main { with_server }
-
-const approval = `{"type":"publish"}`
-
-fn for_clerks(path: Str) -> Text { path.replace("interviews", "submissions") }
-
-fn rule_on(clerk: TestClient, path: Str, ruling: Str) -> Int {
-  clerk.post("{for_clerks(path)}/decision", ruling).status()
+import ./helpers {
+  approval, asking, begin, for_clerks, head_clerk, publish, rule_on, say_aim, sign_up, submit,
 }
+import ./main { with_server }
 
 fn submitted(citizen: TestClient, action: Str) -> Text {
   path = begin(citizen, asking(action))
