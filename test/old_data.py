@@ -19,6 +19,11 @@ old_data_3.tar.gz is from the last release in which "WHO" was filler and "A&E" w
 old_data_4.tar.gz is from the last release without a map. It has:
 - petitions 1 to 6, "Fix potholes" in Leeds, York, Cardiff, England, Headingley and Narnia
 - Ann's interview on "Fix potholes" in Leeds, with no answers
+
+old_data_5.tar.gz is from the last release without duplicates. It has:
+- petition 1, "Ban fireworks", which is closed, 2, "Outlaw fireworks", and 3, "Stop selling
+  fireworks"
+- Ann's interview, which ended by joining 1
 """
 import os
 import shutil
@@ -125,6 +130,20 @@ def check_map(server, ann):
         server.call(clerk, "DELETE", f"/places/{name.lower()}")
 
 
+def check_duplicates(server, ann):
+    def shown():
+        [saved] = server.call(ann, "GET", "/interviews")["items"]
+        assert saved["outcome"] == {"type": "join", "petition": 1}
+        petition = server.call(None, "GET", "/petitions/1")
+        return petition["is_open"], petition["duplicate_of"], saved["join_now"]
+
+    assert shown() == (False, None, None)
+    clerk = server.token("/login", "head")
+    server.call(clerk, "PATCH", "/petitions/1", {"is_open": False, "duplicate_of": 2})
+    assert shown() == (False, 2, 2)
+    server.call(clerk, "PATCH", "/petitions/1", {"is_open": False})
+
+
 def check_release(archive_name, checks):
     with tarfile.open(os.path.join(os.path.dirname(__file__), archive_name)) as archive:
         archive.extractall()
@@ -144,6 +163,7 @@ def main():
         check_release(archive_name, [check_catalog, check_interviews])
     check_release("old_data_3.tar.gz", [check_names])
     check_release("old_data_4.tar.gz", [check_map])
+    check_release("old_data_5.tar.gz", [check_duplicates])
 
 
 if __name__ == "__main__":
