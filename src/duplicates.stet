@@ -3,8 +3,39 @@
 import ./catalog { Catalog }
 import ./interview { Interview }
 
+// An Int in here has no limit.
+pub spec data Marks { count: Int }
+
+// For claims: whether this many marks lead from `start` to `end`, with every petition before `end`
+// closed.
+pub spec fn leads_to(catalog: Catalog, start: Int, end: Int, marks: Int) -> Bool {
+  if marks <= 0 { return marks == 0 and start == end }
+  catalog.petitions.row(start) is some(petition)
+    and not petition.is_open
+    and petition.duplicate_of is some(next)
+    and leads_to(catalog, next, end, marks - 1)
+}
+
+spec fn starts_from(interview: Interview, number: Int) -> Bool {
+  interview.outcome == :join(number)
+    or interview.decision == :published(number)
+    or (interview.decision is some(:declined(declined)) and declined.join_instead == number)
+}
+
 // Returns the petition that she's told to join now, if there is one.
 pub fn join_now(catalog: Catalog, interview: Interview) -> Int? {
+  // She's sent just where the marks lead, whenever that's open and she doesn't oppose it.
+  claim every end: Int {
+    (result == end)
+      == (catalog.petitions.row(end)?.is_open == true
+        and interview.verdicts.get(end)?.aim != :opposite
+        and any from: Int {
+          starts_from(interview, from) and any marks: Marks {
+            marks.count >= 1 and leads_to(catalog, from, end, marks.count)
+          }
+        })
+  }
+
   start = try interview.ended_with()
   if catalog.is_open(start) { return none }
   number = try first_open_from(catalog, start)
@@ -16,11 +47,46 @@ pub fn join_now(catalog: Catalog, interview: Interview) -> Int? {
 // Returns none if the marks end at a closed petition. They always end, since `State.rules` only
 // lets a new one name a petition that's open.
 fn first_open_from(catalog: Catalog, start: Int) -> Int? {
+  claim if result is some(end) {
+    catalog.petitions.row(end)?.is_open == true
+      and any marks: Marks { leads_to(catalog, start, end, marks.count) }
+  }
+
+  claim every end: Int {
+    every marks: Marks {
+      if leads_to(catalog, start, end, marks.count)
+          and catalog.petitions.row(end)?.is_open == true {
+        result == end
+      }
+    }
+  }
+
   var at = start
+  spec var followed = 0
   loop {
+    invariant followed >= 0
+    invariant every end: Int {
+      every marks: Marks {
+        if leads_to(catalog, at, end, marks.count) {
+          leads_to(catalog, start, end, marks.count + followed)
+        }
+      }
+    }
+
+    invariant every end: Int {
+      every marks: Marks {
+        if leads_to(catalog, start, end, marks.count)
+            and catalog.petitions.row(end)?.is_open == true {
+          leads_to(catalog, at, end, marks.count - followed)
+        }
+      }
+    }
+
+    prove leads_to(catalog, at, at, 0)
     (is_open, mark) = catalog.petitions.read(at, it => (it.is_open, it.duplicate_of))
       else panic("petitions are never removed")
     if is_open { return at }
     at = try mark
+    spec followed += 1
   }
 }

@@ -5,6 +5,7 @@ import uuid { Uuid }
 import server/http { Request, Response, SignedIn }
 import server/private_rows { Private }
 import server/saved_state { Tx }
+import server/store
 import server/verbs { Verbs }
 import ./access
 import ./authorities { Authority }
@@ -62,6 +63,12 @@ pub data InterviewView {
 pub InterviewView is Json { writes_null = true }
 
 pub fn view(catalog: Catalog, id: Uuid, interview: Interview) -> InterviewView {
+  // What is sent never sends her to a closed petition, or to one that she has called opposite.
+  claim if result.join_now is some(number) {
+    catalog.petitions.row(number)?.is_open == true
+      and interview.verdicts.get(number)?.aim != :opposite
+  }
+
   InterviewView {
     id,
     proposal: interview.proposal,
@@ -73,6 +80,10 @@ pub fn view(catalog: Catalog, id: Uuid, interview: Interview) -> InterviewView {
     outcome: outcome_view(interview),
     join_now: duplicates.join_now(catalog, interview),
   }
+}
+
+pub fn page_view(catalog: Catalog, page: store.Page<(Uuid, Interview)>) -> Page<InterviewView> {
+  Page { items: page.items.map(((id, interview)) => view(catalog, id, interview)), next: page.next }
 }
 
 pub fn refusal_error(refusal: Refusal) -> error.Error {
@@ -96,8 +107,8 @@ fn list(caller: SignedIn<Text>, request: Request, wanted: paging.Wanted) -> Page
 
     viewer = access.viewer_for(caller)
     newest_first = state.interviews.all_with_key(it => it.owner, caller.id).reversed()
-    paging.reply(newest_first.page(wanted.from, wanted.limit, (id, stored) => {
-      view(state.catalog, id, try access.read_interview(viewer, stored))
+    page_view(state.catalog, newest_first.page(wanted.from, wanted.limit, (id, stored) => {
+      (id, try access.read_interview(viewer, stored))
     }))
   })
 }

@@ -94,6 +94,24 @@ data Opening is Json { is_open: Bool, duplicate_of: Int? }
 
 fn set_open(clerk: Staff<Text>, request: Request, number: Int, opening: Opening) -> Response {
   database.write(request, clerk, (state, _) => {
+    // Nobody's answers or ending change, and nor does any other petition.
+    claim identical(state.interviews, (old state).interviews)
+    claim if succeeds {
+      state.catalog.petitions.differs_only_at((old state).catalog.petitions, number)
+        and state.catalog.petitions.row(number) is some(petition)
+        and petition.is_open == opening.is_open
+        and petition.duplicate_of == opening.duplicate_of
+    }
+
+    // A mark is accepted just when it closes the petition and names another that's open.
+    claim succeeds
+      == ((old state).catalog.petitions.row(number) is not none
+        and if opening.duplicate_of is some(other) {
+          not opening.is_open
+            and other != number
+            and (old state).catalog.petitions.row(other)?.is_open == true
+        })
+
     if not state.catalog.petitions.has(number) { fail error.not_found() }
     if opening.duplicate_of is some(other) {
       error.check(not opening.is_open, "a duplicate has to be closed")

@@ -32,9 +32,12 @@ fn list(clerk: Staff<Text>, request: Request, wanted: paging.Wanted) -> Page<Int
     }
 
     waiting = state.interviews.all_by(it => it.waiting_since)
-    paging.reply(waiting.page(wanted.from, wanted.limit, (id, stored) => {
-      interview_routes.view(state.catalog, id, try access.read_submission(clerk, stored))
-    }))
+    interview_routes.page_view(
+      state.catalog,
+      waiting.page(wanted.from, wanted.limit, (id, stored) => {
+        (id, try access.read_submission(clerk, stored))
+      }),
+    )
   })
 }
 

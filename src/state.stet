@@ -123,7 +123,7 @@ pub State is saved_state.Stored {
     marks_lead_on = petitions.all_changes(before.catalog.petitions, (_, was, now) => {
       petition = now else return true
       other = petition.duplicate_of else return true
-      not petition.is_open and (was?.duplicate_of == other or after.catalog.is_open(other))
+      not petition.is_open and (was?.duplicate_of == other or petitions.get(other)?.is_open == true)
     })
 
     kept_marks_lead_on =
