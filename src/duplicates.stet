@@ -44,8 +44,7 @@ pub fn join_now(catalog: Catalog, interview: Interview) -> Int? {
   if interview.opposes(number) { none } else { number }
 }
 
-// Returns none if the marks end at a closed petition. They always end, since `State.rules` only
-// lets a new one name a petition that's open.
+// Returns none if the marks end at a closed petition. mark_proofs.stet shows that they always end.
 fn first_open_from(catalog: Catalog, start: Int) -> Int? {
   claim if result is some(end) {
     catalog.petitions.row(end)?.is_open == true

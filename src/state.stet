@@ -9,6 +9,7 @@ import ./access
 import ./catalog { Catalog }
 import ./interview { Aim, Interview }
 import ./map_proofs { is_sound }
+import ./mark_proofs { marks_end }
 
 pub data InterviewIndexes { owner: store.Index<Text>, waiting_since: store.Index<Moment> }
 
@@ -129,6 +130,11 @@ pub State is saved_state.Stored {
     kept_marks_lead_on =
       tx.keeps_rule("a duplicate is closed, and a new mark names an open petition", marks_lead_on)
     proved require kept_marks_lead_on
+
+    proof mark_proofs.still_end(before.catalog, after.catalog)
+    if not tx.skips_proof {
+      proved require if marks_end(before.catalog) { marks_end(after.catalog) }
+    }
 
     only_own = interviews.all_changes(before.interviews, (_, was, now) => match (was, now) {
       (some(old_row), some(new_row)) => {
