@@ -81,7 +81,6 @@ fn first_open_from(catalog: Catalog, start: Int) -> Int? {
       }
     }
 
-    prove leads_to(catalog, at, at, 0)
     (is_open, mark) = catalog.petitions.read(at, it => (it.is_open, it.duplicate_of))
       else panic("petitions are never removed")
     if is_open { return at }

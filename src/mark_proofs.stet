@@ -44,6 +44,8 @@ pub proof fn still_end(before: Catalog, after: Catalog) {
   if not (marks_end(before) and is_fair_change(before, after)) { return }
   prove every number: Int { ends(after, number) } by {
     if mark_of(before, number) is none { one_more_at_most(before, after, number, 0) }
+
+    // Its marks ended before the change, and now take at most one more.
     prove every marks: Marks {
       if ends_within(before, number, marks.count) { ends(after, number) }
     } by {
