@@ -232,8 +232,62 @@ test "she's never sent to a petition that she has called opposite" with scenario
     expect mark(clerk, if ending == "published" { 4 } else { 1 }, 2) == 200
     expect sent_to(ann, path) == if aim == "opposite" { "null" } else { "2" }
 
-    // She has said nothing against 3.
+    // Now 3 makes the request that 2 did.
     expect mark(clerk, 2, 3) == 200
-    expect sent_to(ann, path) == "3"
+    expect sent_to(ann, path) == if aim == "opposite" { "null" } else { "3" }
+  })
+}
+
+// Petitions 1 and 4 are for a ban, and 2 and 3 are against one.
+fn with_both_sides(scene: fn(TestClient)) {
+  with_server(() => {
+    clerk = head_clerk()
+    actions = ["Ban fireworks", "Do not ban fireworks", "Keep fireworks legal", "Outlaw fireworks"]
+    for action in actions { _ = publish(clerk, for_uk(action)) }
+    scene(clerk)
+  })
+}
+
+test "she isn't sent to a petition while the marks lead to it from an opposite one" with scenarios {
+  with_both_sides(clerk => {
+    (ann, bob) = (sign_up("ann"), sign_up("bob"))
+    (hers, his) = (drafted(ann), joined(bob))
+    expect say_aim(ann, hers, 2, "opposite") == 200 and join(ann, hers, 1) == 200
+
+    expect mark(clerk, 1, 2) == 200 and mark(clerk, 2, 3) == 200
+    expect sent_to(ann, hers) == "null" and sent_to(bob, his) == "3"
+    expect mark(clerk, 1, 3) == 200
+    expect sent_to(ann, hers) == "null" and sent_to(bob, his) == "3"
+    set_open(clerk, 2, true)
+    expect sent_to(ann, hers) == "3" and sent_to(bob, his) == "3"
+  })
+}
+
+fn decline_for(clerk: TestClient, path: Str, number: Int) -> scenarios.Reply {
+  ruling = json.object().put("type", "decline").put("reason", "We have this one")
+  clerk.post("{for_clerks(path)}/decision", ruling.put("join_instead", number).finish())
+}
+
+test "nor can a clerk name such a petition, though she may choose it herself" with scenarios {
+  with_both_sides(clerk => {
+    (cat, dan) = (sign_up("cat"), sign_up("dan"))
+    (hers, his) = (drafted(cat), drafted(dan))
+    expect say_aim(cat, hers, 2, "opposite") == 200 and say_aim(dan, his, 2, "opposite") == 200
+    expect submit(cat, hers) == 200 and mark(clerk, 2, 3) == 200
+
+    refused = decline_for(clerk, hers, 3)
+    expect refused.status() == 409 and refused.text_at("error") == "opposed"
+    expect clerk.get("/submissions").int_at("items.size") == 1
+    expect decline_for(clerk, hers, 4).status() == 200
+    expect decline_for(clerk, hers, 3).text_at("error") == "decided"
+
+    // A decision that's already made stays.
+    expect mark(clerk, 3, 4) == 200
+    expect cat.get(hers).int_at("outcome.declined.join_instead") == 4
+
+    expect say_aim(dan, his, 4, "same") == 200
+    advice = dan.get("{his}/advice")
+    expect advice.text_at("next.type") == "join" and advice.int_at("next.petition") == 4
+    expect join(dan, his, 4) == 200
   })
 }

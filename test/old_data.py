@@ -24,6 +24,19 @@ old_data_5.tar.gz is from the last release without duplicates. It has:
 - petition 1, "Ban fireworks", which is closed, 2, "Outlaw fireworks", and 3, "Stop selling
   fireworks"
 - Ann's interview, which ended by joining 1
+
+old_data_6.tar.gz is from the last release in which "20mph" was one word. It has:
+- petition 1, "Set 20 mph limits", 2, "Enforce 30mph zones", 3, "Raise the allowance to £20,000", 4,
+  "Cap fees at £9,000", 5, "Protect women's rights", 6, "Stop 5G masts", and 7, "Widen the M20"
+- the synonym list ["20mph", "twenty"]
+- Ann's interview on "20mph", and hers on "Limit speeds", in which she said no to the topic "20mph"
+- petitions 8 to 10, about fireworks, with 8 marked as a duplicate of 9, and 9 of 10
+- Bob's two interviews, in which he called 9 opposite. He ended one by joining 8, and a clerk
+  declined the other with 10 as `join_instead`
+- a map with Wells within Somerset and Welling within London, and petitions 11 to 13, "Save the
+  library" in Welling, Somerset and Wells
+- Ann's interview on "Save the library" in Wells, in which she said no to Welling
+- a member named ann@example.org
 """
 import os
 import shutil
@@ -144,6 +157,14 @@ def check_duplicates(server, ann):
     server.call(clerk, "PATCH", "/petitions/1", {"is_open": False})
 
 
+def check_opposed(server, _):
+    bob = server.token("/login", "bob")
+    saved = server.call(bob, "GET", "/interviews")["items"]
+    by_ending = {each["outcome"]["type"]: each for each in saved}
+    assert by_ending["join"]["join_now"] is None
+    assert by_ending["submit"]["outcome"]["declined"]["join_instead"] == 10
+
+
 def check_release(archive_name, checks):
     with tarfile.open(os.path.join(os.path.dirname(__file__), archive_name)) as archive:
         archive.extractall()
@@ -164,6 +185,7 @@ def main():
     check_release("old_data_3.tar.gz", [check_names])
     check_release("old_data_4.tar.gz", [check_map])
     check_release("old_data_5.tar.gz", [check_duplicates])
+    check_release("old_data_6.tar.gz", [check_opposed])
 
 
 if __name__ == "__main__":
