@@ -16,6 +16,14 @@ pub spec fn leads_to(catalog: Catalog, start: Int, end: Int, marks: Int) -> Bool
     and leads_to(catalog, next, end, marks - 1)
 }
 
+// For claims: whether she has called this petition opposite, or one whose marks lead to it.
+pub spec fn is_against_her(catalog: Catalog, interview: Interview, number: Int) -> Bool {
+  any from: Int {
+    interview.verdicts.get(from)?.aim == :opposite
+      and any marks: Marks { leads_to(catalog, from, number, marks.count) }
+  }
+}
+
 spec fn starts_from(interview: Interview, number: Int) -> Bool {
   interview.outcome == :join(number)
     or interview.decision == :published(number)
@@ -24,11 +32,11 @@ spec fn starts_from(interview: Interview, number: Int) -> Bool {
 
 // Returns the petition that she's told to join now, if there is one.
 pub fn join_now(catalog: Catalog, interview: Interview) -> Int? {
-  // She's sent just where the marks lead, whenever that's open and she doesn't oppose it.
+  // She's sent just where the marks lead, whenever that's open and isn't against her.
   claim every end: Int {
     (result == end)
       == (catalog.petitions.row(end)?.is_open == true
-        and interview.verdicts.get(end)?.aim != :opposite
+        and not is_against_her(catalog, interview, end)
         and any from: Int {
           starts_from(interview, from) and any marks: Marks {
             marks.count >= 1 and leads_to(catalog, from, end, marks.count)

@@ -63,10 +63,12 @@ pub data InterviewView {
 pub InterviewView is Json { writes_null = true }
 
 pub fn view(catalog: Catalog, id: Uuid, interview: Interview) -> InterviewView {
-  // What is sent never sends her to a closed petition, or to one that she has called opposite.
+  // What is sent never sends her to a closed petition, to one that she has called opposite, or to
+  // one that its marks lead to.
   claim if result.join_now is some(number) {
     catalog.petitions.row(number)?.is_open == true
       and interview.verdicts.get(number)?.aim != :opposite
+      and not duplicates.is_against_her(catalog, interview, number)
   }
 
   InterviewView {

@@ -9,6 +9,7 @@ import server/verbs { Verbs }
 import ./access
 import ./advice_routes { ComparisonView }
 import ./comparison
+import ./duplicates
 import ./interview { Decision, Declined, Reason }
 import ./interview_routes { InterviewView }
 import ./paging { Page }
@@ -83,6 +84,17 @@ fn decide(clerk: Staff<Text>, request: Request, id: Uuid, ruling: Ruling) -> Res
         and if declined.join_instead is some(number) {
           state.catalog.petitions.row(number)?.is_open == true
             and state.saved_aim(id, number) != :opposite
+        }
+    }
+
+    // Nor does it send her to one that the marks lead to from an opposite one. Any other will do.
+    claim if ruling is :decline(declining)
+        and (old state).is_waiting(id)
+        and (old state).saved(id) is some(draft) {
+      succeeds
+        == if declining.join_instead is some(number) {
+          (old state).catalog.petitions.row(number)?.is_open == true
+            and not duplicates.is_against_her((old state).catalog, draft, number)
         }
     }
 
