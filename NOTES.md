@@ -1,15 +1,12 @@
 # Notes
 
 ## Open questions
-- **What should `join_now` be when the marks lead to a petition that she has called opposite?** The
-  ticket would send her there, but rule 2 forbids it, so it's null, and nothing tells her why. If
-  that petition is later closed as a duplicate too, she's sent on to the next, unless she has called
-  that one opposite. A clerk thinks that it makes the same request, so should that be null as well?
+None.
 
 ## Rules that must always hold
 1. However much my petition sounds like another, I can still submit it.
 2. Once I've said that a petition opposes my aim, I'm never told to join it, by the service or by a
-   clerk.
+   clerk. Nor does `join_now` or a clerk send me to one that its marks lead to.
 3. Other people's unpublished drafts never appear in my matches, or change their order.
 4. Only I can see or change my interview. Clerks see it once I submit it, and can only decide on it.
 5. I'm only advised to join a petition that is open, and that I've said seeks the same result.
@@ -97,9 +94,9 @@
 - A clerk sees a submitted draft with all of its answers and notes, but not whose it is. Its
   comparison has the petitions as they are when the clerk looks. A decision is final.
 - A clerk may decline a draft as a duplicate. Declining takes a reason.
-- Rule 5 binds only the service's advice. A clerk may name any open petition that she hasn't called
-  opposite, even one that she has called different, or one published after she submitted. So may
-  `join_now`, which only follows the clerks' marks.
+- Rule 5 binds only the service's advice. A clerk may name any open petition that rule 2 allows,
+  even one that she has called different, or one published after she submitted. So may `join_now`,
+  which only follows the clerks' marks.
 - Rule 2 covers the petition that a clerk names to join, and `join_now`. A clerk's written reason
   isn't examined, and a petition's `duplicate_of` is the same for everyone.
 - Deleting an interview withdraws its draft, and leaving deletes them all. A petition that has been
@@ -116,6 +113,8 @@
   clerk named in `join_instead`. If that's marked, it's the first open petition that the marks lead
   to. Otherwise it's null, as it is if they end at a closed one. It follows the marks as they are
   now, however many there are.
+- Rule 2 goes by the marks as they are now, and holds even if she has called the petition that they
+  lead to the same. A decision that's already made stays, whatever is marked later.
 - A PATCH of a petition that doesn't exist gets 404, whatever `duplicate_of` names.
 
 **Sizes**

@@ -49,7 +49,74 @@ pub fn join_now(catalog: Catalog, interview: Interview) -> Int? {
   number = try first_open_from(catalog, start)
 
   // A clerk's mark doesn't overrule her "opposite".
-  if interview.opposes(number) { none } else { number }
+  if is_opposed(catalog, interview, number) { none } else { number }
+}
+
+// Whether she has called this petition opposite, or one whose marks lead to it.
+pub fn is_opposed(catalog: Catalog, interview: Interview, number: Int) -> Bool {
+  claim result == is_against_her(catalog, interview, number)
+
+  // Her petitions may share one long chain, so no mark is followed twice.
+  var pending = interview.verdicts.keys().filter(from => interview.opposes(from))
+  var passed = Set<Int>()
+  loop {
+    invariant not passed.has(number)
+    invariant every from in pending {
+      every marks: Marks {
+        if leads_to(catalog, from, number, marks.count) {
+          is_against_her(catalog, interview, number)
+        }
+      }
+    }
+
+    invariant every from: Int {
+      if interview.opposes(from) { passed.has(from) or pending.has(from) }
+    }
+
+    invariant every from in passed {
+      if mark_on(catalog, from) is some(next) { passed.has(next) or pending.has(next) }
+    }
+
+    at = pending.pop() else break
+    if at == number { return true }
+    if passed.add(at) and mark_on(catalog, at) is some(next) {
+      prove every marks: Marks {
+        if leads_to(catalog, next, number, marks.count) {
+          leads_to(catalog, at, number, Marks { count: marks.count + 1 }.count)
+        }
+      }
+
+      pending.push(next)
+    }
+  }
+
+  prove every from in passed {
+    every marks: Marks { not leads_to(catalog, from, number, marks.count) }
+  } by {
+    stays_within(catalog, passed, from, number, marks.count)
+  }
+
+  false
+}
+
+// The mark of a closed petition.
+fn mark_on(catalog: Catalog, number: Int) -> Int? {
+  try catalog.petitions.read(number, it => if it.is_open { none } else { it.duplicate_of })
+}
+
+// If no one mark leads out of a set of petitions, no chain of them does.
+proof fn stays_within(catalog: Catalog, numbers: Set<Int>, start: Int, end: Int, marks: Int) {
+  require numbers.has(start)
+  require every from in numbers {
+    if mark_on(catalog, from) is some(next) { numbers.has(next) }
+  }
+
+  claim if leads_to(catalog, start, end, marks) { numbers.has(end) }
+  decreases max(marks, 0)
+
+  if marks > 0 and mark_on(catalog, start) is some(next) {
+    stays_within(catalog, numbers, next, end, marks - 1)
+  }
 }
 
 // Returns none if the marks end at a closed petition. mark_proofs.stet shows that they always end.

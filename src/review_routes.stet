@@ -110,6 +110,12 @@ fn decide(clerk: Staff<Text>, request: Request, id: Uuid, ruling: Ruling) -> Res
 
     // A refusal undoes the publication too, since they're one change.
     interview.decide(decision) catch refusal { fail interview_routes.refusal_error(refusal) }
+    if ruling is :decline(declining)
+        and declining.join_instead is some(number)
+        and duplicates.is_opposed(state.catalog, interview, number) {
+      fail interview_routes.refusal_error(:already_opposed)
+    }
+
     state.interviews.put(id, Private(stored.owner, interview))
     http.json_of(200, interview_routes.view(state.catalog, id, interview))
   })
