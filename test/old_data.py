@@ -165,6 +165,18 @@ def check_opposed(server, _):
     assert by_ending["submit"]["outcome"]["declined"]["join_instead"] == 10
 
 
+def advice_on(server, ann, action):
+    saved = server.call(ann, "GET", "/interviews")["items"]
+    [draft] = [each for each in saved if each["proposal"]["action"] == action]
+    return server.call(ann, "GET", f"/interviews/{draft['id']}/advice")
+
+
+def check_similar_places(server, ann):
+    matches = advice_on(server, ann, "Save the library")["matches"]
+    shown = [(each["petition"]["number"], each["place_is"], len(each["facts"])) for each in matches]
+    assert shown == [(13, "same", 0), (12, "wider", 0), (11, "elsewhere", 1)]
+
+
 def check_release(archive_name, checks):
     with tarfile.open(os.path.join(os.path.dirname(__file__), archive_name)) as archive:
         archive.extractall()
@@ -185,7 +197,7 @@ def main():
     check_release("old_data_3.tar.gz", [check_names])
     check_release("old_data_4.tar.gz", [check_map])
     check_release("old_data_5.tar.gz", [check_duplicates])
-    check_release("old_data_6.tar.gz", [check_opposed])
+    check_release("old_data_6.tar.gz", [check_opposed, check_similar_places])
 
 
 if __name__ == "__main__":
