@@ -2,6 +2,7 @@
 // said about each. Her questions are chosen from this, and the clerk reads it.
 import ./catalog { Catalog, Part }
 import ./interview { About, Fact, Interview, Verdict }
+import ./location
 import ./proposal { Proposal }
 import ./ranking { Match }
 import ./thesaurus { Meaning }
@@ -86,6 +87,16 @@ pub fn compare(catalog: Catalog, interview: Interview) -> List<Comparison> {
         at >= 10 or any each in result { each.found.number == found.number }
       }
     }
+  }
+
+  // A petition for another entry on the map hasn't her place, and her answer about one entry says
+  // nothing of a petition for another.
+  claim every each in result {
+    theirs = location.locate(catalog, each.found.petition.proposal.place)
+    not (each.same_place and location.locate(catalog, interview.proposal.place).is_apart_from(theirs))
+      and every fact in each.facts {
+        fact.about != :place or not theirs.is_apart_from(location.locate(catalog, fact.subject))
+      }
   }
 
   draft = meanings_of(catalog, interview.proposal)

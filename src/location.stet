@@ -12,6 +12,13 @@ pub type PlaceIs = same | unknown | wider | narrower | elsewhere
 pub data Location { meaning: Meaning, chain: List<Text> }
 
 pub fn locate(catalog: Catalog, written: Str) -> Location {
+  // If just one entry is spelled that way, it's that one.
+  claim every id: Text {
+    if every other: Text { catalog.map.is_spelled(other, thesaurus.folded(written)) == (other == id) } {
+      result.chain.first() == id
+    }
+  }
+
   meaning = catalog.thesaurus.meaning(written)
   chain = if only_entry(catalog, written, meaning) is some(id) {
     catalog.map.chain_from(id)
@@ -35,11 +42,19 @@ fn only_entry(catalog: Catalog, written: Str, meaning: Meaning) -> Text? {
   found
 }
 
+// For claims: whether they're two different entries on the map.
+pub spec fn Location.is_apart_from(self, other: Location) -> Bool {
+  @chain.size > 0 and other.chain.size > 0 and @chain[0] != other.chain[0]
+}
+
 pub fn Location.is_on_map(self) -> Bool { not @chain.is_empty() }
 
 // `hers` is none for a search that has no place.
 pub fn place_is(catalog: Catalog, hers: Location?, written: Str) -> PlaceIs {
   claim if result is :elsewhere { hers?.is_on_map() == true }
+  claim if result is :same and hers is some(her_place) and her_place.is_on_map() {
+    not her_place.is_apart_from(locate(catalog, written))
+  }
 
   location = hers else return :unknown
   if location.is_on_map() { return location.place_is(locate(catalog, written)) }

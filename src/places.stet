@@ -56,6 +56,11 @@ pub fn PlaceMap.chain_from(self, id: Str) -> List<Text> {
   chain
 }
 
+// For claims: whether this entry's name is `spelling`, once it's folded.
+pub spec fn PlaceMap.is_spelled(self, id: Str, spelling: Str) -> Bool {
+  @entries.row(id) is some(place) and thesaurus.folded(place.name) == spelling
+}
+
 // Returns the id of every entry whose name is the same as `name`, and of few others.
 pub fn PlaceMap.candidates_for(self, name: Meaning) -> Set<Text> {
   var ids = Set.of(@entries.all_with_key(it => it.spelling, name.folded).keys())

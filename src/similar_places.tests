@@ -1,9 +1,16 @@
 // Places whose names have the same words, and that only the map tells apart.
 import json
 import server/scenarios { TestClient }
+import ./advisor
+import ./authorities { Authority }
+import ./catalog { Catalog }
+import ./comparison
 import ./helpers { asking, begin, head_clerk, publish, put_place, say_aim, sign_up }
+import ./interview { Choice, Fact, Interview, Verdict }
 import ./main { with_server }
+import ./places { Place }
 import ./proposal { Proposal }
+import ./thesaurus { Synonyms }
 
 fn library_in(place: Str) -> Proposal { asking("Save the library", place, "Government") }
 
@@ -84,4 +91,109 @@ test "spelling doesn't part two towns unless both are on the map" with scenarios
     expect placed(ann, begin(ann, library_in("Wells")))
       == "1 same true, 3 same true, 2 elsewhere false"
   })
+}
+
+// The rest draws maps on which most names have another's words, and says what's right from the
+// entries alone.
+
+// These differ in their endings, their filler, their order and their punctuation, or are synonyms.
+const names: List<Text> = [
+  "Ham", "Hams", "Hamming", "Over Ham", "North Ham", "Ham, North", "North-Ham", "Poole", "Pool",
+]
+
+type Town = Int where 0 <= it <= 8
+
+// `withins[n]` is the town that n lies within, if that's an earlier one.
+data Drawn { withins: [Town; 9], lists: [(Town, Town)?; 3] }
+
+fn Drawn.chain_from(self, town: Int) -> List<Int> {
+  var chain: List<Int> = [town], at = town
+  while @withins[at] < at {
+    at = @withins[at]
+    chain.push(at)
+  }
+
+  chain
+}
+
+fn Drawn.standing(self, hers: Int, theirs: Int) -> Str {
+  if hers == theirs { return "same" }
+  if @chain_from(hers).has(theirs) { return "wider" }
+  if @chain_from(theirs).has(hers) { "narrower" } else { "elsewhere" }
+}
+
+// Each town has an authority with its own id, and the petition with the next number.
+fn Drawn.catalog(self) -> Catalog {
+  var catalog = helpers.catalog_of(names.map(name => library_in(name)))
+  for town, name in names {
+    within = @chain_from(town).get(1).map(wider => "{wider}")
+    catalog.map.entries.insert("{town}", Place { name, within })
+    entry = Authority { name: "Office", contact: "By post", topics: ["library"], places: [name] }
+    catalog.directory.entries.insert("{town}", entry)
+  }
+
+  for id, (one, other) in @lists.filter_map(it => it) {
+    catalog.thesaurus.lists.insert("{id}", Synonyms([names[one], names[other]]))
+  }
+
+  catalog
+}
+
+fn written_otherwise(town: Town) -> Text { " {names[town].upper_ascii().replace("A", "Á")} " }
+
+test "a match's place, and the answers that bear on it, go by its entry" (
+  map: Drawn,
+  hers: Town,
+  answers: [(Town, Choice); 4],
+) {
+  var interview = Interview(library_in(written_otherwise(hers)), Moment.epoch())
+  for (town, answer) in answers {
+    interview.learn(Fact { about: :place, subject: written_otherwise(town), answer })
+  }
+
+  matches = comparison.compare(map.catalog(), interview)
+  expect matches.size == names.size
+  for compared in matches {
+    theirs = compared.found.number - 1
+    expect compared.found.place_is.name == map.standing(hers, theirs)
+    expect compared.same_place == (theirs == hers)
+    expect compared.facts.map(fact => fact.answer)
+      == answers.filter(it => it.0 == theirs).last_items(1).map(it => it.1)
+  }
+}
+
+test "she's asked about each entry for itself, and offered her own and those above it" (
+  map: Drawn,
+  hers: Town,
+) {
+  catalog = map.catalog()
+  var interview = Interview(library_in(written_otherwise(hers)), Moment.epoch())
+  var places = List<Text>(), aims = List<Int>(), offers = List<Text>()
+  loop {
+    match advisor.next_step(catalog, interview, comparison.compare(catalog, interview)) {
+      :ask(:aim(number)) => {
+        aims.push(number - 1)
+        interview.judge(number, Verdict { aim: :different })
+      }
+      :ask(:difference(asked)) => {
+        if asked.about is :place {
+          expect asked.petitions.map(number => names[number - 1]) == [asked.subject]
+          places.push(asked.subject)
+        }
+
+        interview.learn(Fact { about: asked.about, subject: asked.subject, answer: :yes })
+      }
+      :offer(id) => {
+        offers.push(id)
+        interview.learn(Fact { about: :authority, subject: id, answer: :no })
+      }
+      else => break
+    }
+  }
+
+  towns = List.filled_by(names.size, town => town)
+  narrower = towns.filter(town => map.standing(hers, town) == "narrower")
+  expect places.sorted() == narrower.map(town => names[town]).sorted()
+  expect aims.sorted() == towns.filter(town => map.standing(hers, town) != "elsewhere")
+  expect offers == map.chain_from(hers).first_items(3).map(town => "{town}")
 }
