@@ -23,13 +23,15 @@ None.
 13. The map never stops me from submitting or joining, and only clerks change it.
 14. A petition that `join_now` sends me to is open.
 15. Marking a duplicate never changes my answers, or how my interview ended.
+16. Two different entries on the map are never taken for one place.
 
 ## Other rules
 **The map**
 - A change is refused if `within` is unknown, if a place would lie within itself, or if a chain
   would have more than ten places. So is deleting a place that has others within it.
-- Names may repeat, and may be all filler, as "Over" is. A written place is *on the map* if it's the
-  same as the name of exactly one entry. A change applies at once, to what's already saved too.
+- Names may repeat, and may be all filler, as "Over" is. A written place is *on the map* if it's
+  spelled as the name of exactly one entry, or else is the same by its words as exactly one. A
+  change applies at once, to what's already saved too.
 
 **Matching**
 - Text is taken to be English. Filler words are ignored, "not" among them. The service never guesses
@@ -50,7 +52,8 @@ None.
   "Newcastle", they still differ. A name that's all filler, such as "You", goes by its spelling, in
   any case. So the actor "who" is the same as "WHO".
 - A match's `same_place`, and which petitions an answer about a place bears on, go by that rule
-  alone. So a "no" to England says nothing about Leeds, or about a name that only shares its entry.
+  and rule 16 alone. So a "no" to England says nothing about Leeds, or about a name that only shares
+  its entry.
 - An "&" joins even the words "a" and "I". So "Reopen our A&E & a clinic" doesn't find "A&E".
 - If a release adds to the filler words, a saved synonym, topic or authority's phrase that's left
   with no other word is kept, and matches nothing.

@@ -2,7 +2,7 @@
 // said about each. Her questions are chosen from this, and the clerk reads it.
 import ./catalog { Catalog, Part }
 import ./interview { About, Fact, Interview, Verdict }
-import ./location
+import ./location { Location }
 import ./proposal { Proposal }
 import ./ranking { Match }
 import ./thesaurus { Meaning }
@@ -12,24 +12,50 @@ import ./words
 const max_considered = 50
 
 // `subject` has the stems of the action and the details.
-pub data Meanings { action: Meaning, subject: Set<Text>, place: Meaning, actor: Meaning }
+pub data Meanings { action: Meaning, subject: Set<Text>, place: Location, actor: Meaning }
 
 pub fn meanings_of(catalog: Catalog, proposal: Proposal) -> Meanings {
   Meanings {
     action: catalog.thesaurus.meaning(proposal.action),
     subject: Set.of(words.stems(Part.subject.of(proposal))),
-    place: catalog.thesaurus.meaning(proposal.place),
+    place: location.locate(catalog, proposal.place),
     actor: catalog.thesaurus.meaning(proposal.actor),
   }
 }
 
-// Whether the proposal has this topic, place or actor.
-fn Meanings.involves(self, about: About, subject: Meaning) -> Bool {
+// What a question or an answer is about. No petition has an authority, and a `part` is always of
+// her own place.
+pub type Subject = topic(Meaning) | place(Location) | actor(Meaning) | authority | part
+
+pub fn subject_of(catalog: Catalog, about: About, written: Str) -> Subject {
+  // So an answer is recognized when its subject comes up again.
+  claim about is :authority | :part or result.is_same_as(result)
+
   match about {
+    :topic => :topic(catalog.thesaurus.meaning(written))
+    :place => :place(location.locate(catalog, written))
+    :actor => :actor(catalog.thesaurus.meaning(written))
+    :authority => :authority
+    :part => :part
+  }
+}
+
+// Whether they're one topic, place or actor, perhaps under two names.
+pub fn Subject.is_same_as(self, other: Subject) -> Bool {
+  match (self, other) {
+    (:topic(one), :topic(two)) | (:actor(one), :actor(two)) => one.is_same_as(two)
+    (:place(one), :place(two)) => one.is_same_as(two)
+    else => false
+  }
+}
+
+// Whether the proposal has this topic, place or actor.
+fn Meanings.involves(self, subject: Subject) -> Bool {
+  match subject {
     // A topic has no words if they have become filler since she answered.
-    :topic => not subject.words.is_empty() and subject.is_in(@action.stems)
-    :place => @place.is_same_as(subject)
-    :actor => @actor.is_same_as(subject)
+    :topic(topic) => not topic.words.is_empty() and topic.is_in(@action.stems)
+    :place(place) => @place.is_same_as(place)
+    :actor(actor) => @actor.is_same_as(actor)
     :authority | :part => false
   }
 }
@@ -60,14 +86,25 @@ pub spec fn Comparison.is_left(self) -> Bool {
 // Whether an answer about this topic, place or actor is an answer about the petition. Where that
 // has a synonym of what she wrote, it means what she does. So if she wrote "GPs", a "no" to
 // "family" says nothing about a petition for family doctors.
-pub fn Comparison.is_about(self, draft: Meanings, about: About, subject: Meaning) -> Bool {
-  if about is :part { return @found.place_is is :narrower }
-  @meanings.involves(about, subject) and match about {
-    :topic => subject.is_in(@topics)
-    :place => not @same_place or draft.involves(about, subject)
-    :actor => not @same_actor or draft.involves(about, subject)
+pub fn Comparison.is_about(self, draft: Meanings, subject: Subject) -> Bool {
+  if subject is :part { return @found.place_is is :narrower }
+  @meanings.involves(subject) and match subject {
+    :topic(topic) => topic.is_in(@topics)
+    :place(_) => not @same_place or draft.involves(subject)
+    :actor(_) => not @same_actor or draft.involves(subject)
     :authority | :part => false
   }
+}
+
+fn Comparison.facts_among(self, known: [(Fact, Subject)], draft: Meanings) -> List<Fact> {
+  claim every fact in result {
+    any each in known {
+      identical(each.0, fact)
+        and if each.1 is :place(place) { not @meanings.place.is_apart_from(place) }
+    }
+  }
+
+  known.filter_map(((fact, subject)) => if @is_about(draft, subject) { some(fact) } else { none })
 }
 
 // Returns the best ten matches, best first. They're followed by any of the next forty that is very
@@ -89,14 +126,21 @@ pub fn compare(catalog: Catalog, interview: Interview) -> List<Comparison> {
     }
   }
 
-  // A petition for another entry on the map hasn't her place, and her answer about one entry says
-  // nothing of a petition for another.
+  // A petition for another entry on the map hasn't her place.
   claim every each in result {
     theirs = location.locate(catalog, each.found.petition.proposal.place)
-    not (each.same_place and location.locate(catalog, interview.proposal.place).is_apart_from(theirs))
-      and every fact in each.facts {
-        fact.about != :place or not theirs.is_apart_from(location.locate(catalog, fact.subject))
+    not (each.same_place
+      and location.locate(catalog, interview.proposal.place).is_apart_from(theirs))
+  }
+
+  // Her answer about one entry says nothing of a petition for another.
+  claim every each in result {
+    theirs = location.locate(catalog, each.found.petition.proposal.place)
+    every fact in each.facts {
+      if location.locate(catalog, fact.subject) returns named {
+        fact.about != :place or not theirs.is_apart_from(named)
       }
+    }
   }
 
   draft = meanings_of(catalog, interview.proposal)
@@ -135,10 +179,7 @@ pub fn compare(catalog: Catalog, interview: Interview) -> List<Comparison> {
       facts: [],
     }
 
-    compared.facts = known.filter_map(((fact, subject)) => {
-      if compared.is_about(draft, fact.about, subject) { some(fact) } else { none }
-    })
-
+    compared.facts = compared.facts_among(known, draft)
     compared
   })
 }
@@ -179,14 +220,17 @@ fn count_shared(action: Meaning, other: Set<Text>) -> Int {
 }
 
 // If she has answered about one thing under two names, the later answer stands.
-fn current_facts(catalog: Catalog, interview: Interview) -> List<(Fact, Meaning)> {
-  var known = List<(Fact, Meaning)>()
-  for fact in interview.facts {
-    subject = catalog.thesaurus.meaning(fact.subject)
-    known.retain(((earlier, its_subject)) => {
-      earlier.about != fact.about or not its_subject.is_same_as(subject)
-    })
+fn current_facts(catalog: Catalog, interview: Interview) -> List<(Fact, Subject)> {
+  claim every each in result {
+    if location.locate(catalog, each.0.subject) returns named {
+      each.0.about != :place or (each.1 is :place(place) and identical(place, named))
+    }
+  }
 
+  var known = List<(Fact, Subject)>()
+  for fact in interview.facts {
+    subject = subject_of(catalog, fact.about, fact.subject)
+    known.retain(((_, earlier)) => not earlier.is_same_as(subject))
     known.push((fact, subject))
   }
 

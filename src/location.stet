@@ -14,12 +14,17 @@ pub data Location { meaning: Meaning, chain: List<Text> }
 pub fn locate(catalog: Catalog, written: Str) -> Location {
   // If just one entry is spelled that way, it's that one.
   claim every id: Text {
-    if every other: Text { catalog.map.is_spelled(other, thesaurus.folded(written)) == (other == id) } {
+    if every other: Text {
+      catalog.map.is_spelled(other, thesaurus.folded(written)) == (other == id)
+    } {
       result.chain.first() == id
     }
   }
 
   meaning = catalog.thesaurus.meaning(written)
+  spec spelled = catalog.map.spelled(meaning.folded)
+  prove if spelled.size > 0 { catalog.map.is_spelled(spelled[0], meaning.folded) }
+  prove if spelled.size > 1 { catalog.map.is_spelled(spelled[1], meaning.folded) }
   chain = if only_entry(catalog, written, meaning) is some(id) {
     catalog.map.chain_from(id)
   } else {
@@ -29,8 +34,13 @@ pub fn locate(catalog: Catalog, written: Str) -> Location {
   Location { meaning, chain }
 }
 
-// Returns none if no entry has this name, or if several do.
+// The spelling decides if just one entry has it, and otherwise the words do. Returns none if no
+// entry has those, or if several do.
 fn only_entry(catalog: Catalog, written: Str, meaning: Meaning) -> Text? {
+  claim if catalog.map.spelled(meaning.folded) is [id] { result == id }
+
+  if catalog.map.spelled(meaning.folded) is [id] { return id }
+
   var found: Text? = none
   for id in catalog.map.candidates_for(meaning) {
     name = catalog.map.entry(id).name
@@ -49,6 +59,12 @@ pub spec fn Location.is_apart_from(self, other: Location) -> Bool {
 
 pub fn Location.is_on_map(self) -> Bool { not @chain.is_empty() }
 
+// Whether their words are the same, and the map doesn't tell them apart.
+pub fn Location.is_same_as(self, other: Location) -> Bool {
+  if @is_on_map() and other.is_on_map() and @chain[0] != other.chain[0] { return false }
+  @meaning.is_same_as(other.meaning)
+}
+
 // `hers` is none for a search that has no place.
 pub fn place_is(catalog: Catalog, hers: Location?, written: Str) -> PlaceIs {
   claim if result is :elsewhere { hers?.is_on_map() == true }
@@ -63,7 +79,7 @@ pub fn place_is(catalog: Catalog, hers: Location?, written: Str) -> PlaceIs {
 
 // `self` is her place.
 pub fn Location.place_is(self, theirs: Location) -> PlaceIs {
-  if @meaning.is_same_as(theirs.meaning) { return :same }
+  if @is_same_as(theirs) { return :same }
   (some(her_id), some(their_id)) = (@chain.first(), theirs.chain.first()) else return :unknown
   if her_id == their_id { return :same }
   if @chain.has(their_id) { return :wider }

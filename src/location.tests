@@ -102,8 +102,13 @@ test "the entry that's found is that of a plain version, which reads every name"
       expect catalog.thesaurus.is_same(meaning, name.spelled()) == same.has("{id}")
     }
 
+    spelled = catalog.map.entries.all().keys().filter(id => {
+      catalog.map.entry(id).name.trim().lower_ascii() == written.trim().lower_ascii()
+    })
+
+    fitting = if spelled.size == 1 { spelled } else { same }
     expect locate(catalog, written).chain.first()
-      == if same.size == 1 { some(same[0]) } else { none }
+      == if fitting.size == 1 { some(fitting[0]) } else { none }
   }
 }
 

@@ -28,6 +28,11 @@ pub PlaceIndexes is store.Indexes<Text, Place> {
       @within.has(id) == ((old self).within.has(id) or place.within == id)
     }
 
+    claim every spelling: Text {
+      @spelling.has(spelling)
+        == ((old self).spelling.has(spelling) or thesaurus.folded(place.name) == spelling)
+    }
+
     if place.within is some(wider) { @within.add(wider) }
     @spelling.add(thesaurus.folded(place.name))
     stems = words.stems(place.name)
@@ -51,6 +56,8 @@ pub fn PlaceMap.entry(self, id: Str) -> Place {
 
 // Returns `id`, and then each entry that it lies within, the nearest first.
 pub fn PlaceMap.chain_from(self, id: Str) -> List<Text> {
+  claim result.size > 0 and result[0] == id
+
   var chain: List<Text> = [id]
   while @entry(chain[chain.size - 1]).within is some(wider) { chain.push(wider) }
   chain
@@ -61,9 +68,16 @@ pub spec fn PlaceMap.is_spelled(self, id: Str, spelling: Str) -> Bool {
   @entries.row(id) is some(place) and thesaurus.folded(place.name) == spelling
 }
 
+pub fn PlaceMap.spelled(self, spelling: Str) -> List<Text> {
+  claim every id: Text { result.has(id) == @is_spelled(id, spelling) }
+  claim result.size < 2 or result[0] != result[1]
+
+  @entries.all_with_key(it => it.spelling, spelling).keys()
+}
+
 // Returns the id of every entry whose name is the same as `name`, and of few others.
 pub fn PlaceMap.candidates_for(self, name: Meaning) -> Set<Text> {
-  var ids = Set.of(@entries.all_with_key(it => it.spelling, name.folded).keys())
+  var ids = Set.of(@spelled(name.folded))
   if name.terms.all(term => term.wordings.size == 1) {
     // It has no synonyms, so the entry has just its words.
     ids.extend(@entries.all_with_key(it => it.all_stems, key_of(name.stems.keys())).keys())

@@ -2,7 +2,6 @@
 import ./catalog { Catalog }
 import ./comparison { Comparison }
 import ./interview { About, Choice, Interview }
-import ./location
 
 // Topics are picked by counting words, so they're the likeliest questions to be beside the point.
 const max_topic_questions = 3
@@ -39,24 +38,20 @@ pub fn next(catalog: Catalog, interview: Interview, matches: [Comparison]) -> Qu
   })
 
   chosen = widest else own else return :aim(leader.found.number)
-  :difference(part_instead_of(chosen, catalog, interview, matches) else chosen)
+  :difference(part_instead_of(chosen, interview, matches) else chosen)
 }
 
 // One question can stand for those about several places within hers.
-fn part_instead_of(
-  chosen: Difference,
-  catalog: Catalog,
-  interview: Interview,
-  matches: [Comparison],
-) -> Difference? {
+fn part_instead_of(chosen: Difference, interview: Interview, matches: [Comparison]) -> Difference? {
   if chosen.about is not :place or interview.facts.any(fact => fact.about is :part) { return none }
 
   narrower = matches.filter(each => is_undecided(each) and each.found.place_is is :narrower)
-  places = narrower.map(each => each.found.petition.proposal.place)
-  if not places.any(place => place[..] == chosen.subject) { return none }
+  if not narrower.any(each => each.found.petition.proposal.place[..] == chosen.subject) {
+    return none
+  }
 
   // Two places have the same chain only if they're the same entry.
-  if Set.of(places.map(place => location.locate(catalog, place).chain)).size < 2 { return none }
+  if Set.of(narrower.map(each => each.meanings.place.chain)).size < 2 { return none }
   Difference {
     about: :part,
     subject: interview.proposal.place,
@@ -101,14 +96,14 @@ fn open_differences(
   for about in [About.place, :actor, :topic] {
     answered = interview.facts
       .filter(fact => fact.about == about)
-      .map(fact => catalog.thesaurus.meaning(fact.subject))
+      .map(fact => comparison.subject_of(catalog, about, fact.subject))
     if about is :topic and answered.size >= max_topic_questions { continue }
 
     for subject in Set.of(remaining.flat_map(each => unshared(each, about))) {
-      meaning = catalog.thesaurus.meaning(subject)
-      if answered.any(earlier => earlier.is_same_as(meaning)) { continue }
+      meant = comparison.subject_of(catalog, about, subject)
+      if answered.any(earlier => earlier.is_same_as(meant)) { continue }
       petitions = remaining.filter_map(each => {
-        if each.is_about(draft, about, meaning) { some(each.found.number) } else { none }
+        if each.is_about(draft, meant) { some(each.found.number) } else { none }
       })
 
       // A word that they all have separates none of them.

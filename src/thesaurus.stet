@@ -90,6 +90,7 @@ pub fn Thesaurus.meaning(self, text: Str) -> Meaning {
   // A text says its own words, so an answer about it is recognized when it comes up again.
   claim result.is_in(result.stems)
   claim result.is_same_as(result)
+  claim result.folded == folded(text)
 
   used = words.of(text)
   spelled = Map.of(used, word => (word.stem, word.written))
