@@ -117,6 +117,34 @@ test "a name finds its own petition, and filler that's spelled like one finds no
   expect order(catalog, asking(action, "UK", "Government")) == expected
 }
 
+test "a speed, a sum or a possessive is found however it's written" {
+  actions = [
+    "Set 20 mph limits",
+    "Enforce 30mph zones",
+    "Raise the allowance to £20,000",
+    "Cap fees at £9,000",
+    "Protect women's rights",
+    "Stop 5G masts",
+    "Widen the M20",
+  ]
+
+  cases: List<(Text, List<Int>)> = [
+    ("20mph", [1, 2]),
+    ("20 MPH", [1, 2]),
+    ("20", [1]),
+    ("20000", [3]),
+    ("£9,000", [4]),
+    ("9000", [4]),
+    ("womens", [5]),
+    ("M20", [7]),
+    ("4G", []),
+  ]
+
+  catalog = catalog_of(actions.map(action => asking(action, "UK", "Government")))
+  (action, expected) = cases[each(0..cases.size)]
+  expect order(catalog, asking(action, "UK", "Government")) == expected
+}
+
 test "a closed petition is neither matched nor counted" {
   var catalog = catalog_of([asking("Ban fireworks"), asking("Ban fireworks")])
   _ = catalog.petitions.update(2, petition => { petition.is_open = false })

@@ -1,7 +1,7 @@
 test "filler, case, accents, punctuation and repeats are dropped" {
   expect stems("Don't ban the CAFÉ’s dogs, or any dog!") == ["ban", "cafe", "dog"]
   expect stems("cafe\u{301}s") == ["cafe"]
-  expect stems("A 20mph limit on the M25") == ["20mph", "limit", "m25"]
+  expect stems("A 20mph limit on the M25") == ["20", "mph", "limit", "m25"]
   expect stems("Η Αθήνα") == ["η", "αθηνα"]
   expect stems("... ' to be or not to be").is_empty()
 }

@@ -177,6 +177,27 @@ def check_similar_places(server, ann):
     assert shown == [(13, "same", 0), (12, "wider", 0), (11, "elsewhere", 1)]
 
 
+def check_numbers(server, ann):
+    for action, numbers in [
+        ("20mph", [1, 2]),
+        ("20 MPH", [1, 2]),
+        ("20", [1]),
+        ("20000", [3]),
+        ("£9,000", [4]),
+        ("9000", [4]),
+        ("womens", [5]),
+        ("M20", [7]),
+        ("4G", []),
+        ("twenty", [1]),
+    ]:
+        assert found(server, action) == numbers, action
+
+    matches = advice_on(server, ann, "20mph")["matches"]
+    assert [each["petition"]["number"] for each in matches] == [1, 2]
+    [match] = advice_on(server, ann, "Limit speeds")["matches"]
+    assert match["facts"] == [{"about": "topic", "subject": "20mph", "answer": "no"}]
+
+
 def check_release(archive_name, checks):
     with tarfile.open(os.path.join(os.path.dirname(__file__), archive_name)) as archive:
         archive.extractall()
@@ -197,7 +218,7 @@ def main():
     check_release("old_data_3.tar.gz", [check_names])
     check_release("old_data_4.tar.gz", [check_map])
     check_release("old_data_5.tar.gz", [check_duplicates])
-    check_release("old_data_6.tar.gz", [check_opposed, check_similar_places])
+    check_release("old_data_6.tar.gz", [check_opposed, check_similar_places, check_numbers])
 
 
 if __name__ == "__main__":
