@@ -177,6 +177,70 @@ test "a word from among single letters and signs reads back as itself" (pieces: 
   for word in of(text) { expect of(word.written) == [word] }
 }
 
+// A number as people write it, with and without commas.
+fn spellings_of(number: Int) -> List<Text> { ["{number}", number.with_commas()] }
+
+test "a number is one word of its own, with or without its commas" (number: Size, other: Size) {
+  for written in spellings_of(number) {
+    expect of("(£{written}), please") == [Word { stem: "{number}", written }]
+    for next in spellings_of(other) {
+      expect stems("{written}, {next}") == stems("{number} {other}")
+    }
+  }
+}
+
+test "any other comma parts two words" {
+  (before, after) =
+    (each("1", "1,234", "M1"), each("2", "23", "2345", "23456", "23a", "a234", " 234", ",234"))
+  expect of("{before},{after}") == of("{before} {after}")
+  expect of("{before}a,234") == of("{before}a 234")
+}
+
+const units = "mph kph km kg hr"
+
+test "a unit is read as if there were a space after its number" (number: Size) {
+  for written in spellings_of(number) + ["1.5"] {
+    for unit in made_up(units, "s 's").flat_map(it => casings(it)) + units.words().map(it => it) {
+      expect of("{written}{unit}/day") == of("{written} {unit}/day")
+    }
+  }
+}
+
+test "any other mix of digits and letters is one word" {
+  others = made_up("5 20", "G m k mp kmh kmss mphx km2 hour th")
+    + made_up("M A1B", "20 20km 20mph")
+    + made_up(units, "20")
+  expect others.filter(word => of(word).map(it => it.written) != [word]) == []
+}
+
+test "a possessive is the same word without its apostrophe" {
+  owners = made_up("k gl bomb", "ab ack ow ame oo") + ["man", "woman", "child", "people"]
+  plurals: List<Text> = ["men", "women", "children", "Women", "MEN", "firemen"]
+  expect (owners + plurals).filter(word => stems("{word}s") != stems("{word}'s")) == []
+}
+
+table Bit  | spelled: Str {
+  one      | "1"
+  three    | "000"
+  comma    | ","
+  km       | "km"
+  s        | "s"
+  letter   | "B"
+  and_sign | "&"
+  quote    | "'"
+  space    | " "
+}
+
+// Drawn text seldom has a comma or a unit after a digit.
+test "a word from among digits, commas and units is as it was written, and reads back" (
+  bits: List<Bit>,
+) {
+  text = bits.map(bit => bit.spelled).join("")
+  for word in of(text) {
+    expect text.contains(word.written) and of(word.written) == [word]
+  }
+}
+
 // The rest goes the other way from the stemmer: it spells a word's forms as a grammar says to, and
 // tries that on made-up words of every shape, which no list of exceptions can know.
 
