@@ -55,6 +55,8 @@ None.
   and rule 16 alone. So a "no" to England says nothing about Leeds, or about a name that only shares
   its entry.
 - An "&" joins even the words "a" and "I". So "Reopen our A&E & a clinic" doesn't find "A&E".
+- A number and its unit are two words everywhere, so "20mph" shares "mph" with "30mph", and `shared`
+  lists "20" and "mph" apart. In a synonym list it's a phrase, which needs them both.
 - If a release adds to the filler words, a saved synonym, topic or authority's phrase that's left
   with no other word is kept, and matches nothing.
 

@@ -145,6 +145,14 @@ test "a speed, a sum or a possessive is found however it's written" {
   expect order(catalog, asking(action, "UK", "Government")) == expected
 }
 
+test "a full stop or a hyphen parts words, until a list joins them" {
+  (one, other) = each(("U.K.", "UK"), ("UK", "U.K."), ("escooters", "e-scooters"))
+  var catalog = catalog_of([asking(other)])
+  expect order(catalog, asking(one)) == []
+  catalog.thesaurus.lists.insert("joined", Synonyms([one, other]))
+  expect order(catalog, asking(one)) == [1]
+}
+
 test "a closed petition is neither matched nor counted" {
   var catalog = catalog_of([asking("Ban fireworks"), asking("Ban fireworks")])
   _ = catalog.petitions.update(2, petition => { petition.is_open = false })

@@ -41,9 +41,32 @@ fn split(text: Str) -> List<Str> {
 
     var last = start
     while next_joined_letter(last) is some(next) { last = next }
-    rest = unicode.split_prefix_where(last, is_in_word).1
+    rest = after_word(last)
     all.push(unicode.trim_where(start[..start.size - rest.size], is_apostrophe))
   }
+}
+
+// Returns what follows the word that `text` starts with. A number's unit is a word of its own.
+fn after_word(text: Str) -> Str {
+  var rest = unicode.split_prefix_where(text, is_in_word).1
+  while is_thousands_comma(text[..text.size - rest.size], rest) {
+    rest = unicode.split_prefix_where(rest[1..], is_in_word).1
+  }
+
+  word = text[..text.size - rest.size]
+  (number, unit) = unicode.split_prefix_where(word, c => unicode.is_digit(c) or c == ',')
+  has_unit = not number.is_empty() and units.has(plain_form(unit).trim_suffix("s"))
+  if has_unit { text[number.size..] } else { rest }
+}
+
+// Any other letters stay with their digits, as in "5G".
+const units: Set<Text> = set_of("hr kg km kph mph")
+
+// Whether `rest` starts with a comma that's between a digit and exactly three more.
+fn is_thousands_comma(before: Str, rest: Str) -> Bool {
+  rest.strip_prefix(",") is some(after)
+    and unicode.split_prefix_where(after, unicode.is_digit).0.char_count() == 3
+    and not unicode.split_suffix_where(before, unicode.is_digit).1.is_empty()
 }
 
 // If `text` starts with two single letters that are joined by "&", returns it from the second. That
@@ -76,7 +99,7 @@ fn is_in_word(c: Char) -> Bool {
 fn is_apostrophe(c: Char) -> Bool { c is '\'' | '’' }
 
 fn plain_form(written: Str) -> Text {
-  without_apostrophes(text_search.fold(written).replace("’", "'"))
+  without_apostrophes(text_search.fold(written).replace("’", "'").replace(",", ""))
 }
 
 // A possessive or a contraction goes with its apostrophe, or "I'd" would be "ID".
@@ -107,9 +130,9 @@ fn is_name(plain: Str, written: Str) -> Bool {
 
 // The stems of words that the rules below would get wrong.
 table irregular(word: Str) -> Str? {
-  "children"                                 => "child"
-  "men"                                      => "man"
-  "women"                                    => "woman"
+  "children" or "childrens"                  => "child"
+  "men" or "mens"                            => "man"
+  "women" or "womens"                        => "woman"
   "news"                                     => "news"
   "us"                                       => "us"
   "sett" or "setts"                          => "sett"

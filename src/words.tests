@@ -196,11 +196,12 @@ test "any other comma parts two words" {
   expect of("{before}a,234") == of("{before}a 234")
 }
 
-const units = "mph kph km kg hr"
+const unit_names = "mph kph km kg hr"
 
 test "a unit is read as if there were a space after its number" (number: Size) {
   for written in spellings_of(number) + ["1.5"] {
-    for unit in made_up(units, "s 's").flat_map(it => casings(it)) + units.words().map(it => it) {
+    for unit in made_up(unit_names, "s 's").flat_map(it => casings(it))
+        + unit_names.words().map(it => it) {
       expect of("{written}{unit}/day") == of("{written} {unit}/day")
     }
   }
@@ -209,7 +210,7 @@ test "a unit is read as if there were a space after its number" (number: Size) {
 test "any other mix of digits and letters is one word" {
   others = made_up("5 20", "G m k mp kmh kmss mphx km2 hour th")
     + made_up("M A1B", "20 20km 20mph")
-    + made_up(units, "20")
+    + made_up(unit_names, "20")
   expect others.filter(word => of(word).map(it => it.written) != [word]) == []
 }
 
