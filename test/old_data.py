@@ -198,6 +198,14 @@ def check_numbers(server, ann):
     assert match["facts"] == [{"about": "topic", "subject": "20mph", "answer": "no"}]
 
 
+def check_address(server, _):
+    head, member = server.token("/login", "head"), server.token("/login", "ann@example.org")
+    server.call(member, "GET", "/submissions", status=403)
+    for method, status in [("PUT", 200), ("DELETE", 403)]:
+        server.call(head, method, "/clerks/ann@example.org", status=204)
+        server.call(member, "GET", "/submissions", status=status)
+
+
 def check_release(archive_name, checks):
     with tarfile.open(os.path.join(os.path.dirname(__file__), archive_name)) as archive:
         archive.extractall()
@@ -218,7 +226,9 @@ def main():
     check_release("old_data_3.tar.gz", [check_names])
     check_release("old_data_4.tar.gz", [check_map])
     check_release("old_data_5.tar.gz", [check_duplicates])
-    check_release("old_data_6.tar.gz", [check_opposed, check_similar_places, check_numbers])
+    check_release(
+        "old_data_6.tar.gz", [check_opposed, check_similar_places, check_numbers, check_address]
+    )
 
 
 if __name__ == "__main__":
