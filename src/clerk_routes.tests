@@ -45,3 +45,37 @@ test "a member who is named by an email address can be a clerk" with scenarios {
     expect head.put("/clerks/bob@example.org", "").status() == 404
   })
 }
+
+// Most of these mean something in a path or an address.
+const name_parts: List<Text> = [
+  "ann", "É", "ß", "犬", "@", "@example.org", ".", "/", "\\", "%", "%2F", "?", "#", "+", " ", "*",
+  ";",
+]
+
+type NamePart = Int where 0 <= it <= 16
+
+fn expect_to_serve(head: TestClient, name: Str) {
+  member = member_named(name) else return
+  path = "/clerks/{name.percent_encode()}"
+  expect head.put(path, "").status() == 204 and member.get("/submissions").status() == 200
+  expect head.delete(path).status() == 204 and member.get("/submissions").status() == 403
+  expect member.delete("/me").status() == 204
+}
+
+test "any name that can sign up can be appointed and dismissed" (parts: [NamePart; 4])
+    with scenarios {
+  name = parts.map(part => name_parts[part]).join("")
+  with_server(() => {
+    head = head_clerk()
+    for each in [name, "{name}@example.org"] { expect_to_serve(head, each) }
+  })
+}
+
+test "so can one with any such part, alone or inside an address" with scenarios {
+  with_server(() => {
+    head = head_clerk()
+    for part in name_parts {
+      for name in [part, "a{part}b", "a{part}b@example.org"] { expect_to_serve(head, name) }
+    }
+  })
+}
