@@ -21,7 +21,8 @@ fn dismiss(head: HeadClerk, request: Request, name: Str) -> Response {
 
 fn set_role(head: HeadClerk, request: Request, name: Str, role: Int) -> Response {
   database.write(request, head.caller, (_, tx) => {
-    member = error.found(tx.members.by_name(name))
+    // An email address is only a name here, and nothing confirms one.
+    member = error.found(tx.members.any_by_name(name))
     if member.role >= access.head_clerk_role {
       fail error.conflict("a head clerk's role can't be changed", code: "head_clerk")
     }
