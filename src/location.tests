@@ -50,6 +50,35 @@ test "a name that's all filler is found by its spelling" {
   expect locate(catalog, "Hull").surroundings(catalog).may_have(written)
 }
 
+// Stet stops a run after 30 s. That's ample if finding a town reads a few lists and entries, and
+// far too little if it reads all those that share a word with it.
+test "each of 10,000 towns is found quickly, whichever words their names share" {
+  shape = each(
+    "Parish of TOWN",
+    "TOWN Parish",
+    "Civil Parish Council of TOWN",
+    "Old Parish of TOWN in Wessex",
+    "Parish of ROW COLUMN",
+  )
+
+  is_mapped_by_shape = each(false, true)
+  towns = List.filled_by(10_000, n => {
+    shaped =
+      shape.replace("TOWN", "Town{n}").replace("ROW", "R{n % 2}").replace("COLUMN", "C{n / 2}")
+    if is_mapped_by_shape { (shaped, "Town{n}") } else { ("Town{n}", shaped) }
+  })
+
+  var catalog = Catalog {}
+  for id, (name, synonym) in towns {
+    catalog.map.entries.insert("{id}", Place { name })
+    catalog.thesaurus.lists.insert("{id}", Synonyms([name, synonym]))
+  }
+
+  for id, (name, synonym) in towns {
+    expect locate(catalog, name).chain == ["{id}"] and locate(catalog, synonym).chain == ["{id}"]
+  }
+}
+
 // Few words, so that names repeat and the drawn lists overlap.
 table Token | word: Str {
   north     | "North"

@@ -98,3 +98,39 @@ test "a synonym counts inside a longer listed name, if she has that name's other
   thesaurus = thesaurus_of(["council,local authority", "Leeds Council,LCC"])
   expect are_same(thesaurus, "Leeds local authority", "Leeds Council")
 }
+
+// Few words, so that many of the drawn phrases begin alike.
+type Token = parish | council | north | ham | town
+data Phrase { first: Token, more: [Token?; 3] }
+
+fn Phrase.spelled(self) -> Text {
+  ([@first] + @more.filter_map(it => it)).map(token => token.name).join(" ")
+}
+
+test "a text's terms are those of a plain version, which reads every list" (
+  lists: [(Phrase, Phrase); 40],
+  texts: [Phrase; 8],
+) {
+  var thesaurus = Thesaurus {}
+  saved = lists.map(((one, other)) => Synonyms([one.spelled(), other.spelled()]))
+  for id, list in saved { thesaurus.lists.insert(id.zero_pad(2), list) }
+
+  for text in texts.map(phrase => phrase.spelled()) {
+    stems = words.stems(text)
+    var expected = List<(Wording, List<Wording>)>()
+    for stem in stems {
+      for list in saved {
+        for own in list.wordings {
+          if own.size > 1 and own[0] == stem and own.all(it => stems.has(it)) {
+            expected.push((own, list.wordings))
+          }
+        }
+      }
+
+      synonyms = saved.filter(list => list.wordings.has([stem])).flat_map(list => list.wordings)
+      expected.push(([stem], Set.of(synonyms + [[stem]]).keys().sorted()))
+    }
+
+    expect thesaurus.meaning(text).terms.map(term => (term.own, term.wordings)) == expected
+  }
+}
