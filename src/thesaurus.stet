@@ -58,12 +58,14 @@ fn distinct(take wordings: List<Wording>) -> List<Wording> {
   ordered
 }
 
-pub data SynonymIndexes { first_stem: store.Index<Text> }
+// Each key is a wording's stems, joined by spaces. `start` has its first, its first two, and so on.
+pub data SynonymIndexes { start: store.Index<Text>, whole: store.Index<Text> }
 
 pub SynonymIndexes is store.Indexes<Text, Synonyms> {
   fn add_keys(edit self, _id: Text, list: Synonyms) {
     for wording in list.wordings {
-      if wording.first() is some(stem) { @first_stem.add(stem) }
+      for size in 1..=wording.size { @start.add(wording[..size].join(" ")) }
+      @whole.add(wording.join(" "))
     }
   }
 }
@@ -73,6 +75,35 @@ pub data Thesaurus {
 }
 
 pub Thesaurus is store.Tables
+
+// Returns, in order, the id of every list with a wording that starts with `first` and has only
+// these words, and of few others. Thousands may start alike, as with "Parish of", so where it's
+// quicker to try each of these words next than to read those lists, it does that.
+fn Thesaurus.candidates_for(self, first: Str, used: [Word]) -> List<Text> {
+  var ids = List<Text>(), starts: List<Text> = [first]
+  while starts.pop() is some(start) {
+    count = @lists.count_by(it => it.start, start)
+    if count > used.size {
+      ids.extend(@lists.all_with_key(it => it.whole, start).keys())
+      starts.extend(used.map(word => "{start} {word.stem}"))
+    } else if count > 0 {
+      ids.extend(@lists.all_with_key(it => it.start, start).keys())
+    }
+  }
+
+  ids.sort()
+  ids.dedup()
+  ids
+}
+
+// Returns a term for each of its wordings that starts with `first` and has only the stems in
+// `spelled`, which says how each was written.
+fn Synonyms.terms_from(self, first: Str, spelled: Map<Text, Text>) -> List<Term> {
+  @wordings.filter_map(own => {
+    if own.first() != first or not own.all(stem => spelled.has(stem)) { return none }
+    Term { written: own.filter_map(stem => spelled.get(stem)).join(" "), own, wordings: @wordings }
+  })
+}
 
 // A word or a listed phrase as someone wrote it, with every way of saying it, including their
 // `own`.
@@ -97,21 +128,16 @@ pub fn Thesaurus.meaning(self, text: Str) -> Meaning {
   var terms = List<Term>()
   for at, word in used {
     var synonyms: List<Wording> = [[word.stem]]
-    for row in @lists.all_with_key(it => it.first_stem, word.stem) {
+    for id in @candidates_for(word.stem, used) {
       invariant synonyms.size > 0 and synonyms[0] == [word.stem]
       invariant every i in 0..at {
         any term in terms { term.is_for(used[i].stem) }
       }
 
-      list = row.value()
-      for own in list.wordings {
-        if own.first() != word.stem or not own.all(stem => spelled.has(stem)) { continue }
-        if own.size == 1 {
-          synonyms.extend(list.wordings)
-        } else {
-          written = own.filter_map(stem => spelled.get(stem)).join(" ")
-          terms.push(Term { written, own, wordings: list.wordings })
-        }
+      listed = @lists.read(id, list => list.terms_from(word.stem, spelled))
+        else panic("the id is from its index")
+      for term in take listed {
+        if term.own.size == 1 { synonyms.append(term.wordings) } else { terms.push(term) }
       }
     }
 
