@@ -129,4 +129,4 @@ None.
 - A citizen has at most 200 interviews, each with 100 aims and 100 other answers.
 - A synonym list has 2 to 50 phrases, and an authority up to 100 topics and 100 places. Their ids,
   and those on the map, are 1 to 64 lower-case letters, digits and hyphens.
-- The map has no limit on its entries, and has to cope with 10,000.
+- The map has no limit on its entries, and has to cope with 10,000, each with a synonym list.

@@ -23,7 +23,9 @@ def enter_map(server, clerk):
     for name, within in zip(REGIONS, [None] + REGIONS):
         server.call(clerk, "PUT", f"/places/{name}", {"name": name, "within": within})
     for n, name in enumerate(TOWNS):
-        server.call(clerk, "PUT", f"/places/t{n}", {"name": name, "within": REGIONS[-1]})
+        # Nobody else writes "the", so each town has to be found by its words, which is slower.
+        entry = {"name": f"the {name}", "within": REGIONS[-1]}
+        server.call(clerk, "PUT", f"/places/t{n}", entry)
 
 
 def fill_catalog(server, clerk):

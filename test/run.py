@@ -142,7 +142,8 @@ def put_on_map(server, ann, clerk):
     places = {"Hull": "Hull"}
     for n in range(PETITIONS):
         place = server.call(None, "GET", f"/petitions/{n + 1}")["proposal"]["place"]
-        places[frozenset(place.split())] = place
+        # In another order, it has to be found by its words, which is slower.
+        places[frozenset(place.split())] = " ".join(reversed(place.split()))
     for n, name in enumerate(list(places.values())[:10_000]):
         server.call(clerk, "PUT", f"/places/p{n}", {"name": name})
 
