@@ -129,8 +129,9 @@ pub fn compare(catalog: Catalog, interview: Interview) -> List<Comparison> {
   // A petition for another entry on the map hasn't her place.
   claim every each in result {
     theirs = location.locate(catalog, each.found.petition.proposal.place)
-    not (each.same_place
-      and location.locate(catalog, interview.proposal.place).is_apart_from(theirs))
+    if location.locate(catalog, interview.proposal.place).is_apart_from(theirs) {
+      not each.same_place and each.found.place_is != :same
+    }
   }
 
   // Her answer about one entry says nothing of a petition for another.
@@ -162,6 +163,10 @@ pub fn compare(catalog: Catalog, interview: Interview) -> List<Comparison> {
     }
   }
 
+  prove every kept in matches {
+    any found in ranked { identical(kept, found) }
+  }
+
   matches.map(found => {
     meanings = meanings_of(catalog, found.petition.proposal)
     only_in_petition = meanings.action.missing_from(draft.subject)
@@ -185,6 +190,14 @@ pub fn compare(catalog: Catalog, interview: Interview) -> List<Comparison> {
 }
 
 fn ranking_for(catalog: Catalog, interview: Interview, count: Size) -> List<Match> {
+  claim every found in result {
+    if location.locate(catalog, interview.proposal.place) returns hers {
+      if location.locate(catalog, found.petition.proposal.place) returns theirs {
+        found.place_is != :same or not hers.is_apart_from(theirs)
+      }
+    }
+  }
+
   Proposal { action, place, actor, details } = interview.proposal
   query = ranking.query_for(catalog, action, place, actor, details)
   ranking.rank(catalog, query, count, also: interview.verdicts.keys())

@@ -107,6 +107,10 @@ pub fn rank(
       or uses_any(catalog, found.number, :subject, query.details)
   }
 
+  claim every found in result {
+    found.place_is == location.place_is(catalog, query.location, found.petition.proposal.place)
+  }
+
   // Apart from those in `also`, there are at most `count`. Those that are elsewhere come last, and
   // each group goes by score and then by age.
   claim every j, found in result {
