@@ -21,6 +21,20 @@ test "a clerk serves from being appointed until being dismissed" with scenarios 
   })
 }
 
+test "an old head clerk keeps their powers when a new one is added" with scenarios {
+  with_server(() => {
+    kill()
+    start(["HEAD_CLERK_NAME=new", "HEAD_CLERK_PASSWORD=a long password"])
+    login = anonymous().post("/login", `{"name":"new","password":"a long password"}`)
+    new = as_user("new").with_login(login)
+    _ = sign_up("cy")
+
+    refused = new.delete("/clerks/head")
+    expect refused.status() == 409 and refused.text_at("error") == "head_clerk"
+    for head in [head_clerk(), new] { expect head.put("/clerks/cy", "").status() == 204 }
+  })
+}
+
 // Returns none if the name is refused.
 fn member_named(name: Str) -> TestClient? {
   body = json.object().put("name", name).put("password", "a long password").finish()

@@ -291,3 +291,49 @@ test "nor can a clerk name such a petition, though she may choose it herself" wi
     expect join(dan, his, 4) == 200
   })
 }
+
+// A refusal's status and code.
+fn refusal_in(reply: scenarios.Reply) -> Text { "{reply.status()} {reply.text_at("error")}" }
+
+test "a closed or unknown petition is refused first, then an ended draft, and last an opposed one"
+    with scenarios {
+  with_server(() => {
+    (ann, clerk) = (sign_up("ann"), head_clerk())
+    for _ in 0..5 { _ = publish(clerk, for_uk("Ban fireworks")) }
+    expect mark(clerk, 2, 3) == 200
+    set_open(clerk, 4, false)
+    path = drafted(ann)
+    for number in [1, 2] { expect say_aim(ann, path, number, "opposite") == 200 }
+    expect submit(ann, path) == 200
+
+    for (numbers, refusal) in [([1, 3], "409 opposed"), ([2, 4], "409 closed")] {
+      for number in numbers {
+        expect refusal_in(decline_for(clerk, path, number)) == refusal
+      }
+    }
+
+    expect refusal_in(decline_for(clerk, path, 9)) == "400 no_such_petition"
+    expect decline_for(clerk, path, 5).status() == 200
+
+    for number in [1, 3, 5] {
+      expect refusal_in(decline_for(clerk, path, number)) == "409 decided"
+    }
+
+    for number in [2, 4] {
+      expect refusal_in(decline_for(clerk, path, number)) == "409 closed"
+    }
+
+    expect refusal_in(decline_for(clerk, path, 9)) == "400 no_such_petition"
+
+    for (route, body, refusal) in [
+      ("outcome", `{"type":"join","petition":1}`, "409 finished"),
+      ("outcome", `{"type":"join","petition":3}`, "409 finished"),
+      ("outcome", `{"type":"join","petition":4}`, "409 closed"),
+      ("outcome", `{"type":"join","petition":9}`, "400 no_such_petition"),
+      ("answers", `{"about":"aim","petition":1,"answer":"same"}`, "409 finished"),
+      ("answers", `{"about":"aim","petition":9,"answer":"same"}`, "400 no_such_petition"),
+    ] {
+      expect refusal_in(ann.post("{path}/{route}", body)) == refusal
+    }
+  })
+}
