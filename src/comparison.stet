@@ -43,8 +43,8 @@ pub fn subject_of(catalog: Catalog, about: About, written: Str) -> Subject {
 // Whether they're one topic, place or actor, perhaps under two names.
 pub fn Subject.is_same_as(self, other: Subject) -> Bool {
   match (self, other) {
-    (:topic(one), :topic(two)) | (:actor(one), :actor(two)) => one.is_same_as(two)
-    (:place(one), :place(two)) => one.is_same_as(two)
+    (:topic(one), :topic(two)) | (:actor(one), :actor(two)) => one.has_same_words_as(two)
+    (:place(one), :place(two)) => one.shares_name_with(two)
     else => false
   }
 }
@@ -54,8 +54,8 @@ fn Meanings.involves(self, subject: Subject) -> Bool {
   match subject {
     // A topic has no words if they have become filler since she answered.
     :topic(topic) => not topic.words.is_empty() and topic.is_in(@action.stems)
-    :place(place) => @place.is_same_as(place)
-    :actor(actor) => @actor.is_same_as(actor)
+    :place(place) => @place.shares_name_with(place)
+    :actor(actor) => @actor.has_same_words_as(actor)
     :authority | :part => false
   }
 }
@@ -178,8 +178,8 @@ pub fn compare(catalog: Catalog, interview: Interview) -> List<Comparison> {
       topics: draft.subject.union(Set.of(only_in_petition.flat_map(word => words.stems(word)))),
       is_close: is_close(draft, meanings),
       is_further: not best.any(other => other.number == found.number),
-      same_place: draft.place.is_same_as(meanings.place),
-      same_actor: draft.actor.is_same_as(meanings.actor),
+      same_place: draft.place.shares_name_with(meanings.place),
+      same_actor: draft.actor.has_same_words_as(meanings.actor),
       verdict: interview.verdicts.get(found.number),
       facts: [],
     }

@@ -39,14 +39,19 @@ pub fn locate(catalog: Catalog, written: Str) -> Location {
 fn only_entry(catalog: Catalog, written: Str, meaning: Meaning) -> Text? {
   claim if catalog.map.spelled(meaning.folded) is [id] { result == id }
 
-  if catalog.map.spelled(meaning.folded) is [id] { return id }
+  spelled = catalog.map.spelled(meaning.folded)
+  if spelled is [id] { return id }
 
+  // The spelled ones are tried too, since a name that's all filler can't be found by its words.
   var found: Text? = none
-  for id in catalog.map.candidates_for(meaning) {
+  for id in Set.of(spelled).union(catalog.map.candidates_by_words(meaning)) {
     name = catalog.map.entry(id).name
-    if name != written and not catalog.thesaurus.is_same(meaning, name) { continue }
-    if found is not none { return none }
-    found = id
+
+    // A name has the same words as itself, so the first test only saves working them out.
+    if name == written or meaning.has_same_words_as_text(name, catalog.thesaurus) {
+      if found is not none { return none }
+      found = id
+    }
   }
 
   found
@@ -59,13 +64,8 @@ pub spec fn Location.is_apart_from(self, other: Location) -> Bool {
 
 pub fn Location.is_on_map(self) -> Bool { not @chain.is_empty() }
 
-// Whether their words are the same, and the map doesn't tell them apart.
-pub fn Location.is_same_as(self, other: Location) -> Bool {
-  if @is_on_map() and other.is_on_map() and @chain[0] != other.chain[0] { return false }
-  @meaning.is_same_as(other.meaning)
-}
-
-// `hers` is none for a search that has no place.
+// If both places are on the map, their entries decide, and otherwise their words do. `hers` is none
+// for a search that has no place.
 pub fn place_is(catalog: Catalog, hers: Location?, written: Str) -> PlaceIs {
   claim if result is :elsewhere { hers?.is_on_map() == true }
   claim if result is :same and hers is some(her_place) and her_place.is_on_map() {
@@ -73,22 +73,35 @@ pub fn place_is(catalog: Catalog, hers: Location?, written: Str) -> PlaceIs {
   }
 
   location = hers else return :unknown
-  if location.is_on_map() { return location.place_is(locate(catalog, written)) }
-  if catalog.thesaurus.is_same(location.meaning, written) { :same } else { :unknown }
+  if location.is_on_map() {
+    theirs = locate(catalog, written)
+    if theirs.is_on_map() { return place_is_on_map(location, theirs) }
+  }
+
+  if location.meaning.has_same_words_as_text(written, catalog.thesaurus) { :same } else { :unknown }
 }
 
-// `self` is her place.
-pub fn Location.place_is(self, theirs: Location) -> PlaceIs {
-  if @is_same_as(theirs) { return :same }
-  (some(her_id), some(their_id)) = (@chain.first(), theirs.chain.first()) else return :unknown
-  if her_id == their_id { return :same }
-  if @chain.has(their_id) { return :wider }
-  if theirs.chain.has(her_id) { :narrower } else { :elsewhere }
+fn place_is_on_map(hers: Location, theirs: Location) -> PlaceIs {
+  require hers.is_on_map() and theirs.is_on_map()
+
+  match hers.steps_up_to(theirs) {
+    some(0) => :same
+    some(_) => :wider
+    none => if theirs.steps_up_to(hers) is none { :elsewhere } else { :narrower }
+  }
 }
 
-// Returns none unless their place is the same as hers, or wider.
-pub fn Location.steps_up_to(self, theirs: Location) -> Int? {
-  if @place_is(theirs) is :same { 0 } else { @chain.find(try theirs.chain.first()) }
+// Returns none unless both are on the map, and `other` is this entry or one that it lies within.
+pub fn Location.steps_up_to(self, other: Location) -> Int? { @chain.find(try other.chain.first()) }
+
+// Whether their names have the same words, and the map doesn't tell them apart. This gives a
+// match's `same_place`, and decides which petitions an answer about a place bears on.
+//
+// It's narrower than a `place_is` of `same`. "Britain" and "United Kingdom" may each be listed as a
+// synonym of the entry "UK", but they don't share a name unless one list has them both.
+pub fn Location.shares_name_with(self, other: Location) -> Bool {
+  if @is_on_map() and other.is_on_map() and @chain[0] != other.chain[0] { return false }
+  @meaning.has_same_words_as(other.meaning)
 }
 
 // Every way of writing her place, or one that it lies within, has only these stems or else one of

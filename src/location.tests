@@ -29,6 +29,7 @@ test "two names for one entry are the same, though no list has them both" {
   catalog.thesaurus.lists.insert("kingdom", Synonyms(["UK", "United Kingdom"]))
   expect standing(catalog, "Britain", "United Kingdom") == :same
   expect standing(catalog, "Britain", "England") == :narrower
+  expect not locate(catalog, "Britain").shares_name_with(locate(catalog, "United Kingdom"))
 }
 
 test "a name that two entries have is off the map, and its places are still on it" {
@@ -124,11 +125,11 @@ test "the entry that's found is that of a plain version, which reads every name"
   for written in all_spelled(names[..] + others, lists) {
     meaning = catalog.thesaurus.meaning(written)
     same = catalog.map.entries.all().keys().filter(id => {
-      catalog.thesaurus.meaning(catalog.map.entry(id).name).is_same_as(meaning)
+      catalog.thesaurus.meaning(catalog.map.entry(id).name).has_same_words_as(meaning)
     })
 
     for id, name in names {
-      expect catalog.thesaurus.is_same(meaning, name.spelled()) == same.has("{id}")
+      expect meaning.has_same_words_as_text(name.spelled(), catalog.thesaurus) == same.has("{id}")
     }
 
     spelled = catalog.map.entries.all().keys().filter(id => {

@@ -75,13 +75,12 @@ pub fn PlaceMap.spelled(self, spelling: Str) -> List<Text> {
   @entries.all_with_key(it => it.spelling, spelling).keys()
 }
 
-// Returns the id of every entry whose name is the same as `name`, and of few others.
-pub fn PlaceMap.candidates_for(self, name: Meaning) -> Set<Text> {
-  var ids = Set.of(@spelled(name.folded))
+// Returns the id of every entry whose name has the same words as `name`, and of few others. It
+// can't find a name that's all filler, which has no words.
+pub fn PlaceMap.candidates_by_words(self, name: Meaning) -> Set<Text> {
   if name.terms.all(term => term.wordings.size == 1) {
     // It has no synonyms, so the entry has just its words.
-    ids.extend(@entries.all_with_key(it => it.all_stems, key_of(name.stems.keys())).keys())
-    return ids
+    return Set.of(@entries.all_with_key(it => it.all_stems, key_of(name.stems.keys())).keys())
   }
 
   // The entry says each of its words in some way, so it has one of these stems for each.
@@ -97,7 +96,7 @@ pub fn PlaceMap.candidates_for(self, name: Meaning) -> Set<Text> {
     sharing = sharing.intersection(@ids_with(stems))
   }
 
-  ids.union(sharing)
+  sharing
 }
 
 fn PlaceMap.count_with(self, stems: [Text]) -> Int {

@@ -120,7 +120,7 @@ pub data Meaning { folded: Text, words: List<Word>, stems: Set<Text>, terms: Lis
 pub fn Thesaurus.meaning(self, text: Str) -> Meaning {
   // A text says its own words, so an answer about it is recognized when it comes up again.
   claim result.is_in(result.stems)
-  claim result.is_same_as(result)
+  claim result.has_same_words_as(result)
   claim result.folded == folded(text)
 
   used = words.of(text)
@@ -175,16 +175,17 @@ fn Meaning.is_said(self, word: Word, stems: Set<Text>) -> Bool {
 // Whether a text with these stems says all of its words, in some way.
 pub fn Meaning.is_in(self, stems: Set<Text>) -> Bool { @words.all(word => @is_said(word, stems)) }
 
-// Whether they name the same thing. Names that are all filler, such as "You", go by their spelling.
-pub fn Meaning.is_same_as(self, other: Meaning) -> Bool {
+// Whether each says all of the other's words, or their synonyms. Names that are all filler, such as
+// "You", go by their spelling. It knows nothing of the map, so location.stet compares places.
+pub fn Meaning.has_same_words_as(self, other: Meaning) -> Bool {
   if @words.is_empty() or other.words.is_empty() { return @folded == other.folded }
   @is_named_in(other) and other.is_named_in(self)
 }
 
-// Like `Meaning.is_same_as`. It's quicker, since it seldom has to work out what `text` means.
-pub fn Thesaurus.is_same(self, name: Meaning, text: Str) -> Bool {
-  may_be = name.is_in(Set.of(words.stems(text))) or name.folded == folded(text)
-  may_be and name.is_same_as(@meaning(text))
+// The same test, for a text whose meaning isn't known yet. It seldom has to work that out.
+pub fn Meaning.has_same_words_as_text(self, text: Str, thesaurus: Thesaurus) -> Bool {
+  may_have = @is_in(Set.of(words.stems(text))) or @folded == folded(text)
+  may_have and @has_same_words_as(thesaurus.meaning(text))
 }
 
 // Like `is_in`, but a synonym doesn't count where it's just part of a longer listed name. So the

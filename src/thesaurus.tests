@@ -42,7 +42,7 @@ test "a saved phrase that has become filler says nothing, and the rest of its li
 }
 
 fn are_same(thesaurus: Thesaurus, one: Str, other: Str) -> Bool {
-  thesaurus.meaning(one).is_same_as(thesaurus.meaning(other))
+  thesaurus.meaning(one).has_same_words_as(thesaurus.meaning(other))
 }
 
 // Every name that can be made of these words.
