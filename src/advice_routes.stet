@@ -55,7 +55,7 @@ pub data Advice is Json { next: Prompt, matches: List<ComparisonView> }
 
 fn advise(catalog: Catalog, interview: Interview) -> Advice {
   // What is sent never recommends a petition that she has said opposes her aim.
-  claim if result.next is :join(joining) { not interview.opposes(joining.petition) }
+  claim if result.next is :join(joining) { not interview.has_called_opposite(joining.petition) }
   claim if result.next is :join(joining) {
     interview.aim_of(joining.petition) == :same and catalog.is_open(joining.petition)
   }

@@ -16,8 +16,9 @@ pub spec fn leads_to(catalog: Catalog, start: Int, end: Int, marks: Int) -> Bool
     and leads_to(catalog, next, end, marks - 1)
 }
 
-// For claims: whether she has called this petition opposite, or one whose marks lead to it.
-pub spec fn is_against_her(catalog: Catalog, interview: Interview, number: Int) -> Bool {
+// For claims: whether any number of marks, even none, lead to this petition from one that she has
+// called opposite.
+pub spec fn marks_lead_from_opposite(catalog: Catalog, interview: Interview, number: Int) -> Bool {
   any from: Int {
     interview.verdicts.get(from)?.aim == :opposite
       and any marks: Marks { leads_to(catalog, from, number, marks.count) }
@@ -32,11 +33,11 @@ spec fn starts_from(interview: Interview, number: Int) -> Bool {
 
 // Returns the petition that she's told to join now, if there is one.
 pub fn join_now(catalog: Catalog, interview: Interview) -> Int? {
-  // She's sent just where the marks lead, whenever that's open and isn't against her.
+  // She's sent just where the marks lead, whenever that's open and no opposite one leads there.
   claim every end: Int {
     (result == end)
       == (catalog.petitions.row(end)?.is_open == true
-        and not is_against_her(catalog, interview, end)
+        and not marks_lead_from_opposite(catalog, interview, end)
         and any from: Int {
           starts_from(interview, from) and any marks: Marks {
             marks.count >= 1 and leads_to(catalog, from, end, marks.count)
@@ -49,28 +50,32 @@ pub fn join_now(catalog: Catalog, interview: Interview) -> Int? {
   number = try first_open_from(catalog, start)
 
   // A clerk's mark doesn't overrule her "opposite".
-  if is_opposed(catalog, interview, number) { none } else { number }
+  if is_or_replaces_opposite(catalog, interview, number) { none } else { number }
 }
 
-// Whether she has called this petition opposite, or one whose marks lead to it.
-pub fn is_opposed(catalog: Catalog, interview: Interview, number: Int) -> Bool {
-  claim result == is_against_her(catalog, interview, number)
+// Whether she has called this petition opposite, or one whose marks lead to it. This decides where
+// others may send her. Her advice and her own choice go by `Interview.has_called_opposite`.
+pub fn is_or_replaces_opposite(catalog: Catalog, interview: Interview, number: Int) -> Bool {
+  claim result == marks_lead_from_opposite(catalog, interview, number)
+
+  // So each claim about marks also covers the very petition that she has called opposite.
+  claim if interview.verdicts.get(number)?.aim == :opposite { result }
 
   // Her petitions may share one long chain, so no mark is followed twice.
-  var pending = interview.verdicts.keys().filter(from => interview.opposes(from))
+  var pending = interview.verdicts.keys().filter(from => interview.has_called_opposite(from))
   var passed = Set<Int>()
   loop {
     invariant not passed.has(number)
     invariant every from in pending {
       every marks: Marks {
         if leads_to(catalog, from, number, marks.count) {
-          is_against_her(catalog, interview, number)
+          marks_lead_from_opposite(catalog, interview, number)
         }
       }
     }
 
     invariant every from: Int {
-      if interview.opposes(from) { passed.has(from) or pending.has(from) }
+      if interview.has_called_opposite(from) { passed.has(from) or pending.has(from) }
     }
 
     invariant every from in passed {

@@ -53,7 +53,7 @@ pub type Interview {
   // Nothing undoes "this opposes my aim".
   claim every method {
     every number: Int {
-      if (old self).opposes(number) { @opposes(number) }
+      if (old self).has_called_opposite(number) { @has_called_opposite(number) }
     }
   }
 
@@ -66,7 +66,8 @@ pub fn Interview.new(take proposal: Proposal, now: Moment) -> Interview {
 
 pub fn Interview.aim_of(self, number: Int) -> Aim? { @verdicts.get(number)?.aim }
 
-pub fn Interview.opposes(self, number: Int) -> Bool { @aim_of(number) == :opposite }
+// This is her own answer alone. `duplicates.is_or_replaces_opposite` follows the clerks' marks too.
+pub fn Interview.has_called_opposite(self, number: Int) -> Bool { @aim_of(number) == :opposite }
 
 pub fn Interview.is_submitted(self) -> Bool { @outcome is some(:submit(_)) }
 
@@ -132,7 +133,7 @@ pub fn Interview.judge(edit self, number: Int, take verdict: Verdict) {
   }
 
   @check_unfinished()
-  if @opposes(number) and verdict.aim is not :opposite { fail Refusal.already_opposed }
+  if @has_called_opposite(number) and verdict.aim is not :opposite { fail Refusal.already_opposed }
   if not @verdicts.has(number) and not @has_room_for_aim() { fail Refusal.too_many_answers }
   @verdicts[number] = verdict
 }
@@ -151,7 +152,7 @@ pub fn Interview.learn(edit self, take fact: Fact) {
 
 pub fn Interview.join(edit self, number: Int) {
   @check_unfinished()
-  if @opposes(number) { fail Refusal.already_opposed }
+  if @has_called_opposite(number) { fail Refusal.already_opposed }
   @outcome = :join(number)
 }
 
@@ -173,7 +174,7 @@ pub fn Interview.decide(edit self, take decision: Decision) {
   if @waiting_since() is none { fail Refusal.not_waiting }
   if decision is :declined(declined)
       and declined.join_instead is some(number)
-      and @opposes(number) {
+      and @has_called_opposite(number) {
     fail Refusal.already_opposed
   }
 

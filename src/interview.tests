@@ -10,7 +10,7 @@ test "she can change any verdict but opposition" {
   }
 
   expect interview.judge(1, Verdict { aim: each(Aim.same, :different) }) fails :already_opposed
-  expect interview.opposes(1) and not interview.opposes(2)
+  expect interview.has_called_opposite(1) and not interview.has_called_opposite(2)
 }
 
 test "rewording forgets every answer but opposition" {
@@ -21,7 +21,9 @@ test "rewording forgets every answer but opposition" {
   expect interview.verdicts.size == 3 and interview.facts.size == 1
 
   interview.reword(asking("Ban loud fireworks"))
-  expect interview.verdicts.keys() == [2] and interview.opposes(2) and interview.facts.is_empty()
+  expect interview.verdicts.keys() == [2]
+    and interview.has_called_opposite(2)
+    and interview.facts.is_empty()
 }
 
 test "at the limit, she can correct an answer but can't add one" {
@@ -35,7 +37,9 @@ test "at the limit, she can correct an answer but can't add one" {
   expect interview.learn(Fact { about: :place, subject: "w0", answer: :no }) fails :too_many_answers
   interview.judge(0, Verdict { aim: :opposite })
   interview.learn(Fact { about: :topic, subject: "w0", answer: :no })
-  expect interview.opposes(0) and interview.facts.size == 100 and interview.facts[99].answer == :no
+  expect interview.has_called_opposite(0)
+    and interview.facts.size == 100
+    and interview.facts[99].answer == :no
 }
 
 test "nothing changes once it has ended" {

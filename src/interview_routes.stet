@@ -67,8 +67,7 @@ pub fn view(catalog: Catalog, id: Uuid, interview: Interview) -> InterviewView {
   // one that its marks lead to.
   claim if result.join_now is some(number) {
     catalog.petitions.row(number)?.is_open == true
-      and interview.verdicts.get(number)?.aim != :opposite
-      and not duplicates.is_against_her(catalog, interview, number)
+      and not duplicates.marks_lead_from_opposite(catalog, interview, number)
   }
 
   InterviewView {

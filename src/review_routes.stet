@@ -8,9 +8,10 @@ import server/private_rows { Private }
 import server/verbs { Verbs }
 import ./access
 import ./advice_routes { ComparisonView }
+import ./catalog { Catalog }
 import ./comparison
 import ./duplicates
-import ./interview { Decision, Declined, Reason }
+import ./interview { Decision, Declined, Interview, Reason }
 import ./interview_routes { InterviewView }
 import ./paging { Page }
 import ./petition_routes
@@ -76,25 +77,22 @@ fn decide(clerk: Staff<Text>, request: Request, id: Uuid, ruling: Ruling) -> Res
         and petition.proposal == (old state).saved(id)?.proposal
     }
 
-    // Declining publishes nothing, and only sends her to an open petition that she doesn't oppose.
+    // Declining publishes nothing, and saves the petition that the clerk named.
     claim if succeeds and ruling is :decline(declining) {
       identical(state.catalog, (old state).catalog)
         and state.saved(id)?.decision is some(:declined(declined))
         and declined.join_instead == declining.join_instead
-        and if declined.join_instead is some(number) {
-          state.catalog.petitions.row(number)?.is_open == true
-            and state.saved_aim(id, number) != :opposite
-        }
     }
 
-    // Nor does it send her to one that the marks lead to from an opposite one. Any other will do.
+    // That one has to be open, and neither opposite nor led to by an opposite one's marks. Any such
+    // petition will do.
     claim if ruling is :decline(declining)
         and (old state).is_waiting(id)
         and (old state).saved(id) is some(draft) {
       succeeds
         == if declining.join_instead is some(number) {
           (old state).catalog.petitions.row(number)?.is_open == true
-            and not duplicates.is_against_her((old state).catalog, draft, number)
+            and not duplicates.marks_lead_from_opposite((old state).catalog, draft, number)
         }
     }
 
@@ -103,20 +101,24 @@ fn decide(clerk: Staff<Text>, request: Request, id: Uuid, ruling: Ruling) -> Res
     decision: Decision = match ruling {
       :publish => :published(state.catalog.publish(interview.proposal, tx.now))
       :decline(Declining { reason, join_instead }) => {
-        if join_instead is some(number) { petition_routes.check_open(state.catalog, number) }
+        if join_instead is some(number) { check_join_instead(state.catalog, interview, number) }
         :declined(Declined { reason, join_instead })
       }
     }
 
     // A refusal undoes the publication too, since they're one change.
     interview.decide(decision) catch refusal { fail interview_routes.refusal_error(refusal) }
-    if ruling is :decline(declining)
-        and declining.join_instead is some(number)
-        and duplicates.is_opposed(state.catalog, interview, number) {
-      fail interview_routes.refusal_error(:already_opposed)
-    }
-
     state.interviews.put(id, Private(stored.owner, interview))
     http.json_of(200, interview_routes.view(state.catalog, id, interview))
   })
+}
+
+// "Opposed" comes last, since it invites the clerk to name another petition, and that's no use once
+// the draft has been decided on.
+fn check_join_instead(catalog: Catalog, interview: Interview, number: Int) {
+  petition_routes.check_open(catalog, number)
+  if interview.waiting_since() is none { fail interview_routes.refusal_error(:not_waiting) }
+  if duplicates.is_or_replaces_opposite(catalog, interview, number) {
+    fail interview_routes.refusal_error(:already_opposed)
+  }
 }

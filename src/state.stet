@@ -168,7 +168,8 @@ pub State is saved_state.Stored {
       old_row.read(reader) is some(earlier)
         and new_row.read(reader) is some(later)
         and earlier.verdicts.all(
-          (number, _) => later.opposes(number) or not earlier.opposes(number)
+          (number, _) => later.has_called_opposite(number)
+            or not earlier.has_called_opposite(number)
         )
     })
 
