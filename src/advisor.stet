@@ -3,6 +3,7 @@ import ./authorities
 import ./catalog { Catalog }
 import ./comparison { Comparison }
 import ./interview { Interview }
+import ./profile
 import ./questions { Question }
 
 // `offer` asks whether she would approach the authority with this id. `full` is like `submit`, when
@@ -81,7 +82,7 @@ fn chosen_authority(catalog: Catalog, interview: Interview) -> Text? {
 }
 
 fn authority_to_offer(catalog: Catalog, interview: Interview) -> Text? {
-  draft = comparison.meanings_of(catalog, interview.proposal)
+  draft = profile.profile_of(catalog, interview.proposal)
   suggested = authorities.suggest(catalog, draft.action, draft.place, draft.actor)
   suggested.first_where(id => {
     not interview.facts.any(fact => fact.about is :authority and fact.subject == id)

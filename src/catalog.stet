@@ -17,8 +17,8 @@ pub data Petition {
   duplicate_of: Int? = none,  // a clerk's mark on a closed petition, which names another
 }
 
-// Where in a petition a word is looked for. Its subject is its action and its details together.
-pub type Part = action | subject | place | actor
+// Where in a petition a word is looked for. Its content is its action and its details together.
+pub type Part = action | content | place | actor
 
 // Only open petitions are indexed. `word` has a Part's name and a stem.
 pub data PetitionIndexes { word: store.Index<(Text, Text)>, is_open: store.Index<Int> }
@@ -36,7 +36,7 @@ pub PetitionIndexes is store.Indexes<Int, Petition> {
     if not petition.is_open { return }
     @is_open.add(1)
     @add_words(:action, petition.proposal)
-    @add_words(:subject, petition.proposal)
+    @add_words(:content, petition.proposal)
     @add_words(:place, petition.proposal)
     @add_words(:actor, petition.proposal)
   }
@@ -63,7 +63,7 @@ fn PetitionIndexes.add_words(edit self, part: Part, proposal: Proposal) {
 pub fn Part.of(self, proposal: Proposal) -> Text {
   match self {
     :action => proposal.action
-    :subject => "{proposal.action}. {proposal.details}"  // The stop keeps an "&" from joining them.
+    :content => "{proposal.action}. {proposal.details}"  // The stop keeps an "&" from joining them.
     :place => proposal.place
     :actor => proposal.actor
   }

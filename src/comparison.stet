@@ -1,8 +1,10 @@
 // Sets a draft beside the petitions that match it: how their words differ, and what the citizen has
 // said about each. Her questions are chosen from this, and the clerk reads it.
-import ./catalog { Catalog, Part }
+import ./catalog { Catalog }
+import ./closeness
 import ./interview { About, Fact, Interview, Verdict }
 import ./location { Location }
+import ./profile { Profile, profile_of }
 import ./proposal { Proposal }
 import ./ranking { Match }
 import ./thesaurus { Meaning }
@@ -10,18 +12,6 @@ import ./words
 
 // Nothing below this place in the ranking is brought in.
 const max_considered = 50
-
-// `subject` has the stems of the action and the details.
-pub data Meanings { action: Meaning, subject: Set<Text>, place: Location, actor: Meaning }
-
-pub fn meanings_of(catalog: Catalog, proposal: Proposal) -> Meanings {
-  Meanings {
-    action: catalog.thesaurus.meaning(proposal.action),
-    subject: Set.of(words.stems(Part.subject.of(proposal))),
-    place: location.locate(catalog, proposal.place),
-    actor: catalog.thesaurus.meaning(proposal.actor),
-  }
-}
 
 // What a question or an answer is about. No petition has an authority, and a `part` is always of
 // her own place.
@@ -50,19 +40,19 @@ pub fn Subject.is_same_as(self, other: Subject) -> Bool {
 }
 
 // Whether the proposal has this topic, place or actor.
-fn Meanings.involves(self, subject: Subject) -> Bool {
-  match subject {
+fn Subject.is_in(self, profile: Profile) -> Bool {
+  match self {
     // A topic has no words if they have become filler since she answered.
-    :topic(topic) => not topic.words.is_empty() and topic.is_in(@action.stems)
-    :place(place) => @place.shares_name_with(place)
-    :actor(actor) => @actor.has_same_words_as(actor)
+    :topic(topic) => not topic.words.is_empty() and topic.is_in(profile.action.stems)
+    :place(place) => profile.place.shares_name_with(place)
+    :actor(actor) => profile.actor.has_same_words_as(actor)
     :authority | :part => false
   }
 }
 
 pub data Comparison {
   found: Match,
-  meanings: Meanings,            // the petition's
+  profile: Profile,              // the petition's
   only_in_draft: List<Text>,     // words of her action that the petition doesn't use
   only_in_petition: List<Text>,  // words of its action that she doesn't use
   topics: Set<Text>,             // the stems of those, and of her own words
@@ -86,21 +76,21 @@ pub spec fn Comparison.is_left(self) -> Bool {
 // Whether an answer about this topic, place or actor is an answer about the petition. Where that
 // has a synonym of what she wrote, it means what she does. So if she wrote "GPs", a "no" to
 // "family" says nothing about a petition for family doctors.
-pub fn Comparison.is_about(self, draft: Meanings, subject: Subject) -> Bool {
+pub fn Comparison.is_about(self, draft: Profile, subject: Subject) -> Bool {
   if subject is :part { return @found.place_is is :narrower }
-  @meanings.involves(subject) and match subject {
+  subject.is_in(@profile) and match subject {
     :topic(topic) => topic.is_in(@topics)
-    :place(_) => not @same_place or draft.involves(subject)
-    :actor(_) => not @same_actor or draft.involves(subject)
+    :place(_) => not @same_place or subject.is_in(draft)
+    :actor(_) => not @same_actor or subject.is_in(draft)
     :authority | :part => false
   }
 }
 
-fn Comparison.facts_among(self, known: [(Fact, Subject)], draft: Meanings) -> List<Fact> {
+fn Comparison.facts_among(self, known: [(Fact, Subject)], draft: Profile) -> List<Fact> {
   claim every fact in result {
     any each in known {
       identical(each.0, fact)
-        and if each.1 is :place(place) { not @meanings.place.is_apart_from(place) }
+        and if each.1 is :place(place) { not @profile.place.is_apart_from(place) }
     }
   }
 
@@ -114,11 +104,11 @@ pub fn compare(catalog: Catalog, interview: Interview) -> List<Comparison> {
 
   // The best ten are listed, and so is each very close one of the best fifty, as a close match.
   claim {
-    hers = meanings_of(catalog, interview.proposal)
+    hers = profile_of(catalog, interview.proposal)
     every at, found in ranking_for(catalog, interview, 50) {
       if found.number == interview.published_as() {
         true
-      } else if is_very_close(catalog, hers, found.petition.proposal) {
+      } else if closeness.is_very_close(catalog, hers, found.petition.proposal) {
         any each in result { each.found.number == found.number and each.is_close }
       } else {
         at >= 10 or any each in result { each.found.number == found.number }
@@ -144,13 +134,14 @@ pub fn compare(catalog: Catalog, interview: Interview) -> List<Comparison> {
     }
   }
 
-  draft = meanings_of(catalog, interview.proposal)
+  draft = profile_of(catalog, interview.proposal)
   known = current_facts(catalog, interview)
 
   ranked = ranking_for(catalog, interview, max_considered)
   best = ranked.first_items(ranking.max_matches)
   further = ranked[best.size..].filter(found => {
-    interview.verdicts.has(found.number) or is_very_close(catalog, draft, found.petition.proposal)
+    interview.verdicts.has(found.number)
+      or closeness.is_very_close(catalog, draft, found.petition.proposal)
   })
 
   var matches = best + further.sorted_by(found => found.rank_key())
@@ -158,7 +149,7 @@ pub fn compare(catalog: Catalog, interview: Interview) -> List<Comparison> {
 
   prove every at, found in ranked {
     if found.number != interview.published_as()
-        and (at < 10 or is_very_close(catalog, draft, found.petition.proposal)) {
+        and (at < 10 or closeness.is_very_close(catalog, draft, found.petition.proposal)) {
       any kept in matches { identical(kept, found) }
     }
   }
@@ -168,18 +159,18 @@ pub fn compare(catalog: Catalog, interview: Interview) -> List<Comparison> {
   }
 
   matches.map(found => {
-    meanings = meanings_of(catalog, found.petition.proposal)
-    only_in_petition = meanings.action.missing_from(draft.subject)
+    theirs = profile_of(catalog, found.petition.proposal)
+    only_in_petition = theirs.action.missing_from(draft.content)
     var compared = Comparison {
       found,
-      meanings,
-      only_in_draft: draft.action.missing_from(meanings.subject),
+      profile: theirs,
+      only_in_draft: draft.action.missing_from(theirs.content),
       only_in_petition,
-      topics: draft.subject.union(Set.of(only_in_petition.flat_map(word => words.stems(word)))),
-      is_close: is_close(draft, meanings),
+      topics: draft.content.union(Set.of(only_in_petition.flat_map(word => words.stems(word)))),
+      is_close: closeness.is_close(draft, theirs),
       is_further: not best.any(other => other.number == found.number),
-      same_place: draft.place.shares_name_with(meanings.place),
-      same_actor: draft.actor.has_same_words_as(meanings.actor),
+      same_place: draft.place.shares_name_with(theirs.place),
+      same_actor: draft.actor.has_same_words_as(theirs.actor),
       verdict: interview.verdicts.get(found.number),
       facts: [],
     }
@@ -201,35 +192,6 @@ fn ranking_for(catalog: Catalog, interview: Interview, count: Size) -> List<Matc
   Proposal { action, place, actor, details } = interview.proposal
   query = ranking.query_for(catalog, action, place, actor, details)
   ranking.rank(catalog, query, count, also: interview.verdicts.keys())
-}
-
-fn is_close(draft: Meanings, theirs: Meanings) -> Bool {
-  overlaps(draft.action, theirs.subject) or overlaps(theirs.action, draft.subject)
-}
-
-// Whether at least a quarter of one side's action is anywhere in the other's words.
-fn overlaps(action: Meaning, other: Set<Text>) -> Bool {
-  shared = count_shared(action, other)
-  shared > 0 and 4 * shared >= action.words.size
-}
-
-// Whether more than half of either action is anywhere in the other's words. It's tried on up to
-// forty petitions, so it doesn't work out their places and actors.
-fn is_very_close(catalog: Catalog, draft: Meanings, theirs: Proposal) -> Bool {
-  claim if meanings_of(catalog, theirs) returns meanings {
-    if result { is_close(draft, meanings) }
-  }
-
-  is_mostly_in(draft.action, Set.of(words.stems(Part.subject.of(theirs))))
-    or is_mostly_in(catalog.thesaurus.meaning(theirs.action), draft.subject)
-}
-
-fn is_mostly_in(action: Meaning, other: Set<Text>) -> Bool {
-  2 * count_shared(action, other) > action.words.size
-}
-
-fn count_shared(action: Meaning, other: Set<Text>) -> Int {
-  action.words.size - action.missing_from(other).size
 }
 
 // If she has answered about one thing under two names, the later answer stands.

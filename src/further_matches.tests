@@ -23,7 +23,7 @@ fn Sketch.action(self) -> List<Text> {
   Set.of([copy @first.name] + @more.filter_map(token => token.map(it => copy it.name))).keys()
 }
 
-fn Sketch.subject(self) -> List<Text> {
+fn Sketch.content(self) -> List<Text> {
   if @detail is some(token) { @action() + [copy token.name] } else { @action() }
 }
 
@@ -50,7 +50,7 @@ fn is_elsewhere(catalog: Catalog, hers: Place, theirs: Place) -> Bool {
 }
 
 fn count_shared(words: [Text], other: Sketch) -> Int {
-  theirs = other.subject().map(word => word.replace("outlaw", "ban"))
+  theirs = other.content().map(word => word.replace("outlaw", "ban"))
   words.count(word => theirs.has(word.replace("outlaw", "ban")))
 }
 
@@ -76,7 +76,7 @@ fn plain_matches(
       )
     })
     .map(found => found.number)
-  ranked = by_score.filter(number => count_shared(draft.subject(), published[number - 1]) > 0)
+  ranked = by_score.filter(number => count_shared(draft.content(), published[number - 1]) > 0)
 
   ten = copy ranked.first_items(10)
   very_close = ranked.first_items(50).filter(number => {

@@ -2,6 +2,7 @@
 import ./catalog { Catalog }
 import ./comparison { Comparison }
 import ./interview { About, Choice, Interview }
+import ./profile
 
 // Topics are picked by counting words, so they're the likeliest questions to be beside the point.
 const max_topic_questions = 3
@@ -51,7 +52,7 @@ fn part_instead_of(chosen: Difference, interview: Interview, matches: [Compariso
   }
 
   // Two places have the same chain only if they're the same entry.
-  if Set.of(narrower.map(each => each.meanings.place.chain)).size < 2 { return none }
+  if Set.of(narrower.map(each => each.profile.place.chain)).size < 2 { return none }
   Difference {
     about: :part,
     subject: interview.proposal.place,
@@ -91,7 +92,7 @@ fn open_differences(
 
   if not interview.has_room_for_fact() { return [] }
 
-  draft = comparison.meanings_of(catalog, interview.proposal)
+  draft = profile.profile_of(catalog, interview.proposal)
   var found = List<Difference>()
   for about in [About.place, :actor, :topic] {
     answered = interview.facts

@@ -67,7 +67,7 @@ spec fn score_of(clues: [Clue], number: Int) -> Int {
 }
 
 spec fn is_related_by(clues: [Clue], number: Int) -> Bool {
-  any clue in clues { clue.part is :subject and clue.holders.has(number) }
+  any clue in clues { clue.part is :content and clue.holders.has(number) }
 }
 
 spec fn is_elsewhere(catalog: Catalog, hers: Location?, number: Int) -> Bool {
@@ -103,8 +103,8 @@ pub fn rank(
   // `also`.
   claim every found in result {
     also.has(found.number)
-      or uses_any(catalog, found.number, :subject, query.action)
-      or uses_any(catalog, found.number, :subject, query.details)
+      or uses_any(catalog, found.number, :content, query.action)
+      or uses_any(catalog, found.number, :content, query.details)
   }
 
   claim every found in result {
@@ -131,7 +131,7 @@ pub fn rank(
   claim every found in result {
     if found.place_is == :elsewhere and not also.has(found.number) {
       every number: Int {
-        if number >= 1 and uses_any(catalog, number, :subject, query.action) {
+        if number >= 1 and uses_any(catalog, number, :content, query.action) {
           is_listed(result, number) or is_elsewhere(catalog, query.location, number)
         }
       }
@@ -140,7 +140,7 @@ pub fn rank(
 
   // One that uses a term of her action isn't missed while there's room for it.
   claim every number: Int {
-    if number >= 1 and uses_any(catalog, number, :subject, query.action) {
+    if number >= 1 and uses_any(catalog, number, :content, query.action) {
       is_listed(result, number) or result.size >= count
     }
   }
@@ -274,11 +274,11 @@ fn tally(clues: [Clue], petition_count: Size) -> Tally {
       invariant every n in 0..=petition_count {
         is_related[n]
           == (is_related_by(clues[..at], n)
-            or (clue.part is :subject and clue.holders[..done].has(n)))
+            or (clue.part is :content and clue.holders[..done].has(n)))
       }
 
       scores[number] += clue.points
-      if clue.part is :subject { is_related[number] = true }
+      if clue.part is :content { is_related[number] = true }
     }
   }
 
@@ -382,21 +382,21 @@ fn elsewhere_last(catalog: Catalog, hers: Location?, numbers: [Int], count: Size
 // A word of her action is worth the most, and more again if it's in the petition's action too.
 fn find_clues(catalog: Catalog, query: Query) -> List<Clue> {
   claim every number: Int {
-    if uses_any(catalog, number, :subject, query.action) { is_related_by(result, number) }
+    if uses_any(catalog, number, :content, query.action) { is_related_by(result, number) }
   }
 
   claim every number: Int {
     if is_related_by(result, number) {
-      uses_any(catalog, number, :subject, query.action)
-        or uses_any(catalog, number, :subject, query.details)
+      uses_any(catalog, number, :content, query.action)
+        or uses_any(catalog, number, :content, query.details)
     }
   }
 
-  var details = clues_for(catalog, query.details, :subject, emphasis: 1)
+  var details = clues_for(catalog, query.details, :content, emphasis: 1)
   details.sort_by_int(clue => clue.holders.size)
   details.truncate(max_detail_terms)
 
-  clues_for(catalog, query.action, :subject, emphasis: 3)
+  clues_for(catalog, query.action, :content, emphasis: 3)
     + clues_for(catalog, query.action, :action, emphasis: 3)
     + details
     + clues_for(catalog, query.place, :place, emphasis: 2)

@@ -223,12 +223,12 @@ test "the ranking is that of the plain version" (sketches: List<Sketch>, wanted:
   var expected = List<(Int, Int)>()
   for i, sketch in published {
     one = sketch.proposal()
-    subject = 3 * plain_points(open, one, query.action, it => "{it.action} {it.details}")
+    content = 3 * plain_points(open, one, query.action, it => "{it.action} {it.details}")
       + plain_points(open, one, query.details, it => "{it.action} {it.details}")
     rest = 3 * plain_points(open, one, query.action, it => it.action)
       + 2 * plain_points(open, one, query.place, it => it.place)
       + plain_points(open, one, query.actor, it => it.actor)
-    if sketch.is_open and subject > 0 { expected.push((-subject - rest, i + 1)) }
+    if sketch.is_open and content > 0 { expected.push((-content - rest, i + 1)) }
   }
 
   expect rank(catalog, query).map(found => (-found.score, found.number))
