@@ -5,13 +5,10 @@ import ./closeness
 import ./interview { About, Fact, Interview, Verdict }
 import ./location { Location }
 import ./profile { Profile, profile_of }
-import ./proposal { Proposal }
 import ./ranking { Match }
+import ./shortlist
 import ./thesaurus { Meaning }
 import ./words
-
-// Nothing below this place in the ranking is brought in.
-const max_considered = 50
 
 // What a question or an answer is about. No petition has an authority, and a `part` is always of
 // her own place.
@@ -97,15 +94,14 @@ fn Comparison.facts_among(self, known: [(Fact, Subject)], draft: Profile) -> Lis
   known.filter_map(((fact, subject)) => if @is_about(draft, subject) { some(fact) } else { none })
 }
 
-// Returns the best ten matches, best first. They're followed by any of the next forty that is very
-// close, and by every petition whose aim she has judged, in the ranking's order.
+// Returns a comparison for each petition on her shortlist, in that order.
 pub fn compare(catalog: Catalog, interview: Interview) -> List<Comparison> {
   claim every each in result { each.verdict == interview.verdicts.get(each.found.number) }
 
   // The best ten are listed, and so is each very close one of the best fifty, as a close match.
   claim {
     hers = profile_of(catalog, interview.proposal)
-    every at, found in ranking_for(catalog, interview, 50) {
+    every at, found in shortlist.ranking_for(catalog, interview, 50) {
       if found.number == interview.published_as() {
         true
       } else if closeness.is_very_close(catalog, hers, found.petition.proposal) {
@@ -137,28 +133,8 @@ pub fn compare(catalog: Catalog, interview: Interview) -> List<Comparison> {
   draft = profile_of(catalog, interview.proposal)
   known = current_facts(catalog, interview)
 
-  ranked = ranking_for(catalog, interview, max_considered)
-  best = ranked.first_items(ranking.max_matches)
-  further = ranked[best.size..].filter(found => {
-    interview.verdicts.has(found.number)
-      or closeness.is_very_close(catalog, draft, found.petition.proposal)
-  })
-
-  var matches = best + further.sorted_by(found => found.rank_key())
-  matches.retain(found => found.number != interview.published_as())
-
-  prove every at, found in ranked {
-    if found.number != interview.published_as()
-        and (at < 10 or closeness.is_very_close(catalog, draft, found.petition.proposal)) {
-      any kept in matches { identical(kept, found) }
-    }
-  }
-
-  prove every kept in matches {
-    any found in ranked { identical(kept, found) }
-  }
-
-  matches.map(found => {
+  shortlist.choose(catalog, interview, draft).map(listed => {
+    found = listed.found
     theirs = profile_of(catalog, found.petition.proposal)
     only_in_petition = theirs.action.missing_from(draft.content)
     var compared = Comparison {
@@ -168,7 +144,7 @@ pub fn compare(catalog: Catalog, interview: Interview) -> List<Comparison> {
       only_in_petition,
       topics: draft.content.union(Set.of(only_in_petition.flat_map(word => words.stems(word)))),
       is_close: closeness.is_close(draft, theirs),
-      is_further: not best.any(other => other.number == found.number),
+      is_further: listed.is_further,
       same_place: draft.place.shares_name_with(theirs.place),
       same_actor: draft.actor.has_same_words_as(theirs.actor),
       verdict: interview.verdicts.get(found.number),
@@ -178,20 +154,6 @@ pub fn compare(catalog: Catalog, interview: Interview) -> List<Comparison> {
     compared.facts = compared.facts_among(known, draft)
     compared
   })
-}
-
-fn ranking_for(catalog: Catalog, interview: Interview, count: Size) -> List<Match> {
-  claim every found in result {
-    if location.locate(catalog, interview.proposal.place) returns hers {
-      if location.locate(catalog, found.petition.proposal.place) returns theirs {
-        found.place_is != :same or not hers.is_apart_from(theirs)
-      }
-    }
-  }
-
-  Proposal { action, place, actor, details } = interview.proposal
-  query = ranking.query_for(catalog, action, place, actor, details)
-  ranking.rank(catalog, query, count, also: interview.verdicts.keys())
 }
 
 // If she has answered about one thing under two names, the later answer stands.

@@ -1,4 +1,5 @@
 import ./helpers { asking, catalog_of, potholes_in }
+import ./proposal { Proposal }
 import ./thesaurus { Synonyms }
 
 fn interview_on(take proposal: Proposal) -> Interview { Interview(proposal, Moment.epoch()) }
