@@ -39,12 +39,12 @@ pub fn comparison_view(compared: Comparison) -> ComparisonView {
     petition: petition_routes.view(compared.found.number, compared.found.petition),
     score: compared.found.score,
     shared: compared.found.shared,
-    only_in_draft: compared.only_in_draft,
-    only_in_petition: compared.only_in_petition,
+    only_in_draft: compared.contrast.only_in_draft,
+    only_in_petition: compared.contrast.only_in_petition,
     is_close: compared.is_close,
-    same_place: compared.same_place,
+    same_place: compared.contrast.same_place,
     place_is: compared.found.place_is,
-    same_actor: compared.same_actor,
+    same_actor: compared.contrast.same_actor,
     aim: compared.verdict?.aim,
     note: compared.verdict?.note,
     facts: compared.facts,

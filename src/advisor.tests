@@ -337,9 +337,9 @@ fn Outline.proposal(self) -> Proposal {
 
 fn differs_in(compared: Comparison, about: About) -> Bool {
   match about {
-    :topic => not compared.only_in_petition.is_empty()
-    :place => not compared.same_place
-    :actor => not compared.same_actor
+    :topic => not compared.contrast.only_in_petition.is_empty()
+    :place => not compared.contrast.same_place
+    :actor => not compared.contrast.same_actor
     :authority => false
     :part => compared.found.place_is is :narrower
   }

@@ -1,4 +1,5 @@
 import ./helpers { asking, catalog_of, potholes_in }
+import ./interview { About }
 import ./proposal { Proposal }
 import ./thesaurus { Synonyms }
 
@@ -10,8 +11,9 @@ test "a comparison says what each side has that the other lacks" {
   catalog.thesaurus.lists.insert("uk", Synonyms(["UK", "United Kingdom"]))
   draft = asking("Ban loud fireworks at night", "the United Kingdom", "Parliament")
   compared = compare(catalog, interview_on(draft))[0]
-  expect compared.only_in_draft == ["loud"] and compared.only_in_petition == ["gardens"]
-  expect compared.is_close and compared.same_place and not compared.same_actor
+  expect compared.contrast.only_in_draft == ["loud"]
+    and compared.contrast.only_in_petition == ["gardens"]
+  expect compared.is_close and compared.contrast.same_place and not compared.contrast.same_actor
 }
 
 test "her details find a petition too, and a word that they repeat counts once" {
@@ -25,7 +27,7 @@ test "her details find a petition too, and a word that they repeat counts once" 
 test "a place isn't the same as one whose name contains it" {
   (theirs, hers) = each(("York", "New York"), ("New York", "York"))
   catalog = catalog_of([asking("Fix potholes", theirs)])
-  expect not compare(catalog, interview_on(asking("Fix potholes", hers)))[0].same_place
+  expect not compare(catalog, interview_on(asking("Fix potholes", hers)))[0].contrast.same_place
 }
 
 test "two places aren't the same for having the same short name" {
@@ -33,12 +35,15 @@ test "two places aren't the same for having the same short name" {
   catalog.thesaurus.lists.insert("tyne", Synonyms(["Newcastle", "Newcastle upon Tyne"]))
   catalog.thesaurus.lists.insert("lyme", Synonyms(["Newcastle", "Newcastle-under-Lyme"]))
   draft = asking("Fix potholes", "Newcastle upon Tyne")
-  expect not compare(catalog, interview_on(draft))[0].same_place
+  expect not compare(catalog, interview_on(draft))[0].contrast.same_place
 }
 
 test "two actors aren't the same for being spelled like filler" {
   catalog = catalog_of([asking("Fund vaccines", actor: each("WHO", "Who"))])
-  expect not compare(catalog, interview_on(asking("Fund vaccines", actor: "You")))[0].same_actor
+  expect not compare(
+    catalog,
+    interview_on(asking("Fund vaccines", actor: "You")),
+  )[0].contrast.same_actor
 }
 
 test "a name counts in every part of a proposal, as any other word does" {
@@ -48,18 +53,22 @@ test "a name counts in every part of a proposal, as any other word does" {
   var interview = interview_on(asking(name, name, name))
   [first, second] = compare(catalog, interview) else panic("both should match")
   expect first.found.shared == [name] and second.found.shared == [name]
-  expect first.same_place and first.same_actor and first.is_close and second.is_close
+  expect first.contrast.same_place
+    and first.contrast.same_actor
+    and first.is_close
+    and second.is_close
 
   interview.reword(asking("Audit"))
   interview.learn(Fact { about: :topic, subject: name, answer: :no })
   named = compare(catalog, interview).filter(each => not each.facts.is_empty())
-  expect named.map(each => each.only_in_petition) == [[name]]
+  expect named.map(each => each.contrast.only_in_petition) == [[name]]
 }
 
 test "no word runs from the end of an action into the details" {
   (action, details) = each(("Fund plan B", "& C too"), ("Fund plan B &", "C too"))
   catalog = catalog_of([asking(action, details: details)])
-  expect compare(catalog, interview_on(asking("B or C"))).map(each => each.only_in_draft) == [[]]
+  expect compare(catalog, interview_on(asking("B or C"))).map(each => each.contrast.only_in_draft)
+    == [[]]
 }
 
 test "a match is close if it shares a quarter of either action" {

@@ -3,6 +3,7 @@ import ./catalog { Catalog }
 import ./comparison { Comparison }
 import ./interview { About, Choice, Interview }
 import ./profile
+import ./subjects
 
 // Topics are picked by counting words, so they're the likeliest questions to be beside the point.
 const max_topic_questions = 3
@@ -52,7 +53,7 @@ fn part_instead_of(chosen: Difference, interview: Interview, matches: [Compariso
   }
 
   // Two places have the same chain only if they're the same entry.
-  if Set.of(narrower.map(each => each.profile.place.chain)).size < 2 { return none }
+  if Set.of(narrower.map(each => each.contrast.theirs.place.chain)).size < 2 { return none }
   Difference {
     about: :part,
     subject: interview.proposal.place,
@@ -97,14 +98,14 @@ fn open_differences(
   for about in [About.place, :actor, :topic] {
     answered = interview.facts
       .filter(fact => fact.about == about)
-      .map(fact => comparison.subject_of(catalog, about, fact.subject))
+      .map(fact => subjects.subject_of(catalog, about, fact.subject))
     if about is :topic and answered.size >= max_topic_questions { continue }
 
     for subject in Set.of(remaining.flat_map(each => unshared(each, about))) {
-      meant = comparison.subject_of(catalog, about, subject)
+      meant = subjects.subject_of(catalog, about, subject)
       if answered.any(earlier => earlier.is_same_as(meant)) { continue }
       petitions = remaining.filter_map(each => {
-        if each.is_about(draft, meant) { some(each.found.number) } else { none }
+        if meant.bears_on(draft, each.contrast) { some(each.found.number) } else { none }
       })
 
       // A word that they all have separates none of them.
@@ -120,8 +121,8 @@ fn unshared(compared: Comparison, about: About) -> List<Text> {
   theirs = compared.found.petition.proposal
   match about {
     :place => if compared.found.place_is is :narrower | :unknown { [theirs.place] } else { [] }
-    :actor => if compared.same_actor { [] } else { [theirs.actor] }
-    :topic => compared.only_in_petition
+    :actor => if compared.contrast.same_actor { [] } else { [theirs.actor] }
+    :topic => compared.contrast.only_in_petition
     :authority | :part => []
   }
 }

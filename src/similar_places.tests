@@ -156,7 +156,7 @@ test "a match's place, and the answers that bear on it, go by its entry" (
   for compared in matches {
     theirs = compared.found.number - 1
     expect compared.found.place_is.name == map.standing(hers, theirs)
-    expect compared.same_place == (theirs == hers)
+    expect compared.contrast.same_place == (theirs == hers)
     expect compared.facts.map(fact => fact.answer)
       == answers.filter(it => it.0 == theirs).last_items(1).map(it => it.1)
   }
