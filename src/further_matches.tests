@@ -9,6 +9,7 @@ import ./helpers { asking, catalog_of }
 import ./interview { Aim, Choice, Fact, Interview, Verdict }
 import ./places
 import ./proposal { Proposal }
+import ./query { query_for }
 import ./ranking
 import ./thesaurus { Synonyms }
 
@@ -66,7 +67,7 @@ fn plain_matches(
   judged: [Int],
 ) -> (List<Int>, List<Int>) {
   Proposal { action, place, actor, details } = draft.proposal()
-  query = ranking.query_for(catalog, action, place, actor, details)
+  query = query_for(catalog, action, place, actor, details)
   by_score = ranking.rank(catalog, query, also: List.filled_by(published.size, i => i + 1))
     .sorted_by(found => {
       (

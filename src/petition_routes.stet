@@ -8,6 +8,7 @@ import ./catalog { Catalog, Petition }
 import ./location { PlaceIs }
 import ./paging { Page }
 import ./proposal { Action, Name, Proposal }
+import ./query { query_for }
 import ./ranking { Match }
 import ./state { database }
 
@@ -57,7 +58,7 @@ fn matches_for(catalog: Catalog, wanted: Search) -> Matches {
   claim result.matches.size <= 10
 
   (place, actor) = (wanted.place else "", wanted.actor else "")
-  query = ranking.query_for(catalog, wanted.action, place, actor, details: "")
+  query = query_for(catalog, wanted.action, place, actor, details: "")
   Matches { matches: ranking.rank(catalog, query).map(match_view) }
 }
 

@@ -1,5 +1,8 @@
 import ./helpers { asking, catalog_of }
-import ./thesaurus { Synonyms }
+import ./proposal { Proposal }
+import ./query { query_for }
+import ./scoring { rarity }
+import ./thesaurus { Synonyms, Term }
 import ./words
 
 fn matches(catalog: Catalog, wanted: Proposal) -> List<Match> {

@@ -5,6 +5,7 @@ import ./interview { Interview }
 import ./location
 import ./profile { Profile }
 import ./proposal { Proposal }
+import ./query { query_for }
 import ./ranking { Match }
 
 // Nothing below this place in the ranking is brought in.
@@ -63,6 +64,6 @@ pub fn ranking_for(catalog: Catalog, interview: Interview, count: Size) -> List<
   }
 
   Proposal { action, place, actor, details } = interview.proposal
-  query = ranking.query_for(catalog, action, place, actor, details)
+  query = query_for(catalog, action, place, actor, details)
   ranking.rank(catalog, query, count, also: interview.verdicts.keys())
 }
