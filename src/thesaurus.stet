@@ -20,7 +20,8 @@ pub Synonyms is Equal
 pub Synonyms is store.Row
 
 // Only the phrases are saved, and the stems are worked out as a list is loaded. So a change to
-// words.stet needs no new version, and if `stet check` stops at one, `:same` is the right answer.
+// words.stet or its parts needs no new version, and if `stet check` stops at one, `:same` is the
+// right answer.
 pub Synonyms is StandIn {
   fn stand_in(self) -> SavedSynonyms { SavedSynonyms { phrases: @phrases } }
   fn from_stand_in(take saved: SavedSynonyms) -> Synonyms? { Synonyms(saved.phrases) }
