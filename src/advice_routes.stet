@@ -7,48 +7,13 @@ import server/verbs { Verbs }
 import ./access
 import ./advisor
 import ./catalog { Catalog }
-import ./comparison { Comparison }
-import ./interview { About, Aim, Fact, Interview }
-import ./location { PlaceIs }
-import ./petition_routes { PetitionView }
+import ./comparison
+import ./interview { About, Interview }
 import ./prompts { Prompt }
+import ./views { ComparisonView, comparison_view }
 
 pub fn add_routes(edit router: http.Router<Text>) {
   router.read("GET /interviews/:id/advice", show)
-}
-
-pub data ComparisonView {
-  petition: PetitionView,
-  score: Int,
-  shared: List<Text>,
-  only_in_draft: List<Text>,
-  only_in_petition: List<Text>,
-  is_close: Bool,
-  same_place: Bool,
-  place_is: PlaceIs,
-  same_actor: Bool,
-  aim: Aim?,
-  note: Text?,
-  facts: List<Fact>,
-}
-
-pub ComparisonView is Json { writes_null = true }
-
-pub fn comparison_view(compared: Comparison) -> ComparisonView {
-  ComparisonView {
-    petition: petition_routes.view(compared.found.number, compared.found.petition),
-    score: compared.found.score,
-    shared: compared.found.shared,
-    only_in_draft: compared.contrast.only_in_draft,
-    only_in_petition: compared.contrast.only_in_petition,
-    is_close: compared.is_close,
-    same_place: compared.contrast.same_place,
-    place_is: compared.found.place_is,
-    same_actor: compared.contrast.same_actor,
-    aim: compared.verdict?.aim,
-    note: compared.verdict?.note,
-    facts: compared.facts,
-  }
 }
 
 pub data Advice is Json { next: Prompt, matches: List<ComparisonView> }

@@ -5,19 +5,16 @@ import uuid { Uuid }
 import server/http { Request, Response, SignedIn }
 import server/private_rows { Private }
 import server/saved_state { Tx }
-import server/store
 import server/verbs { Verbs }
 import ./access
 import ./authorities { Authority }
 import ./catalog { Catalog }
-import ./duplicates
-import ./interview {
-  About, Aim, Choice, Declined, Fact, Interview, Note, Outcome, Referral, Refusal, Verdict,
-}
+import ./interview { About, Choice, Fact, Interview, Note, Referral, Refusal, Verdict }
 import ./paging { Page }
-import ./petition_routes { check_open, check_published }
 import ./proposal { Action, Proposal }
+import ./refusals { check_open, check_published, refusal_error }
 import ./state { database, has_failed_write, is_from_its_write, State }
+import ./views { AimAnswer, InterviewView, Joining, interview_page, interview_view, shows_saved }
 import ./words
 
 pub fn add_routes(edit router: http.Router<Text>) {
@@ -30,99 +27,30 @@ pub fn add_routes(edit router: http.Router<Text>) {
   router.write("DELETE /interviews/:id", delete)
 }
 
-data AimAnswer is Json { petition: Int, answer: Aim, note: Note = "" }
-
-data Joining { petition: Int }
-data SubmissionView { reason: Text, submitted_at: Moment, published_as: Int?, declined: Declined? }
-type OutcomeView = join(Joining) | approach(Referral) | submit(SubmissionView)
-OutcomeView is Json { tag = :member("type") }
-
-fn outcome_view(interview: Interview) -> OutcomeView? {
-  match try interview.outcome {
-    :join(petition) => :join(Joining { petition })
-    :approach(referral) => :approach(referral)
-    :submit(submission) => :submit(SubmissionView {
-      reason: submission.reason,
-      submitted_at: submission.submitted_at,
-      published_as: interview.published_as(),
-      declined: if interview.decision is some(:declined(declined)) { declined } else { none },
-    })
-  }
-}
-
-pub data InterviewView {
-  id: Uuid,
-  proposal: Proposal,
-  started_at: Moment,
-  aims: List<AimAnswer>,
-  facts: List<Fact>,
-  outcome: OutcomeView?,
-  join_now: Int?,
-}
-
-pub InterviewView is Json { writes_null = true }
-
-pub fn view(catalog: Catalog, id: Uuid, interview: Interview) -> InterviewView {
-  // What is sent never sends her to a closed petition, to one that she has called opposite, or to
-  // one that its marks lead to.
-  claim if result.join_now is some(number) {
-    catalog.petitions.row(number)?.is_open == true
-      and not duplicates.marks_lead_from_opposite(catalog, interview, number)
-  }
-
-  InterviewView {
-    id,
-    proposal: interview.proposal,
-    started_at: interview.started_at,
-    aims: interview.verdicts.map((petition, verdict) => {
-      AimAnswer { petition, answer: verdict.aim, note: verdict.note }
-    }),
-    facts: interview.facts,
-    outcome: outcome_view(interview),
-    join_now: duplicates.join_now(catalog, interview),
-  }
-}
-
-pub fn page_view(catalog: Catalog, page: store.Page<(Uuid, Interview)>) -> Page<InterviewView> {
-  Page { items: page.items.map(((id, interview)) => view(catalog, id, interview)), next: page.next }
-}
-
-pub fn refusal_error(refusal: Refusal) -> error.Error {
-  match refusal {
-    :not_waiting => error.conflict("this draft has been decided on", code: "decided")
-    :finished => error.conflict("this interview has ended", code: "finished")
-    :already_opposed => error.conflict("that petition opposes the citizen's aim", code: "opposed")
-    :too_many_answers =>
-      error.conflict("this interview has too many answers", code: "too_many_answers")
-  }
-}
-
 fn list(caller: SignedIn<Text>, request: Request, wanted: paging.Wanted) -> Page<InterviewView> {
   database.read(request, state => {
     // She's shown only her own.
     claim every item in result.items {
       state.interviews.row(item.id)?.owner == caller.id
         and state.saved(item.id) is some(interview)
-        and identical(item, view(state.catalog, item.id, interview))
+        and identical(item, interview_view(state.catalog, item.id, interview))
     }
 
     viewer = access.viewer_for(caller)
     newest_first = state.interviews.all_with_key(it => it.owner, caller.id).reversed()
-    page_view(state.catalog, newest_first.page(wanted.from, wanted.limit, (id, stored) => {
+    interview_page(state.catalog, newest_first.page(wanted.from, wanted.limit, (id, stored) => {
       (id, try access.read_interview(viewer, stored))
     }))
   })
 }
 
 fn show(caller: SignedIn<Text>, request: Request, id: Uuid) -> InterviewView {
-  access.with_interview(caller, request, id, (catalog, interview) => view(catalog, id, interview))
-}
-
-// Whether a write's reply has this interview as it's saved, and nothing else.
-pub spec fn shows_saved(reply: Response, state: State, id: Uuid) -> Bool {
-  state.saved(id) is some(interview)
-    and (identical(reply, http.json_of(200, view(state.catalog, id, interview)))
-      or identical(reply, http.json_of(201, view(state.catalog, id, interview))))
+  access.with_interview(
+    caller,
+    request,
+    id,
+    (catalog, interview) => interview_view(catalog, id, interview),
+  )
 }
 
 spec fn shows_own(reply: Response, state: State, citizen: Str, id: Uuid) -> Bool {
@@ -146,7 +74,7 @@ fn start(caller: SignedIn<Text>, request: Request, proposal: Proposal) -> Respon
     id = uuid.v7(tx.now, Random.bytes(16))
     interview = Interview(proposal, tx.now)
     state.interviews.insert(id, Private(tx.user_id, interview))
-    http.json_of(201, view(state.catalog, id, interview))
+    http.json_of(201, interview_view(state.catalog, id, interview))
   })
 }
 
@@ -161,7 +89,7 @@ fn change(
   var interview = access.interview(state, access.writer_for(tx), id)
   make_edit(edit interview, state.catalog) catch Refusal(refusal) { fail refusal_error(refusal) }
   state.interviews.put(id, Private(tx.user_id, interview))
-  http.json_of(200, view(state.catalog, id, interview))
+  http.json_of(200, interview_view(state.catalog, id, interview))
 }
 
 fn reword(caller: SignedIn<Text>, request: Request, id: Uuid, proposal: Proposal) -> Response {

@@ -4,13 +4,15 @@ import json { Json }
 import server/http { Anyone, Created, Reply, Request, Response, Staff }
 import server/verbs { Verbs }
 import ./access
-import ./catalog { Catalog, Petition }
+import ./catalog { Catalog }
 import ./location { PlaceIs }
 import ./paging { Page }
 import ./proposal { Action, Name, Proposal }
 import ./query { query_for }
 import ./ranking { Match }
+import ./refusals { check_open }
 import ./state { database }
+import ./views { PetitionView, petition_view }
 
 pub fn add_routes(edit router: http.Router<Text>) {
   router.read("GET /petitions", list)
@@ -20,29 +22,16 @@ pub fn add_routes(edit router: http.Router<Text>) {
   router.write("PATCH /petitions/:number", set_open)
 }
 
-pub data PetitionView {
-  number: Int,
-  proposal: Proposal,
-  published_at: Moment,
-  is_open: Bool,
-  duplicate_of: Int?,
-}
-
-pub PetitionView is Json { writes_null = true }
-
-pub fn view(number: Int, petition: Petition) -> PetitionView {
-  Petition { proposal, published_at, is_open, duplicate_of } = petition
-  PetitionView { number, proposal, published_at, is_open, duplicate_of }
-}
-
 fn find(catalog: Catalog, number: Int) -> PetitionView {
-  view(number, error.found(catalog.petitions.get(number)))
+  petition_view(number, error.found(catalog.petitions.get(number)))
 }
 
 fn list(_: Anyone, request: Request, wanted: paging.Wanted) -> Page<PetitionView> {
   access.with_catalog(request, catalog => {
     newest_first = catalog.petitions.all().reversed()
-    paging.reply(newest_first.page(wanted.from, wanted.limit, (number, row) => view(number, row)))
+    paging.reply(
+      newest_first.page(wanted.from, wanted.limit, (number, row) => petition_view(number, row))
+    )
   })
 }
 
@@ -64,7 +53,7 @@ fn matches_for(catalog: Catalog, wanted: Search) -> Matches {
 
 fn match_view(found: Match) -> MatchView {
   Match { number, petition, score, shared, place_is } = found
-  MatchView { petition: view(number, petition), score, shared, place_is }
+  MatchView { petition: petition_view(number, petition), score, shared, place_is }
 }
 
 // For a description that's still being typed, so it saves nothing and needs only an action.
@@ -78,17 +67,6 @@ fn publish(clerk: Staff<Text>, request: Request, proposal: Proposal) -> Response
     number = state.catalog.publish(proposal, tx.now)
     Created(find(state.catalog, number)).respond()
   })
-}
-
-pub fn check_open(catalog: Catalog, number: Int) {
-  check_published(catalog, number)
-  if not catalog.is_open(number) {
-    fail error.conflict("that petition has closed", code: "closed")
-  }
-}
-
-pub fn check_published(catalog: Catalog, number: Int) {
-  error.check(catalog.petitions.has(number), "there is no such petition", code: "no_such_petition")
 }
 
 data Opening is Json { is_open: Bool, duplicate_of: Int? }

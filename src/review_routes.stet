@@ -7,15 +7,16 @@ import server/http { Request, Response, Staff }
 import server/private_rows { Private }
 import server/verbs { Verbs }
 import ./access
-import ./advice_routes { ComparisonView }
 import ./catalog { Catalog }
 import ./comparison
 import ./duplicates
 import ./interview { Decision, Declined, Interview, Reason }
-import ./interview_routes { InterviewView }
 import ./paging { Page }
-import ./petition_routes
+import ./refusals { check_open, refusal_error }
 import ./state { database, has_failed_write, is_from_its_write }
+import ./views {
+  ComparisonView, InterviewView, comparison_view, interview_page, interview_view, shows_saved,
+}
 
 pub fn add_routes(edit router: http.Router<Text>) {
   router.read("GET /submissions", list)
@@ -30,16 +31,13 @@ fn list(clerk: Staff<Text>, request: Request, wanted: paging.Wanted) -> Page<Int
     claim every item in result.items {
       state.saved(item.id) is some(interview)
         and interview.outcome is some(:submit(_))
-        and identical(item, interview_routes.view(state.catalog, item.id, interview))
+        and identical(item, interview_view(state.catalog, item.id, interview))
     }
 
     waiting = state.interviews.all_by(it => it.waiting_since)
-    interview_routes.page_view(
-      state.catalog,
-      waiting.page(wanted.from, wanted.limit, (id, stored) => {
-        (id, try access.read_submission(clerk, stored))
-      }),
-    )
+    interview_page(state.catalog, waiting.page(wanted.from, wanted.limit, (id, stored) => {
+      (id, try access.read_submission(clerk, stored))
+    }))
   })
 }
 
@@ -48,8 +46,8 @@ data Review is Json { draft: InterviewView, comparison: List<ComparisonView> }
 // The comparison is made now, so it has the petitions that were published while this one waited.
 fn show(clerk: Staff<Text>, request: Request, id: Uuid) -> Review {
   access.with_submission(clerk, request, id, (catalog, interview) => Review {
-    draft: interview_routes.view(catalog, id, interview),
-    comparison: comparison.compare(catalog, interview).map(advice_routes.comparison_view),
+    draft: interview_view(catalog, id, interview),
+    comparison: comparison.compare(catalog, interview).map(comparison_view),
   })
 }
 
@@ -65,7 +63,7 @@ fn decide(clerk: Staff<Text>, request: Request, id: Uuid, ruling: Ruling) -> Res
     claim if succeeds { (old state).is_waiting(id) and not state.is_waiting(id) }
     claim if ruling is :publish and (old state).is_waiting(id) { succeeds }
 
-    claim if succeeds { interview_routes.shows_saved(result, state, id) }
+    claim if succeeds { shows_saved(result, state, id) }
 
     // Publishing adds just one petition, which is open and has her words.
     claim if succeeds and ruling is :publish {
@@ -107,18 +105,18 @@ fn decide(clerk: Staff<Text>, request: Request, id: Uuid, ruling: Ruling) -> Res
     }
 
     // A refusal undoes the publication too, since they're one change.
-    interview.decide(decision) catch refusal { fail interview_routes.refusal_error(refusal) }
+    interview.decide(decision) catch refusal { fail refusal_error(refusal) }
     state.interviews.put(id, Private(stored.owner, interview))
-    http.json_of(200, interview_routes.view(state.catalog, id, interview))
+    http.json_of(200, interview_view(state.catalog, id, interview))
   })
 }
 
 // "Opposed" comes last, since it invites the clerk to name another petition, and that's no use once
 // the draft has been decided on.
 fn check_join_instead(catalog: Catalog, interview: Interview, number: Int) {
-  petition_routes.check_open(catalog, number)
-  if interview.waiting_since() is none { fail interview_routes.refusal_error(:not_waiting) }
+  check_open(catalog, number)
+  if interview.waiting_since() is none { fail refusal_error(:not_waiting) }
   if duplicates.is_or_replaces_opposite(catalog, interview, number) {
-    fail interview_routes.refusal_error(:already_opposed)
+    fail refusal_error(:already_opposed)
   }
 }
