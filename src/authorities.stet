@@ -2,7 +2,7 @@
 import server/store
 import ./catalog { Catalog }
 import ./location { Location, Surroundings }
-import ./proposal { Action, Name }
+import ./proposal { Name, ShortText }
 import ./thesaurus { Meaning }
 import ./words
 
@@ -12,7 +12,7 @@ pub type Names = List<Name> where it.size <= 100, "must have at most 100 entries
 
 pub data Authority {
   name: Name,
-  contact: Action,
+  contact: ShortText,
   topics: Names,
   places: Names,  // If there are none, it acts everywhere.
 }

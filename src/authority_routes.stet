@@ -7,7 +7,7 @@ import ./access
 import ./authorities { Authority, Names }
 import ./catalog { Label }
 import ./paging { Page }
-import ./proposal { Action, Name }
+import ./proposal { Name, ShortText }
 import ./state { database }
 import ./words
 
@@ -31,7 +31,12 @@ fn list(_: Anyone, request: Request, wanted: paging.Wanted) -> Page<AuthorityVie
   })
 }
 
-data SentAuthority is Json { name: Name, contact: Action, topics: Names = [], places: Names = [] }
+data SentAuthority is Json {
+  name: Name,
+  contact: ShortText,
+  topics: Names = [],
+  places: Names = [],
+}
 
 fn save(clerk: Staff<Text>, request: Request, id: Label, sent: SentAuthority) -> Response {
   SentAuthority { name, contact, topics, places } = sent

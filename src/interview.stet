@@ -2,7 +2,7 @@
 // catalog.
 import json { Json }
 import server/store
-import ./proposal { Action, Proposal }
+import ./proposal { Proposal, ShortText }
 
 // For each kind of answer. The service seldom asks nearly this many questions.
 const max_answers = 100
@@ -18,7 +18,7 @@ pub data Verdict { aim: Aim, note: Note = "" }
 // part of her place would do, and its subject is her place.
 pub type About = topic | place | actor | authority | part
 pub type Choice = yes | no | unsure
-pub data Fact { about: About, subject: Action, answer: Choice }
+pub data Fact { about: About, subject: ShortText, answer: Choice }
 pub Fact is Json
 
 // The name and contact are copied, since clerks may edit the directory later.

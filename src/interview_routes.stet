@@ -11,7 +11,7 @@ import ./authorities { Authority }
 import ./catalog { Catalog }
 import ./interview { About, Choice, Fact, Interview, Note, Referral, Refusal, Verdict }
 import ./paging { Page }
-import ./proposal { Action, Proposal }
+import ./proposal { Proposal, ShortText }
 import ./refusals { check_open, check_published, refusal_error }
 import ./state { database, has_failed_write, is_from_its_write, State }
 import ./views { AimAnswer, InterviewView, Joining, interview_page, interview_view, shows_saved }
@@ -107,7 +107,7 @@ fn reword(caller: SignedIn<Text>, request: Request, id: Uuid, proposal: Proposal
   })
 }
 
-data FactAnswer { subject: Action, answer: Choice }
+data FactAnswer { subject: ShortText, answer: Choice }
 
 type Answer =
   | aim(AimAnswer)
@@ -188,7 +188,7 @@ fn FactAnswer.as_fact(self, about: About) -> Fact {
   Fact { about, subject: @subject, answer: @answer }
 }
 
-data Approaching { authority: Action }
+data Approaching { authority: ShortText }
 data Submitting { reason: Note = "" }
 type Ending = join(Joining) | approach(Approaching) | submit(Submitting)
 Ending is Json { tag = :member("type") }

@@ -7,7 +7,7 @@ import ./access
 import ./catalog { Catalog }
 import ./location { PlaceIs }
 import ./paging { Page }
-import ./proposal { Action, Name, Proposal }
+import ./proposal { Name, Proposal, ShortText }
 import ./query { query_for }
 import ./ranking { Match }
 import ./refusals { check_open }
@@ -19,7 +19,7 @@ pub fn add_routes(edit router: http.Router<Text>) {
   router.read("GET /petitions/:number", show)
   router.read("GET /matches", search)
   router.write("POST /petitions", publish)
-  router.write("PATCH /petitions/:number", set_open)
+  router.write("PATCH /petitions/:number", set_status)
 }
 
 fn find(catalog: Catalog, number: Int) -> PetitionView {
@@ -39,7 +39,7 @@ fn show(_: Anyone, request: Request, number: Int) -> PetitionView {
   access.with_catalog(request, catalog => find(catalog, number))
 }
 
-data Search is http.Query { action: Action, place: Name?, actor: Name? }
+data Search is http.Query { action: ShortText, place: Name?, actor: Name? }
 data MatchView is Json { petition: PetitionView, score: Int, shared: List<Text>, place_is: PlaceIs }
 data Matches is Json { matches: List<MatchView> }
 
@@ -69,38 +69,39 @@ fn publish(clerk: Staff<Text>, request: Request, proposal: Proposal) -> Response
   })
 }
 
-data Opening is Json { is_open: Bool, duplicate_of: Int? }
+// Whether a petition is open, and if it isn't, which other one it's a duplicate of.
+data Status is Json { is_open: Bool, duplicate_of: Int? }
 
-fn set_open(clerk: Staff<Text>, request: Request, number: Int, opening: Opening) -> Response {
+fn set_status(clerk: Staff<Text>, request: Request, number: Int, status: Status) -> Response {
   database.write(request, clerk, (state, _) => {
     // Nobody's answers or ending change, and nor does any other petition.
     claim identical(state.interviews, (old state).interviews)
     claim if succeeds {
       state.catalog.petitions.differs_only_at((old state).catalog.petitions, number)
         and state.catalog.petitions.row(number) is some(petition)
-        and petition.is_open == opening.is_open
-        and petition.duplicate_of == opening.duplicate_of
+        and petition.is_open == status.is_open
+        and petition.duplicate_of == status.duplicate_of
     }
 
     // A mark is accepted just when it closes the petition and names another that's open.
     claim succeeds
       == ((old state).catalog.petitions.row(number) is not none
-        and if opening.duplicate_of is some(other) {
-          not opening.is_open
+        and if status.duplicate_of is some(other) {
+          not status.is_open
             and other != number
             and (old state).catalog.petitions.row(other)?.is_open == true
         })
 
     if not state.catalog.petitions.has(number) { fail error.not_found() }
-    if opening.duplicate_of is some(other) {
-      error.check(not opening.is_open, "a duplicate has to be closed")
+    if status.duplicate_of is some(other) {
+      error.check(not status.is_open, "a duplicate has to be closed")
       error.check(other != number, "a petition can't be a duplicate of itself")
       check_open(state.catalog, other)
     }
 
     _ = state.catalog.petitions.update(number, petition => {
-      petition.is_open = opening.is_open
-      petition.duplicate_of = opening.duplicate_of
+      petition.is_open = status.is_open
+      petition.duplicate_of = status.duplicate_of
     })
 
     http.json_of(200, find(state.catalog, number))
