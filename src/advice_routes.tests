@@ -1,9 +1,11 @@
+import json
 import server/scenarios { TestClient, anonymous }
 import server/two_worlds
 import ./helpers {
-  asking, begin, head_clerk, potholes_in, publish, say_aim, sign_up, six_places, towns,
+  asking, begin, for_clerks, head_clerk, placed, potholes_in, publish, say, say_aim, sign_up,
+  six_places, towns,
 }
-import ./main { with_server }
+import ./main { with_map, with_server }
 
 test "advice compares her draft with each match, and shows her answers" with scenarios {
   with_server(() => {
@@ -76,8 +78,7 @@ test "she is referred to an authority that she accepts, while it's listed" with 
   with_server(() => {
     (ann, clerk) = (sign_up("ann"), head_clerk())
     path = begin(ann, asking("Fix the potholes", "Leeds"))
-    early = `{"about":"authority","subject":"leeds","answer":"yes"}`
-    expect ann.post("{path}/answers", early).status() == 400
+    expect say(ann, path, "authority", "leeds", "yes") == 400
     expect clerk.put("/authorities/leeds", helpers.leeds_council).status() == 200
     expect answer_next(ann, path, "yes").starts_with("Leeds Council may deal with this.")
     advice = ann.get("{path}/advice")
@@ -193,8 +194,7 @@ test "an eleventh that opposes her is listed once, and she's advised to submit" 
 
 test "an earlier no sets the eleventh aside too" with scenarios {
   with_potholes((ann, path) => {
-    england = `{"about":"place","subject":"England","answer":"no"}`
-    expect ann.post("{path}/answers", england).status() == 200
+    expect say(ann, path, "place", "England", "no") == 200
     rule_out_towns(ann, path)
     expect ann.get("{path}/advice").text_at("next.text") == none_left
   })
@@ -203,31 +203,10 @@ test "an earlier no sets the eleventh aside too" with scenarios {
 test "the clerk sees the eleventh, and the public search keeps to ten" with scenarios {
   with_potholes((ann, path) => {
     expect helpers.submit(ann, path) == 200
-    review = path.replace("interviews", "submissions")
-    expect listed(head_clerk(), review, "comparison") == one_to_eleven
+    expect listed(head_clerk(), for_clerks(path), "comparison") == one_to_eleven
     search = "/matches?action=Fix+potholes&place=Carlisle&actor=Government"
     expect listed(anonymous(), search) == one_to_eleven[..10]
   })
-}
-
-// The scene is given Ann and a clerk. The map is entered, with a petition for each of `places`.
-fn with_map(places: [Text], scene: fn(TestClient, TestClient)) {
-  with_server(() => {
-    clerk = head_clerk()
-    helpers.enter_map(clerk)
-    for place in places { _ = publish(clerk, potholes_in(place)) }
-    scene(sign_up("ann"), clerk)
-  })
-}
-
-// Each match's number and its `place_is`.
-fn placed(client: TestClient, path: Str, field: Str = "matches") -> Text {
-  reply = client.get(path)
-  List
-    .filled_by(reply.int_at("{field}.size"), i => {
-      "{reply.int_at("{field}.{i}.petition.number")} {reply.text_at("{field}.{i}.place_is")}"
-    })
-    .join(", ")
 }
 
 fn search_in(place: Str) -> Text {
@@ -235,18 +214,20 @@ fn search_in(place: Str) -> Text {
 }
 
 test "she, the search and the clerk are all told where each match is" with scenarios {
-  with_map(six_places, (ann, clerk) => {
+  with_map(six_places, clerk => {
+    ann = sign_up("ann")
     expected = "1 same, 4 wider, 5 narrower, 6 unknown, 2 elsewhere, 3 elsewhere"
     path = begin(ann, potholes_in("Leeds"))
     expect placed(ann, "{path}/advice") == expected
     expect placed(anonymous(), search_in("Leeds")) == expected
     expect helpers.submit(ann, path) == 200
-    expect placed(clerk, path.replace("interviews", "submissions"), "comparison") == expected
+    expect placed(clerk, for_clerks(path), "comparison") == expected
   })
 }
 
 test "a change to the map or the synonyms applies to an interview that has begun" with scenarios {
-  with_map(six_places, (ann, clerk) => {
+  with_map(six_places, clerk => {
+    ann = sign_up("ann")
     britain = begin(ann, potholes_in("Britain"))
     expect placed(ann, "{britain}/advice").contains("4 unknown")
     expect clerk.put("/synonyms/uk", `{"phrases":["UK","Britain"]}`).status() == 200
@@ -263,7 +244,8 @@ test "a change to the map or the synonyms applies to an interview that has begun
 // The scene is given Ann and her interview about Carlisle. England's petition follows fifty towns'.
 fn with_fifty_towns(scene: fn(TestClient, Str)) {
   fifty = List.filled_by(50, i => "Town{i}")
-  with_map(fifty + ["England"], (ann, clerk) => {
+  with_map(fifty + ["England"], clerk => {
+    ann = sign_up("ann")
     for town in fifty { expect helpers.put_place(clerk, town, "england") == 200 }
     scene(ann, begin(ann, potholes_in("Carlisle")))
   })
@@ -288,13 +270,9 @@ test "she's asked at once about England's petition, and never about the fifty to
   })
 }
 
-fn say(citizen: TestClient, path: Str, about: Str, subject: Str, answer: Str) -> Int {
-  body = json.object().put("about", about).put("subject", subject).put("answer", answer).finish()
-  citizen.post("{path}/answers", body).status()
-}
-
 test "her own answers beat the map, and leave the order as it was" with scenarios {
-  with_map(six_places, (ann, _) => {
+  with_map(six_places, _ => {
+    ann = sign_up("ann")
     path = begin(ann, potholes_in("Carlisle"))
     expect listed(ann, "{path}/advice") == [4, 6, 1, 2, 3, 5]
     for (place, answer) in [("England", "no"), ("Narnia", "no"), ("York", "yes")] {
@@ -312,7 +290,8 @@ test "her own answers beat the map, and leave the order as it was" with scenario
 
 test "her answer about a part of her place is kept, shown, changed and forgotten like any other"
     with scenarios {
-  with_map(six_places, (ann, _) => {
+  with_map(six_places, _ => {
+    ann = sign_up("ann")
     path = begin(ann, potholes_in("UK"))
     asked = ann.get("{path}/advice")
     expect asked.text_at("next.about") == "part" and asked.text_at("next.subject") == "UK"
@@ -336,7 +315,7 @@ test "her answer about a part of her place is kept, shown, changed and forgotten
 
 // The second place is an accent alone, which is spelled like no place at all once it's folded.
 test "to a search with no place, every place is unknown" with scenarios {
-  with_map(["Leeds", "\u{301}"], (_, _) => {
+  with_map(["Leeds", "\u{301}"], _ => {
     expect placed(anonymous(), search_in("")) == "1 unknown, 2 unknown"
   })
 }
@@ -350,8 +329,7 @@ test "nobody else can tell that Ann has a draft, and only clerks that she has su
     (ann, bo, clerk) = (sign_up("ann"), sign_up("bo"), head_clerk())
     for action in ["Ban fireworks", "Ban lanterns"] { _ = publish(clerk, asking(action)) }
     path = begin(bo, asking("Ban fireworks and lanterns"))
-    waiting = begin(bo, asking("Ban fireworks and lanterns"))
-    expect helpers.submit(bo, waiting) == 200
+    waiting = helpers.submitted(bo, asking("Ban fireworks and lanterns"))
     outsiders: List<TestClient> = if is_submitted {
       [bo, anonymous()]
     } else {
@@ -367,10 +345,6 @@ test "nobody else can tell that Ann has a draft, and only clerks that she has su
       started
     })
 
-    worlds.also_get([
-      "{path}/advice",
-      waiting.replace("interviews", "submissions"),
-      "/matches?action=fireworks+lanterns",
-    ])
+    worlds.also_get(["{path}/advice", for_clerks(waiting), "/matches?action=fireworks+lanterns"])
   })
 }

@@ -1,5 +1,5 @@
-import ./authorities { Authority, Names }
-import ./helpers { asking, catalog_of, on_map, potholes_in, six_places }
+import ./authorities { Names }
+import ./helpers { asking, authority, catalog_of, on_map, potholes_in, six_places }
 import ./interview { About, Aim, Choice, Fact, Verdict }
 import ./proposal { Proposal }
 import ./thesaurus { Synonyms }
@@ -211,8 +211,7 @@ test "a petition that has closed since she agreed with it isn't recommended" {
 test "once no petition is left, other authorities are offered, and she may turn them down" {
   var catalog = catalog_of([asking("Fix potholes")])
   for id in ["council", "highways"] {
-    entry = Authority { name: id, contact: "By post", topics: ["potholes"], places: [] }
-    catalog.directory.entries.insert(id, entry)
+    catalog.directory.entries.insert(id, authority(id, ["potholes"]))
   }
 
   draft = asking("Fix potholes")
@@ -231,8 +230,7 @@ test "she's offered the authorities for her place or a wider one, the nearest fi
   ]
 
   for (id, name, places) in rows {
-    entry = Authority { name, contact: "By post", topics: ["potholes"], places }
-    catalog.directory.entries.insert(id, entry)
+    catalog.directory.entries.insert(id, authority(name, ["potholes"], places))
   }
 
   expect transcript(catalog, potholes_in("Headingley"), ["no", "no", "no"])
@@ -246,12 +244,7 @@ test "she's offered the authorities for her place or a wider one, the nearest fi
 test "of two authorities that she has accepted, the later stands" {
   var catalog = Catalog {}, interview = Interview(asking("Fix potholes"), Moment.epoch())
   for id in ["council", "highways"] {
-    catalog.directory.entries.insert(id, Authority {
-      name: id,
-      contact: "By post",
-      topics: [],
-      places: [],
-    })
+    catalog.directory.entries.insert(id, authority(id))
 
     interview.learn(Fact { about: :authority, subject: id, answer: :yes })
     expect describe(step_for(catalog, interview)) == "approach {id}"
@@ -277,8 +270,7 @@ test "whatever she answers, no question comes twice and the interview ends" (
   catalog.thesaurus.lists.insert("ban", Synonyms(["ban", "outlaw"]))
   catalog.thesaurus.lists.insert("sewage", Synonyms(["sewage", "waste water"]))
   for topic in Token.all {
-    entry = Authority { name: "Office", contact: "By post", topics: [topic.name], places: [] }
-    catalog.directory.entries.insert(topic.name, entry)
+    catalog.directory.entries.insert(topic.name, authority("Office", [topic.name]))
   }
 
   var interview = Interview(draft.proposal(), Moment.epoch()), asked = Set<Text>()
@@ -297,8 +289,7 @@ test "whatever she answers, no question comes twice and the interview ends" (
 test "at a limit on her answers, she's asked only what she can still answer" {
   var catalog =
     catalog_of([asking("Fix potholes", "York")] + List.filled(100, asking("Plant trees")))
-  entry = Authority { name: "Council", contact: "By post", topics: ["potholes"], places: [] }
-  catalog.directory.entries.insert("council", entry)
+  catalog.directory.entries.insert("council", authority("Council", ["potholes"]))
 
   (aim_count, fact_count, expected) = each(
     (99, 98, "place York, aim 1, offer council, submit"),

@@ -1,4 +1,4 @@
-import ./helpers { on_map }
+import ./helpers { authority, on_map }
 import ./places { Place }
 import ./thesaurus { Synonyms }
 
@@ -18,7 +18,7 @@ fn suggestions(action: Str, place: Str, actor: Str) -> List<Text> {
   ]
 
   for (id, name, topics, places) in rows {
-    catalog.directory.entries.insert(id, Authority { name, contact: "By post", topics, places })
+    catalog.directory.entries.insert(id, authority(name, topics, places))
   }
 
   suggested(catalog, action, place, actor)
@@ -40,9 +40,9 @@ test "one that she names comes first, whatever the topic, and there are at most 
 // The route refuses these, but a later release may count more words as filler.
 test "a saved name, topic or place that has become filler matches nothing" {
   var catalog = Catalog {}
-  entry = Authority { name: "The", contact: "By post", topics: ["it", "bin lorries"], places: [] }
-  catalog.directory.entries.insert("anywhere", entry)
-  catalog.directory.entries.insert("here", Authority { ..entry, name: "Council", places: ["here"] })
+  topics: Names = ["it", "bin lorries"]
+  catalog.directory.entries.insert("anywhere", authority("The", topics))
+  catalog.directory.entries.insert("here", authority("Council", topics, ["here"]))
   expect suggested(catalog, "More bins", "Leeds").is_empty()
   expect suggested(catalog, "More bin lorries", "Leeds") == ["anywhere"]
 }
@@ -51,8 +51,7 @@ test "a saved name, topic or place that has become filler matches nothing" {
 fn with_authorities(areas: [List<Name>]) -> Catalog {
   var catalog = on_map([])
   for id, places in areas {
-    entry = Authority { name: "Office {id}", contact: "By post", topics: ["potholes"], places }
-    catalog.directory.entries.insert("{id}", entry)
+    catalog.directory.entries.insert("{id}", authority("Office {id}", ["potholes"], places))
   }
 
   catalog

@@ -2,25 +2,12 @@ import json
 import tasks
 import server/scenarios { TestClient, anonymous, kill, start }
 import ./helpers {
-  approval, asking, begin, for_clerks, head_clerk, join, mark, publish, rule_on, say_aim, sign_up,
-  submit,
+  approval, begin, decline_for, for_clerks, for_uk, join, mark, rule_on, say_aim, sign_up, submit,
+  submitted,
 }
-import ./main { with_server }
-import ./proposal { Proposal }
+import ./main { with_petitions }
 
-fn for_uk(action: Str) -> Proposal { asking(action, "UK", "Government") }
-
-// Runs a scene with three petitions, and gives it a clerk.
-fn with_fireworks(scene: fn(TestClient)) {
-  with_server(() => {
-    clerk = head_clerk()
-    for action in ["Ban fireworks", "Outlaw fireworks", "Stop selling fireworks"] {
-      _ = publish(clerk, for_uk(action))
-    }
-
-    scene(clerk)
-  })
-}
+const three_bans: List<Text> = ["Ban fireworks", "Outlaw fireworks", "Stop selling fireworks"]
 
 // A petition's `is_open` and `duplicate_of`.
 fn status_in(reply: scenarios.Reply, prefix: Str = "") -> Text {
@@ -30,7 +17,7 @@ fn status_in(reply: scenarios.Reply, prefix: Str = "") -> Text {
 fn status_of(number: Int) -> Text { status_in(anonymous().get("/petitions/{number}")) }
 
 test "a duplicate shows its mark, and is otherwise just closed" with scenarios {
-  with_fireworks(clerk => {
+  with_petitions(three_bans, clerk => {
     reply = clerk.patch("/petitions/1", `{"is_open":false,"duplicate_of":2}`)
     expect status_in(reply) == "false 2"
     if each(false, true) {
@@ -51,7 +38,7 @@ test "a duplicate shows its mark, and is otherwise just closed" with scenarios {
 }
 
 test "only a clerk marks a duplicate, and only of another petition that's open" with scenarios {
-  with_fireworks(clerk => {
+  with_petitions(three_bans, clerk => {
     expect mark(sign_up("ann"), 1, 2) == 403
     expect mark(clerk, 1, 1) == 400 and mark(clerk, 1, 9) == 400
     expect clerk.patch("/petitions/1", `{"is_open":true,"duplicate_of":2}`).status() == 400
@@ -81,14 +68,14 @@ test "each PATCH replaces the mark or clears it" with scenarios {
     (`{"is_open":true,"duplicate_of":null}`, "true null"),
   )
 
-  with_fireworks(clerk => {
+  with_petitions(three_bans, clerk => {
     expect mark(clerk, 1, 2) == 200
     expect status_in(clerk.patch("/petitions/1", body)) == status and status_of(1) == status
   })
 }
 
 test "clerks who act at once can't mark petitions in a circle" with scenarios {
-  with_fireworks(clerk => {
+  with_petitions(three_bans, clerk => {
     statuses = simulate(only: [], () => tasks.map_index(2, i => mark(clerk, 1 + i, 2 - i)))
     expect statuses.sorted() == [200, 409]
     expect status_of(1) == if statuses[0] == 200 { "false 2" } else { "true null" }
@@ -101,17 +88,13 @@ fn set_open(clerk: TestClient, number: Int, is_open: Bool) {
     == 200
 }
 
-fn drafted(citizen: TestClient) -> Text { begin(citizen, for_uk("Ban fireworks")) }
+const ban = for_uk("Ban fireworks")
+
+fn drafted(citizen: TestClient) -> Text { begin(citizen, ban) }
 
 fn joined(citizen: TestClient) -> Text {
   path = drafted(citizen)
   expect join(citizen, path, 1) == 200
-  path
-}
-
-fn submitted(citizen: TestClient) -> Text {
-  path = drafted(citizen)
-  expect submit(citizen, path) == 200
   path
 }
 
@@ -125,7 +108,7 @@ fn sent_to(citizen: TestClient, path: Str) -> Text {
 }
 
 test "she's sent on from a duplicate, and her interview stays as it ended" with scenarios {
-  with_fireworks(clerk => {
+  with_petitions(three_bans, clerk => {
     ann = sign_up("ann")
     path = drafted(ann)
     expect say_aim(ann, path, 1, "same") == 200
@@ -143,7 +126,7 @@ test "she's sent on from a duplicate, and her interview stays as it ended" with 
 }
 
 test "the marks are followed to the first petition that's open now" with scenarios {
-  with_fireworks(clerk => {
+  with_petitions(three_bans, clerk => {
     ann = sign_up("ann")
     path = joined(ann)
     expect mark(clerk, 1, 2) == 200 and mark(clerk, 2, 3) == 200
@@ -162,9 +145,9 @@ test "the marks are followed to the first petition that's open now" with scenari
 }
 
 test "she's sent on from the petition that a clerk named, or from her own" with scenarios {
-  with_fireworks(clerk => {
+  with_petitions(three_bans, clerk => {
     (bob, cat) = (sign_up("bob"), sign_up("cat"))
-    (his, hers) = (submitted(bob), submitted(cat))
+    (his, hers) = (submitted(bob, ban), submitted(cat, ban))
     expect rule_on(clerk, his, use_the_first) == 200 and rule_on(clerk, hers, approval) == 200
     expect sent_to(bob, his) == "null" and sent_to(cat, hers) == "null"
 
@@ -177,7 +160,7 @@ test "she's sent on from the petition that a clerk named, or from her own" with 
 }
 
 test "she follows the latest mark, until it's cleared" with scenarios {
-  with_fireworks(clerk => {
+  with_petitions(three_bans, clerk => {
     ann = sign_up("ann")
     path = joined(ann)
     expect mark(clerk, 1, 2) == 200 and mark(clerk, 1, 3) == 200
@@ -188,9 +171,9 @@ test "she follows the latest mark, until it's cleared" with scenarios {
 }
 
 test "an interview that hasn't ended with a petition isn't sent anywhere" with scenarios {
-  with_fireworks(clerk => {
+  with_petitions(three_bans, clerk => {
     (ann, bob) = (sign_up("ann"), sign_up("bob"))
-    (hers, his) = (drafted(ann), submitted(bob))
+    (hers, his) = (drafted(ann), submitted(bob, ban))
     expect say_aim(ann, hers, 1, "same") == 200 and mark(clerk, 1, 2) == 200
     expect sent_to(ann, hers) == "null"
 
@@ -216,7 +199,7 @@ test "an interview that hasn't ended with a petition isn't sent anywhere" with s
 
 test "she's never sent to a petition that she has called opposite" with scenarios {
   (aim, ending) = (each("same", "different", "opposite"), each("joined", "declined", "published"))
-  with_fireworks(clerk => {
+  with_petitions(three_bans, clerk => {
     ann = sign_up("ann")
     path = drafted(ann)
     expect say_aim(ann, path, 2, aim) == 200
@@ -239,17 +222,15 @@ test "she's never sent to a petition that she has called opposite" with scenario
 }
 
 // Petitions 1 and 4 are for a ban, and 2 and 3 are against one.
-fn with_both_sides(scene: fn(TestClient)) {
-  with_server(() => {
-    clerk = head_clerk()
-    actions = ["Ban fireworks", "Do not ban fireworks", "Keep fireworks legal", "Outlaw fireworks"]
-    for action in actions { _ = publish(clerk, for_uk(action)) }
-    scene(clerk)
-  })
-}
+const both_sides: List<Text> = [
+  "Ban fireworks",
+  "Do not ban fireworks",
+  "Keep fireworks legal",
+  "Outlaw fireworks",
+]
 
 test "she isn't sent to a petition while the marks lead to it from an opposite one" with scenarios {
-  with_both_sides(clerk => {
+  with_petitions(both_sides, clerk => {
     (ann, bob) = (sign_up("ann"), sign_up("bob"))
     (hers, his) = (drafted(ann), joined(bob))
     expect say_aim(ann, hers, 2, "opposite") == 200 and join(ann, hers, 1) == 200
@@ -263,13 +244,8 @@ test "she isn't sent to a petition while the marks lead to it from an opposite o
   })
 }
 
-fn decline_for(clerk: TestClient, path: Str, number: Int) -> scenarios.Reply {
-  ruling = json.object().put("type", "decline").put("reason", "We have this one")
-  clerk.post("{for_clerks(path)}/decision", ruling.put("join_instead", number).finish())
-}
-
 test "nor can a clerk name such a petition, though she may choose it herself" with scenarios {
-  with_both_sides(clerk => {
+  with_petitions(both_sides, clerk => {
     (cat, dan) = (sign_up("cat"), sign_up("dan"))
     (hers, his) = (drafted(cat), drafted(dan))
     expect say_aim(cat, hers, 2, "opposite") == 200 and say_aim(dan, his, 2, "opposite") == 200
@@ -297,9 +273,8 @@ fn refusal_in(reply: scenarios.Reply) -> Text { "{reply.status()} {reply.text_at
 
 test "a closed or unknown petition is refused first, then an ended draft, and last an opposed one"
     with scenarios {
-  with_server(() => {
-    (ann, clerk) = (sign_up("ann"), head_clerk())
-    for _ in 0..5 { _ = publish(clerk, for_uk("Ban fireworks")) }
+  with_petitions(List.filled(5, "Ban fireworks"), clerk => {
+    ann = sign_up("ann")
     expect mark(clerk, 2, 3) == 200
     set_open(clerk, 4, false)
     path = drafted(ann)

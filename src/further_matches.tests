@@ -2,10 +2,9 @@
 // catalogs have few words and over fifty petitions, so that many are alike on both sides of each
 // limit.
 import ./advisor
-import ./authorities { Authority }
 import ./catalog { Catalog }
 import ./comparison { Comparison }
-import ./helpers { asking, catalog_of }
+import ./helpers { asking, authority, catalog_of }
 import ./interview { Aim, Choice, Fact, Interview, Verdict }
 import ./places
 import ./proposal { Proposal }
@@ -121,8 +120,7 @@ test "she's asked about the ten, then about the rest, and only then about an aut
   choices: [Choice; 6],
 ) {
   var catalog = catalog_from(published)
-  entry = Authority { name: "Parliament", contact: "By post", topics: [], places: [] }
-  catalog.directory.entries.insert("named", entry)
+  catalog.directory.entries.insert("named", authority("Parliament"))
   (ten, rest) = plain_matches(catalog, published, draft, [])
 
   var interview = Interview(draft.proposal(), Moment.epoch())

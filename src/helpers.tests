@@ -1,6 +1,7 @@
 // What several files' tests share.
 import json
 import server/scenarios { TestClient, anonymous, as_user }
+import ./authorities { Authority, Names }
 import ./catalog { Catalog }
 import ./places { Place }
 import ./proposal { Proposal }
@@ -15,6 +16,12 @@ pub fn asking(
   details: Str = "",
 ) -> Proposal {
   Proposal { action, place, actor, details }
+}
+
+pub fn for_uk(action: Str) -> Proposal { asking(action, "UK", "Government") }
+
+pub fn authority(name: Str, take topics: Names = [], take places: Names = []) -> Authority {
+  Authority { name, contact: "By post", topics, places }
 }
 
 pub fn catalog_of(proposals: [Proposal]) -> Catalog {
@@ -55,6 +62,12 @@ pub fn say_aim(citizen: TestClient, path: Str, petition: Int, aim: Str) -> Int {
   citizen.post("{path}/answers", body).status()
 }
 
+// Answers about anything but an aim.
+pub fn say(citizen: TestClient, path: Str, about: Str, subject: Str, answer: Str) -> Int {
+  body = json.object().put("about", about).put("subject", subject).put("answer", answer).finish()
+  citizen.post("{path}/answers", body).status()
+}
+
 pub fn join(citizen: TestClient, path: Str, petition: Int) -> Int {
   body = json.object().put("type", "join").put("petition", petition).finish()
   citizen.post("{path}/outcome", body).status()
@@ -62,6 +75,13 @@ pub fn join(citizen: TestClient, path: Str, petition: Int) -> Int {
 
 pub fn submit(citizen: TestClient, path: Str) -> Int {
   citizen.post("{path}/outcome", `{"type":"submit","reason":"Mine goes further"}`).status()
+}
+
+// Starts an interview and submits it, and returns its path.
+pub fn submitted(citizen: TestClient, proposal: Proposal) -> Text {
+  path = begin(citizen, proposal)
+  expect submit(citizen, path) == 200
+  path
 }
 
 pub const approval = `{"type":"publish"}`
@@ -72,6 +92,22 @@ pub fn rule_on(clerk: TestClient, path: Str, ruling: Str) -> Int {
   clerk.post("{for_clerks(path)}/decision", ruling).status()
 }
 
+// Declines a draft, and names a petition for her to join instead.
+pub fn decline_for(clerk: TestClient, path: Str, number: Int) -> scenarios.Reply {
+  ruling = json.object().put("type", "decline").put("reason", "We have this one")
+  clerk.post("{for_clerks(path)}/decision", ruling.put("join_instead", number).finish())
+}
+
+// The number and the `place_is` of each match in a reply's list.
+pub fn placed(client: TestClient, path: Str, field: Str = "matches") -> Text {
+  reply = client.get(path)
+  List
+    .filled_by(reply.int_at("{field}.size"), i => {
+      "{reply.int_at("{field}.{i}.petition.number")} {reply.text_at("{field}.{i}.place_is")}"
+    })
+    .join(", ")
+}
+
 pub fn petitions_with_names() -> List<Proposal> {
   [
     "Leave the WHO",
@@ -80,7 +116,7 @@ pub fn petitions_with_names() -> List<Proposal> {
     "Cut A&E waiting times",
     "Legalise e-scooters",
     "Do NOT ban fireworks",
-  ].map(action => asking(action, "UK", "Government"))
+  ].map(action => for_uk(action))
 }
 
 pub const towns: List<Text> = [

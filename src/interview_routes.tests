@@ -1,7 +1,7 @@
 import json
 import tasks
 import server/scenarios { TestClient, wait }
-import ./helpers { asking, begin, head_clerk, join, publish, say_aim, sign_up, submit }
+import ./helpers { asking, begin, head_clerk, join, publish, say, say_aim, sign_up, submit }
 import ./main { with_server }
 
 test "a citizen starts, rewords, lists and deletes her interviews" with scenarios {
@@ -60,8 +60,7 @@ test "answers are checked and saved" with scenarios {
     expect say_aim(ann, path, 1, "opposite") == 200
     expect say_aim(ann, path, 1, "same") == 409
 
-    expect ann.post("{path}/answers", `{"about":"topic","subject":"the","answer":"no"}`).status()
-      == 400
+    expect say(ann, path, "topic", "the", "no") == 400
     saved = ann.post("{path}/answers", `{"about":"place","subject":"York","answer":"no"}`)
     expect saved.json_at("aims") == `[{"petition":1,"answer":"opposite","note":""}]`
     expect saved.json_at("facts") == `[{"about":"place","subject":"York","answer":"no"}]`
@@ -141,8 +140,7 @@ test "nobody else can answer for her or end her interview" with scenarios {
     for (client, status) in [(bo, 404), (clerk, 404), (ann, 200)] {
       expect say_aim(client, path, 1, "same") == status
       for about in ["topic", "place", "actor", "authority"] {
-        body = json.object().put("about", about).put("subject", "leeds").put("answer", "no")
-        expect client.post("{path}/answers", body.finish()).status() == status
+        expect say(client, path, about, "leeds", "no") == status
       }
 
       expect submit(client, path) == status

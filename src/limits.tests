@@ -1,7 +1,7 @@
 // Tries each limit through the routes, at its edge and just past it.
 import json
 import server/scenarios { anonymous }
-import ./helpers { asking, begin, head_clerk, join, publish, say_aim, sign_up, submit }
+import ./helpers { asking, begin, head_clerk, join, publish, say, say_aim, sign_up, submit }
 import ./main { with_server }
 
 test "each text's limit counts characters" with scenarios {
@@ -94,8 +94,7 @@ test "with 100 aims she's told that her interview is full, and can still join" w
 
     expect ann.get("{path}/advice").text_at("next.text")
       == "You want “Government” to act. Would action by “Councils” do as well?"
-    yes = `{"about":"actor","subject":"Councils","answer":"yes"}`
-    expect ann.post("{path}/answers", yes).status() == 200
+    expect say(ann, path, "actor", "Councils", "yes") == 200
     advice = ann.get("{path}/advice")
     expect advice.text_at("next.type") == "submit"
     expect advice.text_at("next.text")

@@ -1,10 +1,11 @@
 // Tests of the whole server, on a simulated network, disk and clock. Each module of routes has its
 // own scenes beside it.
-import json
 import server/access_test { Customer }
 import server/request_search
-import server/scenarios { day, wait }
-import ./helpers { asking, begin, head_clerk, log_in, publish, say_aim, sign_up }
+import server/scenarios { TestClient, day, wait }
+import ./helpers {
+  asking, begin, for_uk, head_clerk, log_in, potholes_in, publish, say, say_aim, sign_up,
+}
 
 pub fn with_server(scene: fn()) {
   scenarios.run(
@@ -12,6 +13,26 @@ pub fn with_server(scene: fn()) {
     settings: ["HEAD_CLERK_NAME=head", "HEAD_CLERK_PASSWORD=head password"],
     scene,
   )
+}
+
+// The scene is given a clerk, who has published a petition for each of `actions`.
+pub fn with_petitions(actions: [Text], scene: fn(TestClient)) {
+  with_server(() => {
+    clerk = head_clerk()
+    for action in actions { _ = publish(clerk, for_uk(action)) }
+    scene(clerk)
+  })
+}
+
+// The scene is given a clerk, who has entered the map, and a petition about potholes in each of
+// `places`.
+pub fn with_map(places: [Text], scene: fn(TestClient)) {
+  with_server(() => {
+    clerk = head_clerk()
+    helpers.enter_map(clerk)
+    for place in places { _ = publish(clerk, potholes_in(place)) }
+    scene(clerk)
+  })
 }
 
 // The catalog is everyone's, so it's filled once for each server.
@@ -35,16 +56,14 @@ fn set_up_customer(name: Str) -> Customer {
 
   // This has to be her first answer. The access test makes the other kinds from that one, and can't
   // guess an authority's id.
-  refusal = `{"about":"authority","subject":"leeds","answer":"no"}`
-  expect citizen.post("{path}/answers", refusal).status() == 200
+  expect say(citizen, path, "authority", "leeds", "no") == 200
 
   expect say_aim(citizen, path, 1, "opposite") == 200
   note = `{"about":"aim","petition":2,"answer":"different","note":"Mine is about noise"}`
   expect citizen.post("{path}/answers", note).status() == 200
   for about in ["topic", "place", "actor", "part"] {
     subject = if about == "part" { "England" } else { "York" }
-    fact = json.object().put("about", about).put("subject", subject).put("answer", "yes").finish()
-    expect citizen.post("{path}/answers", fact).status() == 200
+    expect say(citizen, path, about, subject, "yes") == 200
   }
 
   for ending in [`{"type":"join","petition":2}`, `{"type":"approach","authority":"leeds"}`] {
@@ -52,7 +71,7 @@ fn set_up_customer(name: Str) -> Customer {
     expect citizen.post("{ended}/outcome", ending).status() == 200
   }
 
-  expect helpers.submit(citizen, begin(citizen, asking("Plant trees near {name}"))) == 200
+  _ = helpers.submitted(citizen, asking("Plant trees near {name}"))
 
   Customer {
     people: [citizen],

@@ -1,20 +1,12 @@
 import tasks
-import server/scenarios { TestClient, anonymous, kill, start }
-import ./helpers { enter_map, head_clerk, put_place, sign_up }
-import ./main { with_server }
-
-fn with_map(scene: fn(TestClient)) {
-  with_server(() => {
-    clerk = head_clerk()
-    enter_map(clerk)
-    scene(clerk)
-  })
-}
+import server/scenarios { anonymous, kill, start }
+import ./helpers { put_place, sign_up }
+import ./main { with_map }
 
 fn listing() -> Text { anonymous().get("/places").body }
 
 test "anyone can list the places, in pages, and after a restart" with scenarios {
-  with_map(_ => {
+  with_map([], _ => {
     first = anonymous().get("/places?limit=5")
     expect first.int_at("items.size") == 5
     expect first.json_at("items.0") == `{"id":"cardiff","name":"Cardiff","within":"wales"}`
@@ -30,7 +22,7 @@ test "anyone can list the places, in pages, and after a restart" with scenarios 
 }
 
 test "only clerks save and delete places" with scenarios {
-  with_map(clerk => {
+  with_map([], clerk => {
     before = listing()
     for (client, status) in [(sign_up("ann"), 403), (anonymous(), 401)] {
       expect put_place(client, "Hull", "england") == status
@@ -51,7 +43,7 @@ test "only clerks save and delete places" with scenarios {
 }
 
 test "no place is put within itself or one that's missing" with scenarios {
-  with_map(clerk => {
+  with_map([], clerk => {
     before = listing()
     expect put_place(clerk, "UK", "headingley") == 409
     expect put_place(clerk, "Leeds", "leeds") == 409
@@ -63,7 +55,7 @@ test "no place is put within itself or one that's missing" with scenarios {
 }
 
 test "a chain has at most ten places, counting those within one that's moved" with scenarios {
-  with_map(clerk => {
+  with_map([], clerk => {
     expect put_place(clerk, "P1", none) == 200
     for n in 2..=10 { expect put_place(clerk, "P{n}", "p{n - 1}") == 200 }
     before = listing()
@@ -75,7 +67,7 @@ test "a chain has at most ten places, counting those within one that's moved" wi
 }
 
 test "of two changes at once that would break the map together, only one is saved" with scenarios {
-  with_map(clerk => {
+  with_map([], clerk => {
     statuses = simulate(only: [], () => tasks.map_index(4, i => match i {
       0 => put_place(clerk, "York", "carlisle")
       1 => put_place(clerk, "Carlisle", "york")

@@ -1,15 +1,10 @@
 import tasks
-import server/scenarios { TestClient, anonymous, wait }
+import server/scenarios { anonymous, wait }
 import ./helpers {
-  approval, asking, begin, for_clerks, head_clerk, publish, rule_on, say_aim, sign_up, submit,
+  approval, asking, begin, decline_for, for_clerks, head_clerk, publish, rule_on, say_aim, sign_up,
+  submit, submitted,
 }
 import ./main { with_server }
-
-fn submitted(citizen: TestClient, action: Str) -> Text {
-  path = begin(citizen, asking(action))
-  expect submit(citizen, path) == 200
-  path
-}
 
 test "clerks see a draft from when it's submitted until it's withdrawn" with scenarios {
   with_server(() => {
@@ -71,9 +66,9 @@ test "a clerk reads the comparison that she saw, and she reads the clerk's reaso
 test "a draft is matched only once it's published, and then outlasts her account" with scenarios {
   with_server(() => {
     (ann, bo, clerk) = (sign_up("ann"), sign_up("bo"), head_clerk())
-    anns = submitted(ann, "Ban fireworks")
+    anns = submitted(ann, asking("Ban fireworks"))
     wait(1s)
-    bos = submitted(bo, "Ban all fireworks")
+    bos = submitted(bo, asking("Ban all fireworks"))
     expect clerk.get("/submissions").text_at("items.0.proposal.action") == "Ban fireworks"
     expect clerk.get(for_clerks(bos)).int_at("comparison.size") == 0
 
@@ -104,11 +99,11 @@ test "another submitted draft changes nothing in a clerk's comparison" with scen
   with_server(() => {
     clerk = head_clerk()
     for action in ["Ban fireworks", "Ban lanterns"] { _ = publish(clerk, asking(action)) }
-    review = for_clerks(submitted(sign_up("bo"), "Ban fireworks and lanterns"))
+    review = for_clerks(submitted(sign_up("bo"), asking("Ban fireworks and lanterns")))
     alone = clerk.get(review)
     expect alone.int_at("comparison.size") == 2
 
-    _ = submitted(sign_up("ann"), "Ban fireworks")
+    _ = submitted(sign_up("ann"), asking("Ban fireworks"))
     expect clerk.get(review).body == alone.body
   })
 }
@@ -122,14 +117,10 @@ test "a clerk who declines can't send her to an opposing or a closed petition" w
     expect say_aim(ann, path, 1, "opposite") == 200 and submit(ann, path) == 200
     expect rule_on(clerk, path, `{"type":"decline","reason":" "}`) == 400
 
-    statuses = [1, 2, 4, 3].map(number => {
-      ruling =
-        json.object().put("type", "decline").put("reason", "Same").put("join_instead", number)
-      rule_on(clerk, path, ruling.finish())
-    })
-
+    statuses = [1, 2, 4, 3].map(number => decline_for(clerk, path, number).status())
     expect statuses == [409, 409, 400, 200]
-    expect ann.get(path).json_at("outcome.declined") == `{"reason":"Same","join_instead":3}`
+    expect ann.get(path).json_at("outcome.declined")
+      == `{"reason":"We have this one","join_instead":3}`
     expect rule_on(clerk, path, approval) == 409 and clerk.get("/petitions/4").status() == 404
   })
 }
@@ -137,7 +128,7 @@ test "a clerk who declines can't send her to an opposing or a closed petition" w
 test "whatever fails, clerks who act at once publish a draft exactly once" with scenarios {
   with_server(() => {
     (ann, clerk) = (sign_up("ann"), head_clerk())
-    path = submitted(ann, "Ban fireworks")
+    path = submitted(ann, asking("Ban fireworks"))
     decision = "{for_clerks(path)}/decision"
     replies = simulate(() => tasks.map_index(2, _ => clerk.post(decision, approval)))
     acknowledged = replies.count(reply => reply.end is :status(200))

@@ -2,10 +2,11 @@
 import json
 import server/scenarios { TestClient }
 import ./advisor
-import ./authorities { Authority }
 import ./catalog { Catalog }
 import ./comparison
-import ./helpers { asking, begin, head_clerk, publish, put_place, say_aim, sign_up }
+import ./helpers {
+  asking, authority, begin, head_clerk, placed, publish, put_place, say, say_aim, sign_up,
+}
 import ./interview { Choice, Fact, Interview, Verdict }
 import ./main { with_server }
 import ./places { Place }
@@ -36,20 +37,11 @@ fn with_towns(hers: Str, other: Str, scene: fn(TestClient)) {
   })
 }
 
-// Each match's number, `place_is` and `same_place`.
-fn placed(citizen: TestClient, path: Str) -> Text {
-  advice = citizen.get("{path}/advice")
+// Each match's `same_place`.
+fn same_places(advice: scenarios.Reply) -> Text {
   List
-    .filled_by(advice.int_at("matches.size"), at => {
-      number = advice.int_at("matches.{at}.petition.number")
-      "{number} {advice.text_at("matches.{at}.place_is")} {advice.json_at("matches.{at}.same_place")}"
-    })
+    .filled_by(advice.int_at("matches.size"), i => advice.json_at("matches.{i}.same_place"))
     .join(", ")
-}
-
-fn say_no(citizen: TestClient, path: Str, about: Str, subject: Str) {
-  body = json.object().put("about", about).put("subject", subject).put("answer", "no").finish()
-  expect citizen.post("{path}/answers", body).status() == 200
 }
 
 test "two towns on the map are told apart, however alike their names" with scenarios {
@@ -68,9 +60,10 @@ test "two towns on the map are told apart, however alike their names" with scena
 
     ann = sign_up("ann")
     path = begin(ann, library_in(hers.lower_ascii()))
-    expect placed(ann, path) == "3 same true, 2 wider false, 1 elsewhere false"
+    expect placed(ann, "{path}/advice") == "3 same, 2 wider, 1 elsewhere"
+    expect same_places(ann.get("{path}/advice")) == "true, false, false"
 
-    say_no(ann, path, "place", other)
+    expect say(ann, path, "place", other, "no") == 200
     for number in [3, 2] {
       advice = ann.get("{path}/advice")
       expect advice.text_at("next.about") == "aim" and advice.int_at("next.petition") == number
@@ -79,7 +72,7 @@ test "two towns on the map are told apart, however alike their names" with scena
 
     advice = ann.get("{path}/advice")
     expect advice.text_at("next.about") == "authority" and advice.text_at("next.subject") == "b"
-    say_no(ann, path, "authority", "b")
+    expect say(ann, path, "authority", "b", "no") == 200
     expect ann.get("{path}/advice").text_at("next.type") == "submit"
   })
 }
@@ -88,8 +81,9 @@ test "spelling doesn't part two towns unless both are on the map" with scenarios
   with_towns("Wells", "Welling", clerk => {
     expect clerk.delete("/places/hers").status() == 204
     ann = sign_up("ann")
-    expect placed(ann, begin(ann, library_in("Wells")))
-      == "1 same true, 3 same true, 2 elsewhere false"
+    path = begin(ann, library_in("Wells"))
+    expect placed(ann, "{path}/advice") == "1 same, 3 same, 2 elsewhere"
+    expect same_places(ann.get("{path}/advice")) == "true, true, false"
   })
 }
 
@@ -128,8 +122,7 @@ fn Drawn.catalog(self) -> Catalog {
   for town, name in names {
     within = @chain_from(town).get(1).map(wider => "{wider}")
     catalog.map.entries.insert("{town}", Place { name, within })
-    entry = Authority { name: "Office", contact: "By post", topics: ["library"], places: [name] }
-    catalog.directory.entries.insert("{town}", entry)
+    catalog.directory.entries.insert("{town}", authority("Office", ["library"], [name]))
   }
 
   for id, (one, other) in @lists.filter_map(it => it) {

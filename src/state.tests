@@ -1,7 +1,6 @@
 // These tests break each rule in `State.rules` on purpose. The routes never do, so nothing else
 // would notice if a rule were weakened or removed.
-import ./authorities { Authority }
-import ./helpers { asking }
+import ./helpers { asking, authority }
 import ./interview { Decision, Declined, Refusal, Verdict }
 import ./places { Place }
 import ./thesaurus { Synonyms }
@@ -61,7 +60,7 @@ test "only clerks keep the synonym lists" {
 
 test "only clerks keep the directory" {
   role = each(0, 1)
-  entry = Authority { name: "Ofcom", contact: "By post", topics: [], places: [] }
+  entry = authority("Ofcom")
   expect is_allowed(State {}, "cy", role, state => state.catalog.directory.entries.put("a", entry))
     == (role == 1)
 }
