@@ -5,7 +5,7 @@ import sys
 from urllib.parse import quote
 
 sys.dont_write_bytecode = True
-from run import PETITIONS, Server, begin, timed
+from harness import PETITIONS, Server, begin, potholes_in, timed
 
 # Every word is in hundreds of names, so that no word by itself finds a town.
 SYLLABLES = [[f"{part}{n}" for n in range(22)] for part in ("upper", "ham", "vale")]
@@ -13,10 +13,6 @@ TOWNS = [" ".join(words) for words in itertools.product(*SYLLABLES)][:9_991]
 
 # With a town at its foot, this is the longest chain.
 REGIONS = [f"region{n}" for n in range(9)]
-
-
-def potholes_in(place):
-    return {"action": "Fix potholes", "place": place, "actor": "Government"}
 
 
 def enter_map(server, clerk):

@@ -6,7 +6,7 @@ import sys
 from urllib.parse import quote
 
 sys.dont_write_bytecode = True
-from run import PETITIONS, Server, begin, proposal, prose, timed
+from harness import PETITIONS, Server, begin, proposal, prose, timed
 
 OPPOSING = int(os.environ.get("OPPOSING", 20))
 

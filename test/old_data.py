@@ -1,31 +1,31 @@
 #!/usr/bin/env python3
-"""Starts the built server on data that earlier releases wrote.
+"""Starts the built server on the data folders in old_data/, which earlier releases wrote.
 
-old_data.tar.gz is the data folder of the first, in which "GPs" had the stem "gps". In
-old_data_2.tar.gz the second, which still saved stems, has saved its synonym list again. Both have:
+before_plural_abbreviations is from the first release, in which "GPs" had the stem "gps". In
+with_saved_stems the second, which still saved stems, has saved its synonym list again. Both have:
 - petition 1, "Recruit more family doctors", and 2, "Install chargers for EVs" by "MPs"
 - the synonym list ["GPs", "family doctors"]
 - Leeds City Council, with the topic "taxis" and the place "Leeds"
 - Ann's interview on "Hire fewer GPs", in which petition 1 is marked opposite
 - her interview on "Install chargers", in which she said no to the topic "EV"
 
-old_data_3.tar.gz is from the last release in which "WHO" was filler and "A&E" was "E". It has:
+before_names is from the last release in which "WHO" was filler and "A&E" was "E". It has:
 - petition 1, "Leave the WHO", 2, "Fund research into ME", 3, "Teach IT skills", 4, "Cut A&E waiting
   times", 5, "Legalise e-scooters", and 6, "Do NOT ban fireworks"
 - the synonym list ["A&E", "casualty"]
 - Innovate UK, with the topic "R&D"
 - Ann's interview on "Help people with ME"
 
-old_data_4.tar.gz is from the last release without a map. It has:
+before_map is from the last release without a map. It has:
 - petitions 1 to 6, "Fix potholes" in Leeds, York, Cardiff, England, Headingley and Narnia
 - Ann's interview on "Fix potholes" in Leeds, with no answers
 
-old_data_5.tar.gz is from the last release without duplicates. It has:
+before_duplicates is from the last release without duplicates. It has:
 - petition 1, "Ban fireworks", which is closed, 2, "Outlaw fireworks", and 3, "Stop selling
   fireworks"
 - Ann's interview, which ended by joining 1
 
-old_data_6.tar.gz is from the last release in which "20mph" was one word. It has:
+before_units is from the last release in which "20mph" was one word. It has:
 - petition 1, "Set 20 mph limits", 2, "Enforce 30mph zones", 3, "Raise the allowance to £20,000", 4,
   "Cap fees at £9,000", 5, "Protect women's rights", 6, "Stop 5G masts", and 7, "Widen the M20"
 - the synonym list ["20mph", "twenty"]
@@ -45,7 +45,7 @@ import tarfile
 from urllib.parse import quote
 
 sys.dont_write_bytecode = True
-from run import Server, begin
+from harness import Server, begin
 
 
 def found(server, action):
@@ -206,8 +206,9 @@ def check_address(server, _):
         server.call(member, "GET", "/submissions", status=status)
 
 
-def check_release(archive_name, checks):
-    with tarfile.open(os.path.join(os.path.dirname(__file__), archive_name)) as archive:
+def check_release(name, checks):
+    path = os.path.join(os.path.dirname(__file__), "old_data", f"{name}.tar.gz")
+    with tarfile.open(path) as archive:
         archive.extractall()
 
     # The second start reads what the first one left.
@@ -221,13 +222,13 @@ def check_release(archive_name, checks):
 
 
 def main():
-    for archive_name in ("old_data.tar.gz", "old_data_2.tar.gz"):
-        check_release(archive_name, [check_catalog, check_interviews])
-    check_release("old_data_3.tar.gz", [check_names])
-    check_release("old_data_4.tar.gz", [check_map])
-    check_release("old_data_5.tar.gz", [check_duplicates])
+    for name in ("before_plural_abbreviations", "with_saved_stems"):
+        check_release(name, [check_catalog, check_interviews])
+    check_release("before_names", [check_names])
+    check_release("before_map", [check_map])
+    check_release("before_duplicates", [check_duplicates])
     check_release(
-        "old_data_6.tar.gz", [check_opposed, check_similar_places, check_numbers, check_address]
+        "before_units", [check_opposed, check_similar_places, check_numbers, check_address]
     )
 
 

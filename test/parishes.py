@@ -4,8 +4,7 @@ import sys
 import time
 
 sys.dont_write_bytecode = True
-from large_map import potholes_in
-from run import Server, begin, timed
+from harness import Server, begin, potholes_in, timed
 
 
 def enter_towns(server, clerk):

@@ -1,79 +1,14 @@
 #!/usr/bin/env python3
-"""Runs the built server, on real sockets and files. PROGRAM is its path, and PORT a free port."""
-import http.client
-import itertools
-import json
-import os
-import random
-import subprocess
-import time
+"""Sends the built server the largest inputs that its limits allow."""
+import sys
 
-PASSWORD = "a long password"
-
-# Set PETITIONS to try a larger catalog by hand.
-PETITIONS = int(os.environ.get("PETITIONS", 1500))
-WORDS = [f"w{n}" for n in range(20_000)]
-FREQUENCIES = list(itertools.accumulate(1 / (rank + 10) for rank in range(len(WORDS))))
-rng = random.Random(1)
-
-
-class Server:
-    def __enter__(self):
-        self.start()
-        return self
-
-    def __exit__(self, *_):
-        self.kill()
-
-    def start(self):
-        settings = dict(os.environ, HEAD_CLERK_NAME="head", HEAD_CLERK_PASSWORD=PASSWORD)
-        self.process = subprocess.Popen(
-            [os.environ["PROGRAM"]], env=settings, stdout=subprocess.PIPE
-        )
-        assert self.process.stdout.readline(), "the server didn't start"
-        self.connection = http.client.HTTPConnection("127.0.0.1", os.environ["PORT"], timeout=60)
-
-    def kill(self):
-        self.connection.close()
-        self.process.kill()
-        self.process.wait()
-
-    def call(self, token, method, path, body=None, status=None):
-        headers = {"content-type": "application/json"} if body is not None else {}
-        if token:
-            headers["authorization"] = f"Bearer {token}"
-        self.connection.request(method, path, None if body is None else json.dumps(body), headers)
-        reply = self.connection.getresponse()
-        text = reply.read()
-        is_expected = reply.status == status if status else reply.status < 300
-        assert is_expected, (method, path, reply.status, text[:500])
-        return json.loads(text) if text else None
-
-    def token(self, path, name):
-        return self.call(None, "POST", path, {"name": name, "password": PASSWORD})["token"]
-
-
-def prose(size):
-    """Text of this many characters, in which a few words are common and most are rare."""
-    return " ".join(rng.choices(WORDS, cum_weights=FREQUENCIES, k=size))[:size]
+sys.dont_write_bytecode = True
+from harness import PETITIONS, WORDS, Server, begin, proposal, prose, timed
 
 
 def commonest(size):
     """The costliest text of this size, since each of its words is in many petitions."""
     return " ".join(WORDS[:size])[:size]
-
-
-def proposal(text, action=300, name=120, details=3000):
-    return {
-        "action": text(action), "place": text(name), "actor": text(name), "details": text(details)
-    }
-
-
-def timed(label, work):
-    began = time.monotonic()
-    result = work()
-    print(f"{label}: {time.monotonic() - began:.3f} s")
-    return result
 
 
 def fill_catalog(server, clerk):
@@ -87,10 +22,6 @@ def fill_catalog(server, clerk):
         lists = {part: [prose(12) for _ in range(100)] for part in ("topics", "places")}
         entry = {"name": prose(120), "contact": prose(300), **lists}
         server.call(clerk, "PUT", f"/authorities/a{n}", entry)
-
-
-def begin(server, citizen, draft):
-    return "/interviews/" + server.call(citizen, "POST", "/interviews", draft)["id"]
 
 
 def publish_odd_drafts(server, ann, clerk):
