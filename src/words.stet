@@ -1,5 +1,5 @@
 // Reduces English text to the words that say what it's about. It splits the text, gives each word a
-// plain spelling, drops the filler and stems the rest. README.md has the rules, and their limits.
+// plain spelling, drops the filler and stems the rest. NOTES.md has the rules, and their limits.
 part splitting, spelling, filler, stemming
 
 import text_search
