@@ -49,6 +49,7 @@ pub proof fn still_end(before: Catalog, after: Catalog) {
     prove every marks: Marks {
       if ends_within(before, number, marks.count) { ends(after, number) }
     } by {
+      // The prover can find this step by itself, but a reader needs it.
       one_more_at_most(before, after, number, marks.count)
     }
   }
